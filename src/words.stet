@@ -1,0 +1,60 @@
+// Splits a typed line into words.
+
+pub type Flaw = open_quote | stray_quote | bad_character
+
+// A word that can't be read has a flaw, and isn't refused here, since an earlier word may be the
+// first that went wrong. `start` and `end` are byte offsets in the line, and take in any quotes.
+pub data Word { text: Text, is_quoted: Bool, start: Size, end: Size, flaw: Flaw? = none }
+
+const blanks = ascii_set(" \t")
+const line_breaks = ascii_set("\r\n")
+
+// Only spaces and tabs separate words. If a line break did too, two pasted commands would be read
+// as one, and the second's words could become the first's values.
+pub fn split(line: [u8]) -> List<Word> {
+  body = line.trim_end_chars(line_breaks)
+  var words = List<Word>(), at = body.skip(0, blanks)
+  while at < body.size {
+    word = if body[at] == '"' { quoted_word(body, at) } else { bare_word(body, at) }
+    at = body.skip(word.end, blanks)
+    words.push(word)
+  }
+
+  words
+}
+
+fn bare_word(line: [u8], start: Size) -> Word {
+  end = next_blank(line, start)
+  bytes = line[start..end]
+  new_word(bytes, false, start, end, if bytes.has('"') { :stray_quote } else { none })
+}
+
+// Between quotes, \" is a quote and \\ is a backslash. Any other backslash is itself.
+fn quoted_word(line: [u8], start: Size) -> Word {
+  var bytes = List<u8>(), at = start + 1
+  while at < line.size and line[at] != '"' {
+    if line[at] == '\\' and line.get(at + 1) is some('"' | '\\') { at += 1 }
+    bytes.push(line[at])
+    at += 1
+  }
+
+  if at == line.size { return new_word(bytes, true, start, at, :open_quote) }
+  end = next_blank(line, at + 1)
+  new_word(bytes, true, start, end, if end > at + 1 { :stray_quote } else { none })
+}
+
+fn next_blank(line: [u8], start: Size) -> Size {
+  var at = start
+  while at < line.size and not blanks.has(line[at]) { at += 1 }
+  at
+}
+
+// Control characters are refused because C would cut a value short at a zero byte, and a terminal
+// would obey an escape sequence in a word that's shown back.
+fn new_word(bytes: [u8], is_quoted: Bool, start: Size, end: Size, flaw: Flaw?) -> Word {
+  if bytes.utf8() is some(text) and not text.has_controls() {
+    return Word { text, is_quoted, start, end, flaw }
+  }
+
+  Word { text: "", is_quoted, start, end, flaw: :bad_character }
+}

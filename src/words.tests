@@ -1,0 +1,39 @@
+fn texts(line: [u8]) -> List<Text> { split(line).map(word => word.text) }
+fn flaws(line: [u8]) -> List<Flaw> { split(line).filter_map(word => word.flaw) }
+
+test "spaces and tabs separate words, and a line may end with a line break" {
+  expect texts("  volume\tlist  é \r\n") == ["volume", "list", "é"]
+  expect split(each("", " \t", "\n")).is_empty()
+}
+
+test "a word knows where it was typed, with its quotes" {
+  expect split(` ab "c d"`) == [
+    Word { text: "ab", is_quoted: false, start: 1, end: 3 },
+    Word { text: "c d", is_quoted: true, start: 4, end: 9 },
+  ]
+}
+
+test "a backslash only escapes a quote or a backslash, and only between quotes" {
+  expect texts(`"a\"b" "c\\" "d\e" f\\ ""`) == [`a"b`, `c\`, `d\e`, `f\\`, ""]
+}
+
+test "a quote has to surround a whole word" {
+  expect flaws(each(`a"b`, `"a"b`, `"a""b"`)) == [:stray_quote]
+  expect flaws(each(`"`, `"a b`, `"a\"`, `"a\`)) == [:open_quote]
+}
+
+test "control characters and broken UTF-8 are flaws" {
+  byte: u8 = each(0, 10, 13, 27, 127, 0xc3, 0xff)
+  expect flaws(concat(["a", [byte], "b"])) == [:bad_character]
+  expect flaws(concat([`"a`, [byte], `b"`])) == [:bad_character]
+}
+
+test "any text without control characters can be quoted" (text: Text) {
+  escaped = text.replace(`\`, `\\`).replace(`"`, `\"`)
+  line = "x \"{escaped}\" y"
+  if text.has_controls() {
+    expect flaws(line) == [:bad_character]
+  } else {
+    expect texts(line) == ["x", text, "y"] and flaws(line).is_empty()
+  }
+}
