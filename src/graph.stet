@@ -1,0 +1,25 @@
+// The structure that usage lines are compiled into. It has a node for each keyword and value that
+// they mention, and an edge to each node that may come next. A command is a path through it.
+
+import ./values { ValueType }
+
+// One command, as the daemon declares it. `id` is the daemon's own, and is handed back when a line
+// is parsed. Several definitions may share one.
+pub data Definition { id: Int, usage: Text }
+
+// A place for a value. `placeholder` is how the usage line wrote it, such as `<count:1..8>`.
+pub data Slot { name: Text, value_type: ValueType, placeholder: Text }
+
+pub type Label = keyword(Text) | value(Slot)
+
+pub data Edge { to: Size }
+
+pub data Node {
+  label: Label,
+  definition: Size,  // The index of the definition that it came from.
+  edges: List<Edge> = [],
+  can_end: Bool = false,
+}
+
+// `first` leads to the nodes that a line can begin with.
+pub data Graph { definitions: List<Definition>, nodes: List<Node>, first: List<Edge> }

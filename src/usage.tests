@@ -1,0 +1,30 @@
+fn compile_one(usage: Str) -> Graph { compile([Definition { id: 0, usage }]) }
+
+test "each keyword and value is a node, with an edge to the next" {
+  compiled = compile_one("  grow <by:size> ")
+  slot = Slot { name: "by", value_type: :size, placeholder: "<by:size>" }
+  expect compiled.first == [Edge { to: 0 }]
+  expect compiled.nodes == [
+    Node { label: :keyword("grow"), definition: 0, edges: [Edge { to: 1 }] },
+    Node { label: :value(slot), definition: 0, can_end: true },
+  ]
+}
+
+// Returns where and why a usage line is refused, when it's the second of a grammar.
+fn refusal(usage: Str) -> Text {
+  _ = compile([Definition { id: 7, usage: "quit" }, Definition { id: 8, usage }]) catch e {
+    expect e.definition == 1
+    return "{e.offset}: {e.message}"
+  }
+
+  "accepted"
+}
+
+test refusal {
+  ""               => "0: expected a keyword or a value"
+  "list *"         => "5: expected a keyword or a value"
+  "show <>"        => "6: expected the value's name"
+  "show <name"     => "10: expected '>'"
+  "show <n:float>" => "8: expected text, int, size or a range such as 1..8"
+  "show <n:8..1>"  => "8: expected text, int, size or a range such as 1..8"
+}
