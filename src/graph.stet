@@ -23,3 +23,18 @@ pub data Node {
 
 // `first` leads to the nodes that a line can begin with.
 pub data Graph { definitions: List<Definition>, nodes: List<Node>, first: List<Edge> }
+
+pub fn Label.name(self) -> Str {
+  match self {
+    :keyword(text) => text
+    :value(slot) => slot.name
+  }
+}
+
+// Returns the label as the usage line wrote it.
+pub fn Label.usage(self) -> Str {
+  match self {
+    :keyword(text) => text
+    :value(slot) => slot.placeholder
+  }
+}

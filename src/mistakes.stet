@@ -1,0 +1,54 @@
+// Says which word of a line went wrong, and why.
+
+import ./words { Flaw, Word }
+
+pub type Problem =
+  | unknown_word   // It's none of the keywords or values that can come there.
+  | extra_word     // The command was already over.
+  | incomplete     // The line ended too soon, or was blank.
+  | bad_quotes     // A quote isn't closed, or doesn't surround a whole word.
+  | bad_character  // The word has a control character, or isn't UTF-8.
+
+// Why a line was refused. `word` counts from 0, and `start` and `end` are that word's byte offsets
+// in the line. If the line is incomplete, they're of an empty word just after its last one.
+// `expected` has the keywords and placeholders that could have come there.
+pub data Mistake {
+  problem: Problem,
+  word: Size,
+  start: Size,
+  end: Size,
+  expected: List<Text>,
+  message: Text,
+}
+
+pub fn flawed(index: Size, word: Word, flaw: Flaw) -> Mistake {
+  match flaw {
+    :open_quote => new(:bad_quotes, index, word, [], "the quote isn't closed")
+    :stray_quote => new(:bad_quotes, index, word, [], "quotes have to surround a whole word")
+    :bad_character => new(:bad_character, index, word, [], "the word has an unprintable character")
+  }
+}
+
+pub fn unexpected(index: Size, word: Word, expected: [Text]) -> Mistake {
+  if expected.is_empty() {
+    return new(:extra_word, index, word, [], "unexpected '{word.text}' after the command's end")
+  }
+
+  new(:unknown_word, index, word, expected, "expected {either(expected)}, not '{word.text}'")
+}
+
+pub fn incomplete(index: Size, at: Size, expected: [Text]) -> Mistake {
+  message = "expected {either(expected)}"
+  Mistake { problem: :incomplete, word: index, start: at, end: at, expected, message }
+}
+
+fn new(problem: Problem, index: Size, word: Word, expected: [Text], message: Str) -> Mistake {
+  Mistake { problem, word: index, start: word.start, end: word.end, expected, message }
+}
+
+// Returns "a", "a or b", "a, b or c" and so on.
+fn either(choices: [Text]) -> Text {
+  last = choices.last() else return "nothing"
+  if choices.size == 1 { return last }
+  "{choices[..choices.size - 1].join(", ")} or {last}"
+}

@@ -1,0 +1,101 @@
+// Follows a line through the graph, a word at a time, along every path that it could be on.
+
+import ./graph { Edge, Graph, Label, Node }
+import ./mistakes { Mistake }
+import ./values { Value }
+import ./words { Word }
+
+// One word of a command. `name` is the keyword in full, or the value's name in the usage line.
+pub data Argument { name: Text, value: Value }
+
+// A parsed line. It has an argument for each word, in the order that they were typed.
+pub data Command { id: Int, arguments: List<Argument> }
+
+// One way to have read a word. `previous` is an index in the steps of the word before.
+type Step { node: Size, previous: Size, value: Value }
+
+// One way to go on. `previous` is an index in the steps of the last word.
+type Move { edge: Edge, previous: Size }
+
+pub type Walk {
+  graph: read Graph,
+  steps: List<List<Step>> = [],  // For each word so far.
+  moves: List<Move>,
+  end: Size = 0,  // Where the last word ended.
+}
+
+pub fn Walk.new(graph: Graph) -> Walk {
+  Walk { graph, moves: graph.first.map(edge => Move { edge, previous: 0 }) }
+}
+
+pub fn Walk.advance(edit self, word: Word) fails Mistake {
+  index = @steps.size
+  if word.flaw is some(flaw) { fail mistakes.flawed(index, word, flaw) }
+
+  is_keyword = not word.is_quoted and @moves.any(move => @label(move) == :keyword(word.text))
+  steps = if is_keyword { @keyword_steps(word.text) } else { @value_steps(word) }
+  if steps.is_empty() { fail mistakes.unexpected(index, word, @expected()) }
+
+  @moves = @moves_after(steps)
+  @steps.push(steps)
+  @end = word.end
+}
+
+// Returns the command that the words so far make.
+pub fn Walk.finish(self) -> Command fails Mistake {
+  (last, node) = @ending() else fail mistakes.incomplete(@steps.size, @end, @expected())
+  Command { id: @graph.definitions[node.definition].id, arguments: @arguments(last) }
+}
+
+// Returns the last word's step that can end a command, as an index, and its node.
+fn Walk.ending(self) -> (Size, read Node)? {
+  steps = try @steps.last()
+  last = try steps.find_where(step => @graph.nodes[step.node].can_end)
+  (last, @graph.nodes[steps[last].node])
+}
+
+// Follows the steps back from one of the last word's.
+fn Walk.arguments(self, last: Size) -> List<Argument> {
+  var arguments = List<Argument>(), at = last
+  for steps in reverse @steps {
+    step = steps[at]
+    arguments.push(Argument { name: @graph.nodes[step.node].label.name(), value: step.value })
+    at = step.previous
+  }
+
+  arguments.reversed()
+}
+
+fn Walk.keyword_steps(self, keyword: Str) -> List<Step> {
+  @moves
+    .filter(move => @label(move) is :keyword(text) and text == keyword)
+    .map(move => move.step(:keyword))
+}
+
+fn Walk.value_steps(self, word: Word) -> List<Step> {
+  @moves.filter_map(move => {
+    :value(slot) = @label(move) else return none
+    move.step(try slot.value_type.read(word))
+  })
+}
+
+fn Move.step(self, value: Value) -> Step { Step { node: @edge.to, previous: @previous, value } }
+
+fn Walk.moves_after(self, steps: [Step]) -> List<Move> {
+  var moves = List<Move>()
+  for previous, step in steps {
+    for edge in @graph.nodes[step.node].edges { moves.push(Move { edge, previous }) }
+  }
+
+  moves
+}
+
+// Returns the keywords that can come next, and then the placeholders, each in order and once.
+fn Walk.expected(self) -> List<Text> {
+  var texts = @moves.map(move => Text(@label(move).usage()))
+  texts.sort_by(text => (text.starts_with("<"), text[..]))
+  texts.dedup()
+  texts
+}
+
+fn Walk.label(self, move: Move) -> read Label { @graph.nodes[move.edge.to].label }

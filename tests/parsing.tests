@@ -1,0 +1,56 @@
+import /src/mistakes { Mistake }
+import ./helpers { grammar, outcome }
+
+const usages: List<Str> = [
+  "volume show all",
+  "volume show <name>",
+  "volume grow <name> <by:size>",
+  "disk <id:0..99> locate",
+  "disk <id:0..99> locate off",
+]
+
+fn parsed(line: [u8]) -> Text { outcome(grammar(usages), line) }
+
+test parsed {
+  "volume show all"              => "0: volume show all"
+  "volume show logs"             => "1: volume show name=logs"
+  `volume show "all"`            => "1: volume show name=all"
+  `volume grow "my logs" 2K`     => "2: volume grow name=my logs by=#2048"
+  "disk 7 locate\n"              => "3: disk id=#7 locate"
+  "disk 7 locate off"            => "4: disk id=#7 locate off"
+  ""                             => "incomplete at 0"
+  "volume grow logs"             => "incomplete at 3"
+  "VOLUME show all"              => "unknown_word at 0"
+  `"volume" show all`            => "unknown_word at 0"
+  "disk 100 locate"              => "unknown_word at 1"
+  "volume show all now"          => "extra_word at 3"
+  `volume show "all`             => "bad_quotes at 2"
+  `volume peek "all`             => "unknown_word at 1"
+  "volume show a\nvolume show b" => "bad_character at 2"
+}
+
+test "a mistake points to its word, and says what could have come there" {
+  expect grammar(usages).parse("volume  show -x y") fails Mistake {
+    problem: :unknown_word,
+    word: 2,
+    start: 13,
+    end: 15,
+    expected: ["all", "<name>"],
+    message: "expected all or <name>, not '-x'",
+  }
+}
+
+test "an incomplete line is pointed to just after its last word" {
+  expect grammar(usages).parse("volume  ") fails Mistake {
+    word: 1,
+    start: 6,
+    end: 6,
+    message: "expected grow or show",
+    ..,
+  }
+}
+
+test "a grammar with no commands accepts nothing" {
+  expect outcome(grammar([]), "") == "incomplete at 0"
+  expect outcome(grammar([]), "a") == "extra_word at 0"
+}
