@@ -1,9 +1,10 @@
 // Admin Console Grammar: compiles a daemon's usage lines into one structure that parses commands.
 
+import ./src/command { Command }
 import ./src/graph { Definition, Graph }
 import ./src/mistakes { Mistake }
 import ./src/usage { GrammarError }
-import ./src/walk { Command, Walk }
+import ./src/walk { Walk }
 import ./src/words
 
 // A compiled set of commands. Nothing changes it, so several threads can use one at once.

@@ -1,15 +1,10 @@
 // Follows a line through the graph, a word at a time, along every path that it could be on.
 
+import ./command { Argument, Command }
 import ./graph { Edge, Graph, Label, Node }
 import ./mistakes { Mistake }
 import ./values { Value }
 import ./words { Word }
-
-// One word of a command. `name` is the keyword in full, or the value's name in the usage line.
-pub data Argument { name: Text, value: Value }
-
-// A parsed line. It has an argument for each word, in the order that they were typed.
-pub data Command { id: Int, arguments: List<Argument> }
 
 // One way to have read a word. `previous` is an index in the steps of the word before.
 type Step { node: Size, previous: Size, value: Value }

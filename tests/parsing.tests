@@ -54,3 +54,11 @@ test "a grammar with no commands accepts nothing" {
   expect outcome(grammar([]), "") == "incomplete at 0"
   expect outcome(grammar([]), "a") == "extra_word at 0"
 }
+
+test "arguments are found by name, and a keyword isn't taken for a value of the same name" {
+  command = grammar(["set pool <pool> size <size:size> <note>"]).parse("set pool a size 1K b")
+  expect command.text("pool") == "a" and command.text("note") == "b"
+  expect command.number("size") == 1024
+  expect command.text("size") is none and command.number("pool") is none
+  expect command.has_keyword("pool") and not command.has_keyword("note")
+}

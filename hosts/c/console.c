@@ -1,0 +1,95 @@
+// The admin console of a pretend storage daemon. It reads lines from standard input, and prints what
+// each would do.
+#define _POSIX_C_SOURCE 200809L
+#include <inttypes.h>
+#include <stdio.h>
+#include <stdlib.h>
+
+#include "acg.h"
+
+// The library's strings have a size, and no zero byte at the end.
+#define TEXT(literal) {literal, sizeof literal - 1, 0}
+#define STR(literal) ((acg_Str){literal, sizeof literal - 1})
+#define PRINTED(text) (int)(text).size, (text).data
+
+enum { VOLUME_CREATE, VOLUME_DESCRIBE, DISK_LOCATE, QUIT };
+
+static const acg_Definition definitions[] = {
+  {.id = VOLUME_CREATE, .usage = TEXT("volume create <name> <size:size>")},
+  {.id = VOLUME_DESCRIBE, .usage = TEXT("volume describe <name>")},
+  {.id = DISK_LOCATE, .usage = TEXT("disk <bay:0..23> locate")},
+  {.id = QUIT, .usage = TEXT("quit")},
+};
+
+static void create_volume(const acg_Command *command) {
+  acg_Str name = acg_Command_text(command, STR("name")).value;
+  int64_t size = acg_Command_number(command, STR("size")).value;
+  printf("creating %.*s: %" PRId64 " bytes\n", PRINTED(name), size);
+}
+
+// Returns false if the console should close.
+static bool carry_out(const acg_Command *command) {
+  switch (command->id) {
+  case VOLUME_CREATE:
+    create_volume(command);
+    break;
+  case VOLUME_DESCRIBE: {
+    acg_Str name = acg_Command_text(command, STR("name")).value;
+    printf("describing %.*s\n", PRINTED(name));
+    break;
+  }
+  case DISK_LOCATE:
+    printf("bay %" PRId64 "'s light is on\n", acg_Command_number(command, STR("bay")).value);
+    break;
+  case QUIT:
+    return false;
+  }
+  return true;
+}
+
+// Underlines the word that went wrong, with one column for each UTF-8 character.
+static void show_mistake(acg_Bytes line, const acg_Mistake *mistake) {
+  for (int64_t at = 0; at < mistake->end; at++) {
+    if ((line.data[at] & 0xc0) == 0x80) continue;
+    putchar(at >= mistake->start ? '^' : line.data[at] == '\t' ? '\t' : ' ');
+  }
+  if (mistake->start == mistake->end) printf(" ^");
+  printf("\n%.*s\n", PRINTED(mistake->message));
+}
+
+static bool run(const acg_Grammar *grammar, acg_Bytes line) {
+  acg_CommandOrMistake parsed = acg_Grammar_parse(grammar, line);
+  if (parsed.kind == acg_CommandOrMistake_failed) {
+    bool is_blank = parsed.failed.problem == acg_Problem_incomplete && parsed.failed.word == 0;
+    if (!is_blank) show_mistake(line, &parsed.failed);
+    acg_drop_Mistake(&parsed.failed);
+    return true;
+  }
+
+  bool goes_on = carry_out(&parsed.ok);
+  acg_drop_Command(&parsed.ok);
+  return goes_on;
+}
+
+int main(void) {
+  acg_DefinitionSlice all = {definitions, sizeof definitions / sizeof *definitions};
+  acg_GrammarOrGrammarError compiled = acg_Grammar_compile(all);
+  if (compiled.kind == acg_GrammarOrGrammarError_failed) {
+    fprintf(stderr, "%.*s: at byte %" PRId64 ": %.*s\n", PRINTED(definitions[compiled.failed.definition].usage),
+            compiled.failed.offset, PRINTED(compiled.failed.message));
+    acg_drop_GrammarError(&compiled.failed);
+    return 1;
+  }
+
+  char *buffer = NULL;
+  size_t capacity = 0;
+  ssize_t size;
+  while ((size = getline(&buffer, &capacity, stdin)) > 0) {
+    acg_Bytes line = {(const uint8_t *)buffer, (size_t)size - (buffer[size - 1] == '\n')};
+    if (!run(&compiled.ok, line)) break;
+    fflush(stdout);
+  }
+
+  free(buffer);
+  acg_drop_Grammar(&compiled.ok);
+}

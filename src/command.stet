@@ -1,0 +1,34 @@
+// What a line is parsed into.
+
+import ./values { Value }
+
+// One word of a command. `name` is the keyword in full, or the value's name in the usage line.
+pub data Argument { name: Text, value: Value }
+
+// A parsed line. It has an argument for each word, in the order that they were typed.
+pub data Command { id: Int, arguments: List<Argument> }
+
+// Returns true if the keyword was typed, in full or not.
+export fn Command.has_keyword(self, keyword: Str) -> Bool {
+  @arguments.any(argument => argument.value is :keyword and argument.name == keyword)
+}
+
+// Returns the first text value that has this name. It's borrowed from the command.
+export fn Command.text(self, name: Str) -> Str? {
+  from self
+
+  for argument in @arguments {
+    if argument.name == name and argument.value is :text(text) { return text }
+  }
+
+  none
+}
+
+// Returns the first integer or size that has this name.
+export fn Command.number(self, name: Str) -> Int? {
+  for argument in @arguments {
+    if argument.name == name and argument.value is :number(number) { return number }
+  }
+
+  none
+}

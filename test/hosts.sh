@@ -1,0 +1,16 @@
+#!/bin/sh
+# Builds the library and its C callers, and runs them. It runs in the package's folder.
+set -eu
+
+stet build --lib c acg.stet -o dist/c
+
+# The sanitizers also report any result that isn't freed, or is used after it was.
+build() {
+  cc -std=gnu11 -O1 -g -Wall -Wextra -Werror -fsanitize=address,undefined -fno-sanitize-recover=all \
+    -iquote dist/c "hosts/c/$1.c" dist/c/acg_rt.c dist/c/libacg.a -pthread -o "dist/$1"
+}
+
+# In session.txt, > marks what's typed and | what's printed.
+build console
+sed -n 's/^> \{0,1\}//p' test/session.txt | dist/console > dist/printed.txt
+sed -n 's/^| \{0,1\}//p' test/session.txt | diff - dist/printed.txt
