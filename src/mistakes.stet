@@ -4,6 +4,7 @@ import ./words { Flaw, Word }
 
 pub type Problem =
   | unknown_word   // It's none of the keywords or values that can come there.
+  | ambiguous      // It's short for several keywords, which are in `expected`.
   | extra_word     // The command was already over.
   | incomplete     // The line ended too soon, or was blank.
   | bad_quotes     // A quote isn't closed, or doesn't surround a whole word.
@@ -35,6 +36,13 @@ pub fn unexpected(index: Size, word: Word, expected: [Text]) -> Mistake {
   }
 
   new(:unknown_word, index, word, expected, "expected {either(expected)}, not '{word.text}'")
+}
+
+pub fn ambiguous(index: Size, word: Word, keywords: [Str]) -> Mistake {
+  var fitting = keywords.filter(keyword => keyword.starts_with(word.text)).map(each => Text(each))
+  fitting.sort()
+  fitting.dedup()
+  new(:ambiguous, index, word, fitting, "'{word.text}' could be {either(fitting)}")
 }
 
 pub fn incomplete(index: Size, at: Size, expected: [Text]) -> Mistake {

@@ -3,6 +3,7 @@
 import ./command { Argument, Command }
 import ./graph { Edge, Graph, Label, Node }
 import ./mistakes { Mistake }
+import ./reading
 import ./values { Value }
 import ./words { Word }
 
@@ -27,9 +28,15 @@ pub fn Walk.advance(edit self, word: Word) fails Mistake {
   index = @steps.size
   if word.flaw is some(flaw) { fail mistakes.flawed(index, word, flaw) }
 
-  is_keyword = not word.is_quoted and @moves.any(move => @label(move) == :keyword(word.text))
-  steps = if is_keyword { @keyword_steps(word.text) } else { @value_steps(word) }
-  if steps.is_empty() { fail mistakes.unexpected(index, word, @expected()) }
+  keywords = @keywords()
+  value_steps = @value_steps(word)
+  steps = match reading.read(word, keywords, not value_steps.is_empty()) {
+    :exact => @keyword_steps(word.text)
+    :value => value_steps
+    :short_for(keyword) => @keyword_steps(keyword)
+    :ambiguous => fail mistakes.ambiguous(index, word, keywords)
+    :unknown => fail mistakes.unexpected(index, word, @expected())
+  }
 
   @moves = @moves_after(steps)
   @steps.push(steps)
@@ -59,6 +66,16 @@ fn Walk.arguments(self, last: Size) -> List<Argument> {
   }
 
   arguments.reversed()
+}
+
+// Returns the keywords at this position.
+fn Walk.keywords(self) -> List<Str> {
+  var keywords = List<Str>()
+  for move in @moves {
+    if @label(move) is :keyword(keyword) { keywords.push(keyword) }
+  }
+
+  keywords
 }
 
 fn Walk.keyword_steps(self, keyword: Str) -> List<Step> {

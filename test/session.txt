@@ -11,5 +11,7 @@
 > volume create café
 |                    ^
 | expected <size:size>
+> v d logs
+| describing logs
 > quit
 > disk 1 locate
