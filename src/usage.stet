@@ -15,6 +15,9 @@ type Fragment { first: List<Edge> = [], last: List<Size> = [], can_skip: Bool = 
 // Adds the nodes of one definition.
 type Builder { input: scan.Scanner, definition: Size, nodes: List<Node> }
 
+// Each level takes some of the host's stack.
+const max_nesting = 64
+
 const name_bytes = ascii_set_where(c => c is 'a'..='z' | 'A'..='Z' | '0'..='9' | '-' | '_')
 
 pub fn compile(definitions: [Definition]) -> Graph fails GrammarError {
@@ -30,27 +33,63 @@ pub fn compile(definitions: [Definition]) -> Graph fails GrammarError {
 
 // Returns the edges that the command begins with.
 fn Builder.command(edit self) -> List<Edge> {
-  whole = @sequence()
+  whole = @sequence() catch TooDeep(_) {
+    fail @error("brackets can only be nested {max_nesting} deep")
+  }
+
+  if @input.eat_token("|") { fail @error("a choice has to be in brackets") }
   if @input.skip_to_token() is not none { fail @error("expected a keyword or a value") }
+  if whole.can_skip { fail @error_at(0, "a command has to have at least one word") }
 
   for node in whole.last { @nodes[node].can_end = true }
   whole.first
 }
 
+// Reads `a | b | c`, and the bracket that closes it.
+fn Builder.choice(edit self, closing: Str) -> Fragment {
+  var whole = @sequence()
+  while @input.eat_token("|") {
+    other = @sequence()
+    whole.first += other.first
+    whole.last += other.last
+    whole.can_skip = whole.can_skip or other.can_skip
+  }
+
+  @expect_token(closing)
+  whole
+}
+
 fn Builder.sequence(edit self) -> Fragment {
-  var whole = @item()
+  var whole = @repeatable()
   while @input.skip_to_token() is some(byte) and begins_item(byte) {
-    next = @item()
+    next = @repeatable()
     @link(whole.last, next.first)
-    whole.last = next.last
+    if whole.can_skip { whole.first += next.first }
+    if not next.can_skip { whole.last.clear() }
+    whole.last += next.last
+    whole.can_skip = whole.can_skip and next.can_skip
   }
 
   whole
 }
 
-fn begins_item(byte: u8) -> Bool { name_bytes.has(byte) or byte == '<' }
+fn begins_item(byte: u8) -> Bool { name_bytes.has(byte) or byte is '<' | '(' | '[' }
+
+fn Builder.repeatable(edit self) -> Fragment {
+  item = @item()
+  if @input.eat_token("...") { @link(item.last, item.first) }
+  item
+}
 
 fn Builder.item(edit self) -> Fragment {
+  max_depth max_nesting + 1
+
+  if @input.eat_token("(") { return @choice(")") }
+  if @input.eat_token("[") { return Fragment { ..@choice("]"), can_skip: true } }
+  @word()
+}
+
+fn Builder.word(edit self) -> Fragment {
   is_value = @input.skip_to_token() == '<'
   label: Label = if is_value { :value(@slot()) } else { :keyword(@name("a keyword or a value")) }
 

@@ -23,8 +23,20 @@ fn refusal(usage: Str) -> Text {
 test refusal {
   ""               => "0: expected a keyword or a value"
   "list *"         => "5: expected a keyword or a value"
+  "a (b | )"       => "7: expected a keyword or a value"
+  "a (b]"          => "4: expected ')'"
+  "a [b"           => "4: expected ']'"
+  "a b)"           => "3: expected a keyword or a value"
+  "a b.."          => "3: expected a keyword or a value"
+  "a b | c"        => "5: a choice has to be in brackets"
+  "[a] [b]"        => "0: a command has to have at least one word"
   "show <>"        => "6: expected the value's name"
   "show <name"     => "10: expected '>'"
   "show <n:float>" => "8: expected text, int, size or a range such as 1..8"
   "show <n:8..1>"  => "8: expected text, int, size or a range such as 1..8"
+}
+
+test "brackets can be nested 64 deep, and no deeper" {
+  expect refusal("{"(".repeat(64)}a{")".repeat(64)}") == "accepted"
+  expect refusal("{"(".repeat(65)}a{")".repeat(65)}") == "65: brackets can only be nested 64 deep"
 }

@@ -5,6 +5,12 @@
 >
 > disk 7 locate
 | bay 7's light is on
+> d 1 2 l of
+| bay 1's light is off
+| bay 2's light is off
+> d 1 l o
+|       ^
+| 'o' could be off or on
 > disk 24 locate
 |      ^^
 | expected <bay:0..23>, not '24'

@@ -17,7 +17,7 @@ enum { VOLUME_CREATE, VOLUME_DESCRIBE, DISK_LOCATE, QUIT };
 static const acg_Definition definitions[] = {
   {.id = VOLUME_CREATE, .usage = TEXT("volume create <name> <size:size>")},
   {.id = VOLUME_DESCRIBE, .usage = TEXT("volume describe <name>")},
-  {.id = DISK_LOCATE, .usage = TEXT("disk <bay:0..23> locate")},
+  {.id = DISK_LOCATE, .usage = TEXT("disk <bay:0..23>... locate [on | off]")},
   {.id = QUIT, .usage = TEXT("quit")},
 };
 
@@ -25,6 +25,15 @@ static void create_volume(const acg_Command *command) {
   acg_Str name = acg_Command_text(command, STR("name")).value;
   int64_t size = acg_Command_number(command, STR("size")).value;
   printf("creating %.*s: %" PRId64 " bytes\n", PRINTED(name), size);
+}
+
+// A value that's repeated has an argument for each time.
+static void locate_disks(const acg_Command *command) {
+  const char *state = acg_Command_has_keyword(command, STR("off")) ? "off" : "on";
+  for (size_t i = 0; i < command->arguments.size; i++) {
+    const acg_Value *value = &command->arguments.data[i].value;
+    if (value->kind == acg_Value_number) printf("bay %" PRId64 "'s light is %s\n", value->number, state);
+  }
 }
 
 // Returns false if the console should close.
@@ -39,7 +48,7 @@ static bool carry_out(const acg_Command *command) {
     break;
   }
   case DISK_LOCATE:
-    printf("bay %" PRId64 "'s light is on\n", acg_Command_number(command, STR("bay")).value);
+    locate_disks(command);
     break;
   case QUIT:
     return false;
