@@ -17,6 +17,7 @@ pub data Edge { to: Size }
 pub data Node {
   label: Label,
   definition: Size,  // The index of the definition that it came from.
+  offset: Size,      // Where it is in that usage line.
   edges: List<Edge> = [],
   can_end: Bool = false,
 }
@@ -36,5 +37,14 @@ pub fn Label.usage(self) -> Str {
   match self {
     :keyword(text) => text
     :value(slot) => slot.placeholder
+  }
+}
+
+// One word can match two labels only if they have the same symbol, since a word is either one
+// keyword or a value. Values all have one symbol, as `5` is an int, a size and text.
+pub fn Label.symbol(self) -> Str {
+  match self {
+    :keyword(text) => text
+    :value(_) => ""
   }
 }

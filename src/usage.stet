@@ -2,6 +2,7 @@
 
 import scan
 import ./graph { Definition, Edge, Graph, Label, Node, Slot }
+import ./overlap
 import ./values { ValueType }
 
 // Why a grammar was refused. `definition` is an index in the definitions, and `offset` is a byte
@@ -28,7 +29,30 @@ pub fn compile(definitions: [Definition]) -> Graph fails GrammarError {
     nodes = take builder.nodes
   }
 
+  first = sorted_edges(first, nodes)
+  for index in 0..nodes.size { nodes[index].edges = sorted_edges(nodes[index].edges, nodes) }
+  if overlap.find(nodes, first) is some(pair) {
+    fail overlap_error(definitions, nodes[pair.earlier], nodes[pair.later])
+  }
+
   Graph { definitions, nodes, first }
+}
+
+// A repeat can add an edge that's already there, as in `([a] [b])...`, and that's only kept once.
+fn sorted_edges(edges: [Edge], nodes: [Node]) -> List<Edge> {
+  var sorted = edges.sorted_by(edge => (nodes[edge.to].label.symbol(), edge.to))
+  sorted.dedup()
+  sorted
+}
+
+fn overlap_error(definitions: [Definition], earlier: Node, later: Node) -> GrammarError {
+  message: Text = if earlier.definition == later.definition {
+    "a line could be read in two ways"
+  } else {
+    "a line could fit both this and '{definitions[earlier.definition].usage}'"
+  }
+
+  GrammarError { definition: later.definition, offset: later.offset, message }
 }
 
 // Returns the edges that the command begins with.
@@ -91,10 +115,11 @@ fn Builder.item(edit self) -> Fragment {
 
 fn Builder.word(edit self) -> Fragment {
   is_value = @input.skip_to_token() == '<'
+  offset = @input.offset()
   label: Label = if is_value { :value(@slot()) } else { :keyword(@name("a keyword or a value")) }
 
   node = @nodes.size
-  @nodes.push(Node { label, definition: @definition })
+  @nodes.push(Node { label, definition: @definition, offset })
   Fragment { first: [Edge { to: node }], last: [node] }
 }
 

@@ -5,8 +5,8 @@ test "each keyword and value is a node, with an edge to the next" {
   slot = Slot { name: "by", value_type: :size, placeholder: "<by:size>" }
   expect compiled.first == [Edge { to: 0 }]
   expect compiled.nodes == [
-    Node { label: :keyword("grow"), definition: 0, edges: [Edge { to: 1 }] },
-    Node { label: :value(slot), definition: 0, can_end: true },
+    Node { label: :keyword("grow"), definition: 0, offset: 2, edges: [Edge { to: 1 }] },
+    Node { label: :value(slot), definition: 0, offset: 7, can_end: true },
   ]
 }
 
@@ -21,22 +21,42 @@ fn refusal(usage: Str) -> Text {
 }
 
 test refusal {
-  ""               => "0: expected a keyword or a value"
-  "list *"         => "5: expected a keyword or a value"
-  "a (b | )"       => "7: expected a keyword or a value"
-  "a (b]"          => "4: expected ')'"
-  "a [b"           => "4: expected ']'"
-  "a b)"           => "3: expected a keyword or a value"
-  "a b.."          => "3: expected a keyword or a value"
-  "a b | c"        => "5: a choice has to be in brackets"
-  "[a] [b]"        => "0: a command has to have at least one word"
-  "show <>"        => "6: expected the value's name"
-  "show <name"     => "10: expected '>'"
-  "show <n:float>" => "8: expected text, int, size or a range such as 1..8"
-  "show <n:8..1>"  => "8: expected text, int, size or a range such as 1..8"
+  ""                        => "0: expected a keyword or a value"
+  "list *"                  => "5: expected a keyword or a value"
+  "a (b | )"                => "7: expected a keyword or a value"
+  "a (b]"                   => "4: expected ')'"
+  "a [b"                    => "4: expected ']'"
+  "a b)"                    => "3: expected a keyword or a value"
+  "a b.."                   => "3: expected a keyword or a value"
+  "a b | c"                 => "5: a choice has to be in brackets"
+  "[a] [b]"                 => "0: a command has to have at least one word"
+  "quit"                    => "0: a line could fit both this and 'quit'"
+  "(exit | quit) [now]"     => "8: a line could fit both this and 'quit'"
+  "quit now"                => "accepted"
+  "qui"                     => "accepted"
+  "<name>"                  => "accepted"
+  "a (b | b)"               => "7: a line could be read in two ways"
+  "a (b c | b d)"           => "accepted"
+  "a [<x>] [<y>]"           => "9: a line could be read in two ways"
+  "a <x>... <y>... b"       => "9: a line could be read in two ways"
+  "a (<id:int> | <name>) b" => "22: a line could be read in two ways"
+  "a ([b] [c])..."          => "accepted"
+  "show <>"                 => "6: expected the value's name"
+  "show <name"              => "10: expected '>'"
+  "show <n:float>"          => "8: expected text, int, size or a range such as 1..8"
+  "show <n:8..1>"           => "8: expected text, int, size or a range such as 1..8"
 }
 
 test "brackets can be nested 64 deep, and no deeper" {
   expect refusal("{"(".repeat(64)}a{")".repeat(64)}") == "accepted"
   expect refusal("{"(".repeat(65)}a{")".repeat(65)}") == "65: brackets can only be nested 64 deep"
+}
+
+test "two commands that only overlap after several words are refused" {
+  usages = ["disk <id:int>... set <key> [now]", "pool list", "disk <a> <b> <c> set <key> now"]
+  expect compile(usages.map(usage => Definition { id: 0, usage })) fails GrammarError {
+    definition: 2,
+    offset: 27,
+    ..,
+  }
 }
