@@ -17,3 +17,9 @@
    values that I typed.
 6. When my line is refused, I'm shown the first word that went wrong.
 7. Nothing that I type can crash or hang the daemon.
+
+## Other rules
+- An option that was already given still counts as a keyword at its position. So typing it again is a
+  mistake and never a value, and an abbreviation means the same whatever the order of the options.
+- The search for lines with two readings supposes that any option may be repeated, and that any two
+  value types overlap. So `{[verbose...]}` is refused, and has to be written `{[verbose]...}`.

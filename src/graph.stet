@@ -12,7 +12,17 @@ pub data Slot { name: Text, value_type: ValueType, placeholder: Text }
 
 pub type Label = keyword(Text) | value(Slot)
 
-pub data Edge { to: Size }
+// The start of an option between braces. Listing each set of options that might have been given
+// would take 2^n nodes, so the graph lets them come any number of times, and a walk remembers its
+// picks.
+pub data Pick {
+  group: Size,   // The offset of the `{` in the usage line.
+  option: Size,  // The offset of the `[`.
+  is_repeatable: Bool,
+  is_first: Bool,  // The edge comes from outside the braces, so the group starts afresh.
+}
+
+pub data Edge { to: Size, pick: Pick? = none }
 
 pub data Node {
   label: Label,

@@ -3,12 +3,13 @@
 import ./words { Flaw, Word }
 
 pub type Problem =
-  | unknown_word   // It's none of the keywords or values that can come there.
-  | ambiguous      // It's short for several keywords, which are in `expected`.
-  | extra_word     // The command was already over.
-  | incomplete     // The line ended too soon, or was blank.
-  | bad_quotes     // A quote isn't closed, or doesn't surround a whole word.
-  | bad_character  // The word has a control character, or isn't UTF-8.
+  | unknown_word     // It's none of the keywords or values that can come there.
+  | ambiguous        // It's short for several keywords, which are in `expected`.
+  | repeated_option  // That option was already given, perhaps as another of its choices.
+  | extra_word       // The command was already over.
+  | incomplete       // The line ended too soon, or was blank.
+  | bad_quotes       // A quote isn't closed, or doesn't surround a whole word.
+  | bad_character    // The word has a control character, or isn't UTF-8.
 
 // Why a line was refused. `word` counts from 0, and `start` and `end` are that word's byte offsets
 // in the line. If the line is incomplete, they're of an empty word just after its last one.
@@ -43,6 +44,11 @@ pub fn ambiguous(index: Size, word: Word, keywords: [Str]) -> Mistake {
   fitting.sort()
   fitting.dedup()
   new(:ambiguous, index, word, fitting, "'{word.text}' could be {either(fitting)}")
+}
+
+pub fn repeated_option(index: Size, word: Word, expected: [Text]) -> Mistake {
+  message = "'{word.text}' repeats or contradicts an earlier option"
+  new(:repeated_option, index, word, expected, message)
 }
 
 pub fn incomplete(index: Size, at: Size, expected: [Text]) -> Mistake {

@@ -1,7 +1,7 @@
 // Compiles usage lines into a Graph, by Glushkov's construction.
 
 import scan
-import ./graph { Definition, Edge, Graph, Label, Node, Slot }
+import ./graph { Definition, Edge, Graph, Label, Node, Pick, Slot }
 import ./overlap
 import ./values { ValueType }
 
@@ -97,7 +97,7 @@ fn Builder.sequence(edit self) -> Fragment {
   whole
 }
 
-fn begins_item(byte: u8) -> Bool { name_bytes.has(byte) or byte is '<' | '(' | '[' }
+fn begins_item(byte: u8) -> Bool { name_bytes.has(byte) or byte is '<' | '(' | '[' | '{' }
 
 fn Builder.repeatable(edit self) -> Fragment {
   item = @item()
@@ -110,7 +110,36 @@ fn Builder.item(edit self) -> Fragment {
 
   if @input.eat_token("(") { return @choice(")") }
   if @input.eat_token("[") { return Fragment { ..@choice("]"), can_skip: true } }
+  if @input.peek_byte() == '{' { return @options() }
   @word()
+}
+
+// Reads `{[a] [b]...}`, whose options can come in any order.
+fn Builder.options(edit self) -> Fragment {
+  group = @input.offset()
+  @expect_token("\{")
+  var whole = Fragment { can_skip: true }, again = List<Edge>()
+  loop {
+    _ = @input.skip_to_token()
+    option = @input.offset()
+    @expect_token("[")
+    body = @choice("]")
+    pick = Pick { group, option, is_repeatable: @input.eat_token("..."), is_first: false }
+    for edge in body.first {
+      if edge.pick is not none or @nodes[edge.to].label is not :keyword(_) {
+        fail @error_at(option, "an option has to begin with a keyword")
+      }
+
+      whole.first.push(Edge { to: edge.to, pick: Pick { ..pick, is_first: true } })
+      again.push(Edge { to: edge.to, pick })
+    }
+
+    whole.last += body.last
+    if @input.eat_token("}") { break }
+  }
+
+  @link(whole.last, again)
+  whole
 }
 
 fn Builder.word(edit self) -> Fragment {

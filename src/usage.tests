@@ -41,6 +41,13 @@ test refusal {
   "a <x>... <y>... b"       => "9: a line could be read in two ways"
   "a (<id:int> | <name>) b" => "22: a line could be read in two ways"
   "a ([b] [c])..."          => "accepted"
+  `a {}`                    => "3: expected '['"
+  `a {[b] c}`               => "7: expected '['"
+  `a {[b]`                  => "6: expected '['"
+  `a {[b] [c | <d>]}`       => "7: an option has to begin with a keyword"
+  `a {[{[b]} c]}`           => "3: an option has to begin with a keyword"
+  `a {[b] [b]}`             => "8: a line could be read in two ways"
+  `a {[b] [c]} [c]`         => "13: a line could be read in two ways"
   "show <>"                 => "6: expected the value's name"
   "show <name"              => "10: expected '>'"
   "show <n:float>"          => "8: expected text, int, size or a range such as 1..8"

@@ -1,17 +1,20 @@
 // Follows a line through the graph, a word at a time, along every path that it could be on.
 
 import ./command { Argument, Command }
-import ./graph { Edge, Graph, Label, Node }
+import ./graph { Edge, Graph, Label, Node, Pick }
 import ./mistakes { Mistake }
 import ./reading
 import ./values { Value }
 import ./words { Word }
 
 // One way to have read a word. `previous` is an index in the steps of the word before.
-type Step { node: Size, previous: Size, value: Value }
+// `given` has the options that this path can't take again.
+type Step { node: Size, previous: Size, value: Value, given: List<Pick> }
 
 // One way to go on. `previous` is an index in the steps of the last word.
-type Move { edge: Edge, previous: Size }
+// A repeat of an option can't be taken, but still counts as a keyword at its position. So it isn't
+// mistaken for a value, and an abbreviation means the same whatever the order of the options.
+type Move { edge: Edge, previous: Size, is_repeat: Bool = false }
 
 pub type Walk {
   graph: read Graph,
@@ -37,6 +40,8 @@ pub fn Walk.advance(edit self, word: Word) fails Mistake {
     :ambiguous => fail mistakes.ambiguous(index, word, keywords)
     :unknown => fail mistakes.unexpected(index, word, @expected())
   }
+
+  if steps.is_empty() { fail mistakes.repeated_option(index, word, @expected()) }
 
   @moves = @moves_after(steps)
   @steps.push(steps)
@@ -80,23 +85,38 @@ fn Walk.keywords(self) -> List<Str> {
 
 fn Walk.keyword_steps(self, keyword: Str) -> List<Step> {
   @moves
-    .filter(move => @label(move) is :keyword(text) and text == keyword)
-    .map(move => move.step(:keyword))
+    .filter(move => not move.is_repeat and @label(move) is :keyword(text) and text == keyword)
+    .map(move => @step(move, :keyword))
 }
 
 fn Walk.value_steps(self, word: Word) -> List<Step> {
   @moves.filter_map(move => {
     :value(slot) = @label(move) else return none
-    move.step(try slot.value_type.read(word))
+    @step(move, try slot.value_type.read(word))
   })
 }
 
-fn Move.step(self, value: Value) -> Step { Step { node: @edge.to, previous: @previous, value } }
+fn Walk.step(self, move: Move, value: Value) -> Step {
+  var given: List<Pick> = if @steps.last() is some(steps) { steps[move.previous].given } else { [] }
+  if move.edge.pick is some(pick) {
+    if pick.is_first { given.retain(earlier => earlier.group != pick.group) }
+    if not pick.is_repeatable { given.push(pick) }
+  }
+
+  Step { node: move.edge.to, previous: move.previous, value, given }
+}
+
+fn Step.is_repeated_by(self, edge: Edge) -> Bool {
+  pick = edge.pick else return false
+  not pick.is_first and @given.any(earlier => earlier.option == pick.option)
+}
 
 fn Walk.moves_after(self, steps: [Step]) -> List<Move> {
   var moves = List<Move>()
   for previous, step in steps {
-    for edge in @graph.nodes[step.node].edges { moves.push(Move { edge, previous }) }
+    for edge in @graph.nodes[step.node].edges {
+      moves.push(Move { edge, previous, is_repeat: step.is_repeated_by(edge) })
+    }
   }
 
   moves
@@ -104,7 +124,7 @@ fn Walk.moves_after(self, steps: [Step]) -> List<Move> {
 
 // Returns the keywords that can come next, and then the placeholders, each in order and once.
 fn Walk.expected(self) -> List<Text> {
-  var texts = @moves.map(move => Text(@label(move).usage()))
+  var texts = @moves.filter(move => not move.is_repeat).map(move => Text(@label(move).usage()))
   texts.sort_by(text => (text.starts_with("<"), text[..]))
   texts.dedup()
   texts

@@ -1,5 +1,10 @@
 > volume create logs 10G
-| creating logs: 10737418240 bytes
+| creating logs: 10737418240 bytes, thick, replicas: 1
+> vol cr logs 1M rep 3 thin
+| creating logs: 1048576 bytes, thin, replicas: 3
+> vol cr logs 1M thin thick
+|                     ^^^^^
+| 'thick' repeats or contradicts an earlier option
 > volume describe "old logs"
 | describing old logs
 >

@@ -15,7 +15,7 @@
 enum { VOLUME_CREATE, VOLUME_DESCRIBE, DISK_LOCATE, QUIT };
 
 static const acg_Definition definitions[] = {
-  {.id = VOLUME_CREATE, .usage = TEXT("volume create <name> <size:size>")},
+  {.id = VOLUME_CREATE, .usage = TEXT("volume create <name> <size:size> {[thin | thick] [replicas <count:1..8>]}")},
   {.id = VOLUME_DESCRIBE, .usage = TEXT("volume describe <name>")},
   {.id = DISK_LOCATE, .usage = TEXT("disk <bay:0..23>... locate [on | off]")},
   {.id = QUIT, .usage = TEXT("quit")},
@@ -24,7 +24,10 @@ static const acg_Definition definitions[] = {
 static void create_volume(const acg_Command *command) {
   acg_Str name = acg_Command_text(command, STR("name")).value;
   int64_t size = acg_Command_number(command, STR("size")).value;
-  printf("creating %.*s: %" PRId64 " bytes\n", PRINTED(name), size);
+  acg_IntOrNone count = acg_Command_number(command, STR("count"));
+  const char *kind = acg_Command_has_keyword(command, STR("thin")) ? "thin" : "thick";
+  printf("creating %.*s: %" PRId64 " bytes, %s, replicas: %" PRId64 "\n", PRINTED(name), size, kind,
+         count.is_some ? count.value : 1);
 }
 
 // A value that's repeated has an argument for each time.
