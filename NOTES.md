@@ -23,3 +23,5 @@
   mistake and never a value, and an abbreviation means the same whatever the order of the options.
 - The search for lines with two readings supposes that any option may be repeated, and that any two
   value types overlap. So `{[verbose...]}` is refused, and has to be written `{[verbose]...}`.
+- A destructive command's keywords still make an abbreviation ambiguous, even where an earlier
+  abbreviation has ruled that command out.

@@ -18,6 +18,10 @@ export fn Grammar.compile(definitions: [Definition]) -> Grammar fails GrammarErr
 // Parses a whole line, which may be any bytes.
 export fn Grammar.parse(self, line: [u8]) -> Command fails Mistake {
   var cursor = Walk.new(@graph)
-  for word in words.split(line) { cursor.advance(word) }
+  for word in words.split(line) {
+    cursor.advance(word)
+    cursor.check_spelling()
+  }
+
   cursor.finish()
 }

@@ -6,7 +6,7 @@ import ./values { Value }
 pub data Argument { name: Text, value: Value }
 
 // A parsed line. It has an argument for each word, in the order that they were typed.
-pub data Command { id: Int, arguments: List<Argument> }
+pub data Command { id: Int, is_destructive: Bool, arguments: List<Argument> }
 
 // Returns true if the keyword was typed, in full or not.
 export fn Command.has_keyword(self, keyword: Str) -> Bool {

@@ -5,7 +5,11 @@ import ./values { ValueType }
 
 // One command, as the daemon declares it. `id` is the daemon's own, and is handed back when a line
 // is parsed. Several definitions may share one.
-pub data Definition { id: Int, usage: Text }
+pub data Definition {
+  id: Int,
+  usage: Text,
+  is_destructive: Bool = false,  // If so, each of its keywords has to be typed in full.
+}
 
 // A place for a value. `placeholder` is how the usage line wrote it, such as `<count:1..8>`.
 pub data Slot { name: Text, value_type: ValueType, placeholder: Text }

@@ -6,6 +6,7 @@ pub type Problem =
   | unknown_word     // It's none of the keywords or values that can come there.
   | ambiguous        // It's short for several keywords, which are in `expected`.
   | repeated_option  // That option was already given, perhaps as another of its choices.
+  | not_spelled_out  // It's an abbreviation, and the command is destructive.
   | extra_word       // The command was already over.
   | incomplete       // The line ended too soon, or was blank.
   | bad_quotes       // A quote isn't closed, or doesn't surround a whole word.
@@ -49,6 +50,11 @@ pub fn ambiguous(index: Size, word: Word, keywords: [Str]) -> Mistake {
 pub fn repeated_option(index: Size, word: Word, expected: [Text]) -> Mistake {
   message = "'{word.text}' repeats or contradicts an earlier option"
   new(:repeated_option, index, word, expected, message)
+}
+
+pub fn not_spelled_out(index: Size, word: Word, keyword: Str) -> Mistake {
+  message = "this command is destructive, so '{word.text}' has to be spelled out as '{keyword}'"
+  new(:not_spelled_out, index, word, [keyword], message)
 }
 
 pub fn incomplete(index: Size, at: Size, expected: [Text]) -> Mistake {

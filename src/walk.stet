@@ -1,7 +1,7 @@
 // Follows a line through the graph, a word at a time, along every path that it could be on.
 
 import ./command { Argument, Command }
-import ./graph { Edge, Graph, Label, Node, Pick }
+import ./graph { Definition, Edge, Graph, Label, Pick }
 import ./mistakes { Mistake }
 import ./reading
 import ./values { Value }
@@ -16,10 +16,13 @@ type Step { node: Size, previous: Size, value: Value, given: List<Pick> }
 // mistaken for a value, and an abbreviation means the same whatever the order of the options.
 type Move { edge: Edge, previous: Size, is_repeat: Bool = false }
 
+type Abbreviation { index: Size, word: Word, keyword: Text }
+
 pub type Walk {
   graph: read Graph,
   steps: List<List<Step>> = [],  // For each word so far.
   moves: List<Move>,
+  first_abbreviation: Abbreviation? = none,
   end: Size = 0,  // Where the last word ended.
 }
 
@@ -33,7 +36,8 @@ pub fn Walk.advance(edit self, word: Word) fails Mistake {
 
   keywords = @keywords()
   value_steps = @value_steps(word)
-  steps = match reading.read(word, keywords, not value_steps.is_empty()) {
+  meaning = reading.read(word, keywords, not value_steps.is_empty())
+  steps = match meaning {
     :exact => @keyword_steps(word.text)
     :value => value_steps
     :short_for(keyword) => @keyword_steps(keyword)
@@ -43,22 +47,39 @@ pub fn Walk.advance(edit self, word: Word) fails Mistake {
 
   if steps.is_empty() { fail mistakes.repeated_option(index, word, @expected()) }
 
+  if meaning is :short_for(keyword) and @first_abbreviation is none {
+    @first_abbreviation = Abbreviation { index, word, keyword }
+  }
+
   @moves = @moves_after(steps)
   @steps.push(steps)
   @end = word.end
 }
 
+// Fails once an abbreviation has left only destructive commands. Until then, those still take part
+// in reading each word, so that `delete` can't turn into an abbreviation of `deleted`.
+pub fn Walk.check_spelling(self) fails Mistake {
+  abbreviation = @first_abbreviation else return
+  steps = @steps.last() else return
+  if steps.all(step => @definition(step.node).is_destructive) { fail abbreviation.mistake() }
+}
+
+fn Abbreviation.mistake(self) -> Mistake { mistakes.not_spelled_out(@index, @word, @keyword) }
+
 // Returns the command that the words so far make.
 pub fn Walk.finish(self) -> Command fails Mistake {
   (last, node) = @ending() else fail mistakes.incomplete(@steps.size, @end, @expected())
-  Command { id: @graph.definitions[node.definition].id, arguments: @arguments(last) }
+  Definition { id, is_destructive, .. } = @definition(node)
+  if is_destructive and @first_abbreviation is some(abbreviation) { fail abbreviation.mistake() }
+
+  Command { id, is_destructive, arguments: @arguments(last) }
 }
 
 // Returns the last word's step that can end a command, as an index, and its node.
-fn Walk.ending(self) -> (Size, read Node)? {
+fn Walk.ending(self) -> (Size, Size)? {
   steps = try @steps.last()
   last = try steps.find_where(step => @graph.nodes[step.node].can_end)
-  (last, @graph.nodes[steps[last].node])
+  (last, steps[last].node)
 }
 
 // Follows the steps back from one of the last word's.
@@ -124,10 +145,20 @@ fn Walk.moves_after(self, steps: [Step]) -> List<Move> {
 
 // Returns the keywords that can come next, and then the placeholders, each in order and once.
 fn Walk.expected(self) -> List<Text> {
-  var texts = @moves.filter(move => not move.is_repeat).map(move => Text(@label(move).usage()))
+  var texts = @moves.filter(move => @can_offer(move)).map(move => Text(@label(move).usage()))
   texts.sort_by(text => (text.starts_with("<"), text[..]))
   texts.dedup()
   texts
+}
+
+// Returns true if some valid command goes on by this move.
+fn Walk.can_offer(self, move: Move) -> Bool {
+  not move.is_repeat
+    and (@first_abbreviation is none or not @definition(move.edge.to).is_destructive)
+}
+
+fn Walk.definition(self, node: Size) -> read Definition {
+  @graph.definitions[@graph.nodes[node].definition]
 }
 
 fn Walk.label(self, move: Move) -> read Label { @graph.nodes[move.edge.to].label }

@@ -22,7 +22,15 @@
 > volume create café
 |                    ^
 | expected <size:size>
-> v d logs
+> v des logs
 | describing logs
+> v d logs
+|   ^
+| 'd' could be delete or describe
+> vol delete logs
+| ^^^
+| this command is destructive, so 'vol' has to be spelled out as 'volume'
+> volume delete logs --force
+| deleting logs, by force
 > quit
 > disk 1 locate

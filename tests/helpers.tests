@@ -1,10 +1,17 @@
 import /acg { Grammar }
 import /src/graph { Definition }
 
-// Each definition's id is its index.
+// Each definition's id is its index, and a `!` in front marks it as destructive.
 pub fn grammar(usages: [Str]) -> Grammar {
   var definitions = List<Definition>()
-  for id, usage in usages { definitions.push(Definition { id, usage }) }
+  for id, usage in usages {
+    definitions.push(Definition {
+      id,
+      usage: usage.trim_prefix("!"),
+      is_destructive: usage.starts_with("!"),
+    })
+  }
+
   Grammar.compile(definitions)
 }
 

@@ -12,11 +12,12 @@
 #define STR(literal) ((acg_Str){literal, sizeof literal - 1})
 #define PRINTED(text) (int)(text).size, (text).data
 
-enum { VOLUME_CREATE, VOLUME_DESCRIBE, DISK_LOCATE, QUIT };
+enum { VOLUME_CREATE, VOLUME_DESCRIBE, VOLUME_DELETE, DISK_LOCATE, QUIT };
 
 static const acg_Definition definitions[] = {
   {.id = VOLUME_CREATE, .usage = TEXT("volume create <name> <size:size> {[thin | thick] [replicas <count:1..8>]}")},
   {.id = VOLUME_DESCRIBE, .usage = TEXT("volume describe <name>")},
+  {.id = VOLUME_DELETE, .usage = TEXT("volume delete <name> [--force]"), .is_destructive = true},
   {.id = DISK_LOCATE, .usage = TEXT("disk <bay:0..23>... locate [on | off]")},
   {.id = QUIT, .usage = TEXT("quit")},
 };
@@ -48,6 +49,12 @@ static bool carry_out(const acg_Command *command) {
   case VOLUME_DESCRIBE: {
     acg_Str name = acg_Command_text(command, STR("name")).value;
     printf("describing %.*s\n", PRINTED(name));
+    break;
+  }
+  case VOLUME_DELETE: {
+    acg_Str name = acg_Command_text(command, STR("name")).value;
+    bool is_forced = acg_Command_has_keyword(command, STR("--force"));
+    printf("deleting %.*s%s\n", PRINTED(name), is_forced ? ", by force" : "");
     break;
   }
   case DISK_LOCATE:

@@ -1,0 +1,50 @@
+import /src/mistakes { Mistake }
+import ./helpers { grammar, outcome }
+
+const usages: List<Str> = [
+  `!volume delete <name> {[--force] [--quiet]}`,
+  "volume deleted",
+  "volume describe <name>",
+  "!pool trim <name>",
+  "pool trim <name> dry-run",
+]
+
+fn parsed(line: [u8]) -> Text { outcome(grammar(usages), line) }
+
+test parsed {
+  "volume delete a --force"     => "0: volume delete name=a --force"
+  "vol delete a"                => "not_spelled_out at 0"
+  "volume delete a --quiet --f" => "not_spelled_out at 4"
+
+  // The first abbreviation went wrong before anything that follows it.
+  "vol delete a --f"            => "not_spelled_out at 0"
+  "vol delete a b"              => "not_spelled_out at 0"
+  "vol delete"                  => "not_spelled_out at 0"
+
+  // Harmless commands can still be abbreviated, but gain nothing from the others' being ruled out.
+  "vol des a"                   => "2: volume describe name=a"
+  "vol delet"                   => "ambiguous at 1"
+
+  // Only the line's end may show which command it is.
+  "p t a d"                     => "4: pool trim name=a dry-run"
+  "pool t a"                    => "not_spelled_out at 1"
+  "pool trim a"                 => "3: pool trim name=a"
+}
+
+test "a command says whether it's destructive" {
+  expect grammar(usages).parse("pool trim a").is_destructive
+  expect not grammar(usages).parse("pool trim a dry-run").is_destructive
+}
+
+test "the mistake points back to the abbreviation, and gives its keyword" {
+  expect grammar(usages).parse("pool tr a") fails Mistake {
+    start: 5,
+    end: 7,
+    expected: ["trim"],
+    ..,
+  }
+}
+
+test "a destructive command isn't expected after an abbreviation" {
+  expect grammar(usages).parse("vol") fails Mistake { expected: ["deleted", "describe"], .. }
+}
