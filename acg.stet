@@ -4,8 +4,8 @@ import ./src/command { Command }
 import ./src/graph { Definition, Graph }
 import ./src/mistakes { Mistake }
 import ./src/usage { GrammarError }
-import ./src/walk { Walk }
-import ./src/words
+import ./src/walk { Completions, Walk }
+import ./src/words { Word }
 
 // A compiled set of commands. Nothing changes it, so several threads can use one at once.
 pub type Grammar { graph: Graph }
@@ -17,11 +17,24 @@ export fn Grammar.compile(definitions: [Definition]) -> Grammar fails GrammarErr
 
 // Parses a whole line, which may be any bytes.
 export fn Grammar.parse(self, line: [u8]) -> Command fails Mistake {
+  @follow(words.split(line)).finish()
+}
+
+// Says what can come at the end of a partial line. Pass the line up to the cursor. It fails if a
+// word before the last has already gone wrong.
+export fn Grammar.complete(self, line: [u8]) -> Completions fails Mistake {
+  (finished, partial) = words.split_partial(line)
+  @follow(finished).complete(partial)
+}
+
+fn Grammar.follow(self, typed: [Word]) -> Walk {
+  from self
+
   var cursor = Walk.new(@graph)
-  for word in words.split(line) {
+  for word in typed {
     cursor.advance(word)
     cursor.check_spelling()
   }
 
-  cursor.finish()
+  cursor
 }

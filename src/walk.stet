@@ -7,6 +7,11 @@ import ./reading
 import ./values { Value }
 import ./words { Word }
 
+// What can be typed in place of the line's last word, which begins at the byte offset `start`. Each
+// list is sorted. `placeholders` are hints such as `<size:size>`, to be shown and not inserted. One
+// is listed if the word hasn't been begun, or is already such a value.
+pub data Completions { start: Size, keywords: List<Text>, placeholders: List<Text> }
+
 // One way to have read a word. `previous` is an index in the steps of the word before.
 // `given` has the options that this path can't take again.
 type Step { node: Size, previous: Size, value: Value, given: List<Pick> }
@@ -73,6 +78,20 @@ pub fn Walk.finish(self) -> Command fails Mistake {
   if is_destructive and @first_abbreviation is some(abbreviation) { fail abbreviation.mistake() }
 
   Command { id, is_destructive, arguments: @arguments(last) }
+}
+
+pub fn Walk.complete(self, partial: Word) -> Completions fails Mistake {
+  if partial.flaw is some(flaw) { fail mistakes.flawed(@steps.size, partial, flaw) }
+
+  keywords = @offered(label => {
+    label is :keyword(keyword) and not partial.is_quoted and keyword.starts_with(partial.text)
+  })
+
+  placeholders = @offered(label => {
+    label is :value(slot) and (partial.text.is_empty() or slot.value_type.read(partial) is not none)
+  })
+
+  Completions { start: partial.start, keywords, placeholders }
 }
 
 // Returns the last word's step that can end a command, as an index, and its node.
@@ -143,10 +162,19 @@ fn Walk.moves_after(self, steps: [Step]) -> List<Move> {
   moves
 }
 
-// Returns the keywords that can come next, and then the placeholders, each in order and once.
+// Returns all the keywords that can come next, and then the placeholders.
 fn Walk.expected(self) -> List<Text> {
-  var texts = @moves.filter(move => @can_offer(move)).map(move => Text(@label(move).usage()))
-  texts.sort_by(text => (text.starts_with("<"), text[..]))
+  @offered(label => label is :keyword(_)) + @offered(label => label is :value(_))
+}
+
+// Returns the wanted labels that can come next, in order and once each.
+fn Walk.offered(self, is_wanted: fn(Label) -> Bool) -> List<Text> {
+  var texts = List<Text>()
+  for move in @moves {
+    if @can_offer(move) and is_wanted(@label(move)) { texts.push(@label(move).usage()) }
+  }
+
+  texts.sort()
   texts.dedup()
   texts
 }

@@ -23,6 +23,18 @@ pub fn split(line: [u8]) -> List<Word> {
   words
 }
 
+// Splits a line that's still being typed into its finished words and its last one. That one is
+// empty if it hasn't been begun, and its quote may still be open.
+pub fn split_partial(line: [u8]) -> (List<Word>, Word) {
+  var words = split(line)
+  end = line.trim_end_chars(line_breaks).size
+  if words.last()?.end == end and words.pop() is some(last) {
+    return (words, Word { ..last, flaw: if last.flaw == :open_quote { none } else { last.flaw } })
+  }
+
+  (words, Word { text: "", is_quoted: false, start: end, end })
+}
+
 fn bare_word(line: [u8], start: Size) -> Word {
   end = next_blank(line, start)
   bytes = line[start..end]

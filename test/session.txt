@@ -32,5 +32,16 @@
 | this command is destructive, so 'vol' has to be spelled out as 'volume'
 > volume delete logs --force
 | deleting logs, by force
+> volume de?
+| next: delete describe
+> vol de?
+| next: describe
+> vol cr logs 1M thick ?
+| next: replicas
+> disk 3 ?
+| next: locate <bay:0..23>
+> disk x ?
+|      ^
+| expected <bay:0..23>, not 'x'
 > quit
 > disk 1 locate

@@ -1,5 +1,5 @@
 // The admin console of a pretend storage daemon. It reads lines from standard input, and prints what
-// each would do.
+// each would do. A line that ends in ? gets its completions instead.
 #define _POSIX_C_SOURCE 200809L
 #include <inttypes.h>
 #include <stdio.h>
@@ -76,6 +76,21 @@ static void show_mistake(acg_Bytes line, const acg_Mistake *mistake) {
   printf("\n%.*s\n", PRINTED(mistake->message));
 }
 
+static void complete(const acg_Grammar *grammar, acg_Bytes line) {
+  acg_CompletionsOrMistake found = acg_Grammar_complete(grammar, line);
+  if (found.kind == acg_CompletionsOrMistake_failed) {
+    show_mistake(line, &found.failed);
+    acg_drop_Mistake(&found.failed);
+    return;
+  }
+
+  printf("next:");
+  for (size_t i = 0; i < found.ok.keywords.size; i++) printf(" %.*s", PRINTED(found.ok.keywords.data[i]));
+  for (size_t i = 0; i < found.ok.placeholders.size; i++) printf(" %.*s", PRINTED(found.ok.placeholders.data[i]));
+  printf("\n");
+  acg_drop_Completions(&found.ok);
+}
+
 static bool run(const acg_Grammar *grammar, acg_Bytes line) {
   acg_CommandOrMistake parsed = acg_Grammar_parse(grammar, line);
   if (parsed.kind == acg_CommandOrMistake_failed) {
@@ -105,7 +120,11 @@ int main(void) {
   ssize_t size;
   while ((size = getline(&buffer, &capacity, stdin)) > 0) {
     acg_Bytes line = {(const uint8_t *)buffer, (size_t)size - (buffer[size - 1] == '\n')};
-    if (!run(&compiled.ok, line)) break;
+    if (line.size > 0 && line.data[line.size - 1] == '?') {
+      complete(&compiled.ok, (acg_Bytes){line.data, line.size - 1});
+    } else if (!run(&compiled.ok, line)) {
+      break;
+    }
     fflush(stdout);
   }
 

@@ -1,0 +1,50 @@
+import ./helpers { grammar }
+
+const usages: List<Str> = [
+  `volume create <name> {[thin | thick] [copies <n:1..8>]}`,
+  "volume show (all | <name>)",
+  "volume describe <name>",
+  "!volume delete <name> [--force]",
+  "!pool trim <name> now",
+  "pool trim <name> dry-run",
+]
+
+// Returns where the completions begin, and what they are.
+fn completed(line: [u8]) -> Text {
+  all = grammar(usages)
+  found = all.complete(line) catch e { return "{e.problem.name} at {e.word}" }
+  "{found.start}: {(found.keywords + found.placeholders).join(" ")}"
+}
+
+test completed {
+  ""                          => "0: pool volume"
+  "  v"                       => "2: volume"
+  "volume"                    => "0: volume"
+  "volume "                   => "7: create delete describe show"
+  "volume \n"                 => "7: create delete describe show"
+  "volume de"                 => "7: delete describe"
+  "volume x"                  => "7: "
+  "volume show all "          => "16: "
+
+  // A placeholder is offered while the word could be its value.
+  "volume show "              => "12: all <name>"
+  "volume show a"             => "12: all <name>"
+  `volume show "a b`          => "12: <name>"
+  `volume show "a`            => "12: <name>"
+  "volume create a copies "   => "23: <n:1..8>"
+  "volume create a copies 9"  => "23: "
+
+  // An option that was given isn't offered again, and nor are its other choices.
+  "volume create a copies 2 " => "25: thick thin"
+  "volume create a thin "     => "21: copies"
+
+  // A destructive command is only offered if the finished words are in full.
+  "volume delete a --f"       => "16: --force"
+  "vol de"                    => "4: describe"
+  "pool trim a "              => "12: dry-run now"
+  "p trim a "                 => "9: dry-run"
+  "vol delete "               => "not_spelled_out at 0"
+
+  "volume x y"                => "unknown_word at 1"
+  `volume show a"`            => "bad_quotes at 2"
+}
