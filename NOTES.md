@@ -25,3 +25,5 @@
   value types overlap. So `{[verbose...]}` is refused, and has to be written `{[verbose]...}`.
 - A destructive command's keywords still make an abbreviation ambiguous, even where an earlier
   abbreviation has ruled that command out.
+- A keyword is suggested if the word is within (its length + 1) / 3 edits of it, ignoring case. A tie
+  goes to the first in order. Unlike a completion, it may be a destructive keyword after an abbreviation.

@@ -27,6 +27,14 @@ export fn Grammar.complete(self, line: [u8]) -> Completions fails Mistake {
   @follow(finished).complete(partial)
 }
 
+// Returns the definitions of the commands that can begin with these words, or all of them for a
+// blank line. Reading about a destructive command does no harm, so it may be abbreviated here.
+export fn Grammar.help(self, line: [u8]) -> List<Definition> fails Mistake {
+  var cursor = Walk.new(@graph)
+  for word in words.split(line) { cursor.advance(word) }
+  cursor.definitions()
+}
+
 fn Grammar.follow(self, typed: [Word]) -> Walk {
   from self
 

@@ -8,6 +8,7 @@ import ./values { ValueType }
 pub data Definition {
   id: Int,
   usage: Text,
+  summary: Text = "",            // What it does, for help.
   is_destructive: Bool = false,  // If so, each of its keywords has to be typed in full.
 }
 

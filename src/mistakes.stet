@@ -21,6 +21,7 @@ pub data Mistake {
   start: Size,
   end: Size,
   expected: List<Text>,
+  suggestion: Text? = none,  // The keyword that the word was probably meant to be.
   message: Text,
 }
 
@@ -32,7 +33,12 @@ pub fn flawed(index: Size, word: Word, flaw: Flaw) -> Mistake {
   }
 }
 
-pub fn unexpected(index: Size, word: Word, expected: [Text]) -> Mistake {
+pub fn unexpected(index: Size, word: Word, expected: [Text], suggestion: Str?) -> Mistake {
+  if suggestion is some(keyword) {
+    message = "unknown word '{word.text}': did you mean '{keyword}'?"
+    return Mistake { ..new(:unknown_word, index, word, expected, message), suggestion: keyword }
+  }
+
   if expected.is_empty() {
     return new(:extra_word, index, word, [], "unexpected '{word.text}' after the command's end")
   }
@@ -54,7 +60,7 @@ pub fn repeated_option(index: Size, word: Word, expected: [Text]) -> Mistake {
 
 pub fn not_spelled_out(index: Size, word: Word, keyword: Str) -> Mistake {
   message = "this command is destructive, so '{word.text}' has to be spelled out as '{keyword}'"
-  new(:not_spelled_out, index, word, [keyword], message)
+  Mistake { ..new(:not_spelled_out, index, word, [keyword], message), suggestion: keyword }
 }
 
 pub fn incomplete(index: Size, at: Size, expected: [Text]) -> Mistake {

@@ -4,6 +4,7 @@ import ./command { Argument, Command }
 import ./graph { Definition, Edge, Graph, Label, Pick }
 import ./mistakes { Mistake }
 import ./reading
+import ./spelling
 import ./values { Value }
 import ./words { Word }
 
@@ -39,7 +40,7 @@ pub fn Walk.advance(edit self, word: Word) fails Mistake {
   index = @steps.size
   if word.flaw is some(flaw) { fail mistakes.flawed(index, word, flaw) }
 
-  keywords = @keywords()
+  keywords = @keywords(@moves)
   value_steps = @value_steps(word)
   meaning = reading.read(word, keywords, not value_steps.is_empty())
   steps = match meaning {
@@ -47,7 +48,7 @@ pub fn Walk.advance(edit self, word: Word) fails Mistake {
     :value => value_steps
     :short_for(keyword) => @keyword_steps(keyword)
     :ambiguous => fail mistakes.ambiguous(index, word, keywords)
-    :unknown => fail mistakes.unexpected(index, word, @expected())
+    :unknown => fail mistakes.unexpected(index, word, @expected(), @suggestion(word))
   }
 
   if steps.is_empty() { fail mistakes.repeated_option(index, word, @expected()) }
@@ -94,6 +95,15 @@ pub fn Walk.complete(self, partial: Word) -> Completions fails Mistake {
   Completions { start: partial.start, keywords, placeholders }
 }
 
+// Returns the definitions that the words so far fit, in the order that they were declared.
+pub fn Walk.definitions(self) -> List<Definition> {
+  steps = @steps.last() else return @graph.definitions
+  var indexes = steps.map(step => @graph.nodes[step.node].definition)
+  indexes.sort()
+  indexes.dedup()
+  indexes.map(index => @graph.definitions[index])
+}
+
 // Returns the last word's step that can end a command, as an index, and its node.
 fn Walk.ending(self) -> (Size, Size)? {
   steps = try @steps.last()
@@ -113,10 +123,11 @@ fn Walk.arguments(self, last: Size) -> List<Argument> {
   arguments.reversed()
 }
 
-// Returns the keywords at this position.
-fn Walk.keywords(self) -> List<Str> {
+fn Walk.keywords(self, moves: [Move]) -> List<Str> {
+  from self
+
   var keywords = List<Str>()
-  for move in @moves {
+  for move in moves {
     if @label(move) is :keyword(keyword) { keywords.push(keyword) }
   }
 
@@ -160,6 +171,14 @@ fn Walk.moves_after(self, steps: [Step]) -> List<Move> {
   }
 
   moves
+}
+
+// Unlike a completion, this may be a destructive keyword after an abbreviation. Leaving those out
+// could steer `vol delte` toward some other command.
+fn Walk.suggestion(self, word: Word) -> Str? {
+  from self
+
+  spelling.closest(word.text, @keywords(@moves.filter(move => not move.is_repeat)))
 }
 
 // Returns all the keywords that can come next, and then the placeholders.

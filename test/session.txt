@@ -43,5 +43,13 @@
 > disk x ?
 |      ^
 | expected <bay:0..23>, not 'x'
+> volume craete logs 1G
+|        ^^^^^^
+| unknown word 'craete': did you mean 'create'?
+> help vol del
+| volume delete <name> [--force]
+|     Deletes a volume and its data. It has to be typed in full.
+> h dsik
+| unknown word 'dsik': did you mean 'disk'?
 > quit
 > disk 1 locate

@@ -36,6 +36,7 @@ test "a mistake points to its word, and says what could have come there" {
     start: 13,
     end: 15,
     expected: ["all", "<name>"],
+    suggestion: none,
     message: "expected all or <name>, not '-x'",
   }
 }

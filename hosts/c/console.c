@@ -1,6 +1,7 @@
 // The admin console of a pretend storage daemon. It reads lines from standard input, and prints what
 // each would do. A line that ends in ? gets its completions instead.
 #define _POSIX_C_SOURCE 200809L
+#include <ctype.h>
 #include <inttypes.h>
 #include <stdio.h>
 #include <stdlib.h>
@@ -12,14 +13,22 @@
 #define STR(literal) ((acg_Str){literal, sizeof literal - 1})
 #define PRINTED(text) (int)(text).size, (text).data
 
-enum { VOLUME_CREATE, VOLUME_DESCRIBE, VOLUME_DELETE, DISK_LOCATE, QUIT };
+enum { VOLUME_CREATE, VOLUME_DESCRIBE, VOLUME_DELETE, DISK_LOCATE, HELP, QUIT };
 
 static const acg_Definition definitions[] = {
-  {.id = VOLUME_CREATE, .usage = TEXT("volume create <name> <size:size> {[thin | thick] [replicas <count:1..8>]}")},
-  {.id = VOLUME_DESCRIBE, .usage = TEXT("volume describe <name>")},
-  {.id = VOLUME_DELETE, .usage = TEXT("volume delete <name> [--force]"), .is_destructive = true},
-  {.id = DISK_LOCATE, .usage = TEXT("disk <bay:0..23>... locate [on | off]")},
-  {.id = QUIT, .usage = TEXT("quit")},
+  {.id = VOLUME_CREATE,
+   .usage = TEXT("volume create <name> <size:size> {[thin | thick] [replicas <count:1..8>]}"),
+   .summary = TEXT("Makes a volume.")},
+  {.id = VOLUME_DESCRIBE, .usage = TEXT("volume describe <name>"), .summary = TEXT("Shows a volume's state.")},
+  {.id = VOLUME_DELETE,
+   .usage = TEXT("volume delete <name> [--force]"),
+   .summary = TEXT("Deletes a volume and its data."),
+   .is_destructive = true},
+  {.id = DISK_LOCATE,
+   .usage = TEXT("disk <bay:0..23>... locate [on | off]"),
+   .summary = TEXT("Turns the lights of disk bays on or off.")},
+  {.id = HELP, .usage = TEXT("help [<word>...]"), .summary = TEXT("Lists the commands that begin with these words.")},
+  {.id = QUIT, .usage = TEXT("quit"), .summary = TEXT("Closes the console.")},
 };
 
 static void create_volume(const acg_Command *command) {
@@ -40,8 +49,30 @@ static void locate_disks(const acg_Command *command) {
   }
 }
 
+// Prints the same usage lines that the parser was compiled from, so the two can't drift apart.
+static void help(const acg_Grammar *grammar, acg_Bytes line) {
+  // The topic is what follows the line's first word.
+  size_t at = 0;
+  while (at < line.size && isblank(line.data[at])) at++;
+  while (at < line.size && !isblank(line.data[at])) at++;
+
+  acg_DefinitionListOrMistake found = acg_Grammar_help(grammar, (acg_Bytes){line.data + at, line.size - at});
+  if (found.kind == acg_DefinitionListOrMistake_failed) {
+    printf("%.*s\n", PRINTED(found.failed.message));
+    acg_drop_Mistake(&found.failed);
+    return;
+  }
+
+  for (size_t i = 0; i < found.ok.size; i++) {
+    const acg_Definition *definition = &found.ok.data[i];
+    printf("%.*s\n    %.*s%s\n", PRINTED(definition->usage), PRINTED(definition->summary),
+           definition->is_destructive ? " It has to be typed in full." : "");
+  }
+  acg_drop_DefinitionList(&found.ok);
+}
+
 // Returns false if the console should close.
-static bool carry_out(const acg_Command *command) {
+static bool carry_out(const acg_Grammar *grammar, acg_Bytes line, const acg_Command *command) {
   switch (command->id) {
   case VOLUME_CREATE:
     create_volume(command);
@@ -59,6 +90,9 @@ static bool carry_out(const acg_Command *command) {
   }
   case DISK_LOCATE:
     locate_disks(command);
+    break;
+  case HELP:
+    help(grammar, line);
     break;
   case QUIT:
     return false;
@@ -100,7 +134,7 @@ static bool run(const acg_Grammar *grammar, acg_Bytes line) {
     return true;
   }
 
-  bool goes_on = carry_out(&parsed.ok);
+  bool goes_on = carry_out(grammar, line, &parsed.ok);
   acg_drop_Command(&parsed.ok);
   return goes_on;
 }

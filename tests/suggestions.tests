@@ -1,0 +1,28 @@
+import ./helpers { grammar }
+
+const usages: List<Str> = [
+  `volume create <name> {[--thin] [--quiet]}`,
+  "!volume delete <name>",
+  "pool list",
+]
+
+fn suggested(line: [u8]) -> Text {
+  all = grammar(usages)
+  _ = all.parse(line) catch e { return e.suggestion else "nothing" }
+  "accepted"
+}
+
+test suggested {
+  "voluem create a"               => "volume"
+  "Pool list"                     => "pool"
+  `"pool" list`                   => "pool"
+  "volume create a --thni"        => "--thin"
+  "frobnicate"                    => "nothing"
+
+  // Only a keyword that can come at that position is suggested.
+  "volume lsit"                   => "nothing"
+  "volume create a --thin --thni" => "nothing"
+
+  "vol delte a"                   => "delete"
+  "vol delete a"                  => "volume"
+}
