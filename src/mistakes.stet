@@ -34,16 +34,16 @@ pub fn flawed(index: Size, word: Word, flaw: Flaw) -> Mistake {
 }
 
 pub fn unexpected(index: Size, word: Word, expected: [Text], suggestion: Str?) -> Mistake {
-  if suggestion is some(keyword) {
-    message = "unknown word '{word.text}': did you mean '{keyword}'?"
-    return Mistake { ..new(:unknown_word, index, word, expected, message), suggestion: keyword }
+  message = if suggestion is some(keyword) {
+    "unknown word '{word.text}': did you mean '{keyword}'?"
+  } else if expected.is_empty() {
+    "unexpected '{word.text}' after the command's end"
+  } else {
+    "expected {either(expected)}, not '{word.text}'"
   }
 
-  if expected.is_empty() {
-    return new(:extra_word, index, word, [], "unexpected '{word.text}' after the command's end")
-  }
-
-  new(:unknown_word, index, word, expected, "expected {either(expected)}, not '{word.text}'")
+  problem: Problem = if expected.is_empty() { :extra_word } else { :unknown_word }
+  Mistake { ..new(problem, index, word, expected, message), suggestion }
 }
 
 pub fn ambiguous(index: Size, word: Word, keywords: [Str]) -> Mistake {

@@ -1,3 +1,4 @@
+import /src/mistakes { Mistake }
 import ./helpers { grammar }
 
 const usages: List<Str> = [
@@ -25,4 +26,10 @@ test suggested {
 
   "vol delte a"                   => "delete"
   "vol delete a"                  => "volume"
+}
+
+test "a suggestion doesn't change the kind of mistake" {
+  all = grammar(["pool trim", "!pool trim now"])
+  expect all.parse("p trim zzz") fails Mistake { problem: :extra_word, suggestion: none, .. }
+  expect all.parse("p trim nwo") fails Mistake { problem: :extra_word, suggestion: some("now"), .. }
 }
