@@ -28,15 +28,20 @@ fn random_option(edit rng: random.Rng, depth: Int) -> Option {
 }
 
 fn random_shape(edit rng: random.Rng, depth: Int) -> Shape {
-  match rng.below(if depth == 0 { 4 } else { 10 }) {
+  match rng.below(if depth == 0 { 4 } else { 11 }) {
     0 | 1 | 2 => random_keyword(edit rng)
     3 => :leaf(if rng.below(2) == 0 { :text } else { :digit })
     4 => :sequence(random_shapes(edit rng, 2, depth - 1))
     5 => :choice(random_shapes(edit rng, 2, depth - 1))
     6 => :optional(random_shape(edit rng, depth - 1))
     7 => :repeat(random_shape(edit rng, depth - 1))
-    else => :options(List.filled_by(2, _ => random_option(edit rng, depth - 1)))
+    8 => :repeat(:sequence([random_keyword(edit rng), random_options(edit rng, 0)]))
+    else => random_options(edit rng, depth - 1)
   }
+}
+
+fn random_options(edit rng: random.Rng, depth: Int) -> Shape {
+  :options(List.filled_by(2, _ => random_option(edit rng, depth)))
 }
 
 // Draws grammars until one compiles.
