@@ -14,3 +14,6 @@ build() {
 build console
 sed -n 's/^> \{0,1\}//p' test/session.txt | dist/console > dist/printed.txt
 sed -n 's/^| \{0,1\}//p' test/session.txt | diff - dist/printed.txt
+
+build test_api
+dist/test_api

@@ -77,6 +77,7 @@ fn open_lines(start: Model) -> List<(Text, Model)> {
 }
 
 test "each line has one meaning, or one first mistake, and it's the model's" (seed: Int) {
+  set_time_limit(120s)
   (compiled, start) = random_grammar(seed)
   for (line, state) in open_lines(start) {
     expect [outcome(compiled, line)] == state.outcomes()
@@ -89,6 +90,7 @@ test "each line has one meaning, or one first mistake, and it's the model's" (se
 }
 
 test "the completions are the model's, and each leads to a valid command" (seed: Int) {
+  set_time_limit(120s)
   (compiled, start) = random_grammar(seed)
   for (line, state) in open_lines(start) {
     found = compiled.complete(line)

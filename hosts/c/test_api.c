@@ -1,0 +1,179 @@
+// Tests what only a caller in C can show: ownership, raw bytes, threads and large inputs.
+#define _POSIX_C_SOURCE 200809L
+#include <pthread.h>
+#include <stdio.h>
+#include <stdlib.h>
+#include <string.h>
+#include <time.h>
+
+#include "acg.h"
+
+#define EXPECT(condition)                                       \
+  do {                                                          \
+    if (!(condition)) {                                         \
+      printf("FAILED at line %d: %s\n", __LINE__, #condition);  \
+      exit(1);                                                  \
+    }                                                           \
+  } while (0)
+
+#define EQUALS(text, literal) ((text).size == sizeof literal - 1 && !memcmp((text).data, literal, (text).size))
+#define BYTES(literal) ((acg_Bytes){(const uint8_t *)literal, sizeof literal - 1})
+
+static acg_Bytes bytes(const char *string) { return (acg_Bytes){(const uint8_t *)string, strlen(string)}; }
+
+static acg_GrammarOrGrammarError compile(const char *usage) {
+  acg_Definition definition = {.id = 42, .usage = {usage, strlen(usage), 0}};
+  return acg_Grammar_compile((acg_DefinitionSlice){&definition, 1});
+}
+
+static acg_Grammar grammar_of(const char *usage) {
+  acg_GrammarOrGrammarError compiled = compile(usage);
+  EXPECT(compiled.kind == acg_GrammarOrGrammarError_ok);
+  return compiled.ok;
+}
+
+static acg_Command accepted(const acg_Grammar *grammar, acg_Bytes line) {
+  acg_CommandOrMistake parsed = acg_Grammar_parse(grammar, line);
+  EXPECT(parsed.kind == acg_CommandOrMistake_ok);
+  return parsed.ok;
+}
+
+static void expect_refused(const acg_Grammar *grammar, acg_Bytes line, acg_Problem problem, int64_t word) {
+  acg_CommandOrMistake parsed = acg_Grammar_parse(grammar, line);
+  EXPECT(parsed.kind == acg_CommandOrMistake_failed);
+  EXPECT(parsed.failed.problem == problem && parsed.failed.word == word);
+  acg_drop_Mistake(&parsed.failed);
+}
+
+// Returns `start`, followed by `format` printed with each number below `count`, and then `end`.
+static char *numbered(const char *start, const char *format, int count, const char *end) {
+  char *text;
+  size_t size;
+  FILE *stream = open_memstream(&text, &size);
+  EXPECT(stream);
+  fputs(start, stream);
+  for (int i = 0; i < count; i++) fprintf(stream, format, i);
+  fputs(end, stream);
+  EXPECT(fclose(stream) == 0);
+  return text;
+}
+
+static void bad_usage_is_reported(void) {
+  char *deep = numbered("", "(", 100000, "");
+  acg_GrammarOrGrammarError compiled = compile(deep);
+  EXPECT(compiled.kind == acg_GrammarOrGrammarError_failed);
+  EXPECT(EQUALS(compiled.failed.message, "brackets can only be nested 64 deep"));
+  acg_drop_GrammarError(&compiled.failed);
+  free(deep);
+}
+
+static void results_outlive_their_inputs(void) {
+  char *usage = strdup("show <name>"), *line = strdup("sh logs");
+  acg_Grammar grammar = grammar_of(usage);
+  free(usage);
+  acg_Command command = accepted(&grammar, bytes(line));
+  free(line);
+  acg_drop_Grammar(&grammar);
+
+  EXPECT(command.id == 42 && command.arguments.size == 2);
+  EXPECT(EQUALS(command.arguments.data[0].name, "show"));
+  EXPECT(EQUALS(command.arguments.data[1].value.text, "logs"));
+  acg_drop_Command(&command);
+}
+
+static void any_bytes_are_safe(void) {
+  acg_Grammar grammar = grammar_of("show <name>");
+  expect_refused(&grammar, (acg_Bytes){NULL, 0}, acg_Problem_incomplete, 0);
+  expect_refused(&grammar, BYTES("show a\0b"), acg_Problem_bad_character, 1);
+  expect_refused(&grammar, BYTES("show \xff\xfe"), acg_Problem_bad_character, 1);
+  acg_drop_Grammar(&grammar);
+}
+
+static void *parse_often(void *grammar) {
+  for (int i = 0; i < 5000; i++) {
+    acg_Command command = accepted(grammar, BYTES("m thin c 3"));
+    EXPECT(acg_Command_number(&command, (acg_Str){"n", 1}).value == 3);
+    acg_drop_Command(&command);
+    expect_refused(grammar, BYTES("m thin thin"), acg_Problem_repeated_option, 2);
+  }
+  return NULL;
+}
+
+static void threads_share_a_grammar(void) {
+  acg_Grammar grammar = grammar_of("make {[thin] [copies <n:int>]}");
+  pthread_t threads[4];
+  for (int i = 0; i < 4; i++) EXPECT(pthread_create(&threads[i], NULL, parse_often, &grammar) == 0);
+  for (int i = 0; i < 4; i++) EXPECT(pthread_join(threads[i], NULL) == 0);
+  acg_drop_Grammar(&grammar);
+}
+
+static void two_thousand_commands(void) {
+  enum { COUNT = 2000 };
+  static char usages[COUNT][100];
+  static acg_Definition definitions[COUNT];
+  for (int i = 0; i < COUNT; i++) {
+    int size = sprintf(usages[i], "group%d <name> verb%d {[--force] [limit <n:size>]}", i % 4, i);
+    definitions[i] = (acg_Definition){.id = i, .usage = {usages[i], (size_t)size, 0}};
+  }
+
+  acg_GrammarOrGrammarError compiled = acg_Grammar_compile((acg_DefinitionSlice){definitions, COUNT});
+  EXPECT(compiled.kind == acg_GrammarOrGrammarError_ok);
+  for (int i = 0; i < COUNT; i++) {
+    char line[100];
+    sprintf(line, "group%d logs verb%d l 1G --f", i % 4, i);
+    acg_Command command = accepted(&compiled.ok, bytes(line));
+    EXPECT(command.id == i);
+    acg_drop_Command(&command);
+  }
+  acg_drop_Grammar(&compiled.ok);
+}
+
+static void five_hundred_options(void) {
+  char *usage = numbered("set {", "[option%d <n:int>]", 500, "}"), *line = numbered("set", " option%d 1", 500, "");
+  acg_Grammar grammar = grammar_of(usage);
+  acg_Command command = accepted(&grammar, bytes(line));
+  EXPECT(command.arguments.size == 1001);
+  acg_drop_Command(&command);
+  acg_drop_Grammar(&grammar);
+  free(usage);
+  free(line);
+}
+
+static void huge_lines(void) {
+  acg_Grammar grammar = grammar_of("copy <from>... <to>");
+  char *many_words = numbered("copy", " v%d", 200000, " last"), *long_word = numbered("", "x%d", 1000000, "");
+  acg_Command command = accepted(&grammar, bytes(many_words));
+  EXPECT(command.arguments.size == 200002);
+  EXPECT(EQUALS(acg_Command_text(&command, (acg_Str){"to", 2}).value, "last"));
+  acg_drop_Command(&command);
+  expect_refused(&grammar, bytes(long_word), acg_Problem_unknown_word, 0);
+
+  acg_CompletionsOrMistake found = acg_Grammar_complete(&grammar, bytes(many_words));
+  EXPECT(found.kind == acg_CompletionsOrMistake_ok && found.ok.placeholders.size == 2);
+  acg_drop_Completions(&found.ok);
+  acg_DefinitionListOrMistake help = acg_Grammar_help(&grammar, bytes(many_words));
+  EXPECT(help.kind == acg_DefinitionListOrMistake_ok && help.ok.size == 1);
+  acg_drop_DefinitionList(&help.ok);
+
+  acg_drop_Grammar(&grammar);
+  free(many_words);
+  free(long_word);
+}
+
+static void run(const char *name, void (*test)(void)) {
+  clock_t start = clock();
+  test();
+  printf("%s: passed in %ld ms\n", name, (long)((clock() - start) * 1000 / CLOCKS_PER_SEC));
+}
+
+#define RUN(test) run(#test, test)
+
+int main(void) {
+  RUN(bad_usage_is_reported);
+  RUN(results_outlive_their_inputs);
+  RUN(any_bytes_are_safe);
+  RUN(threads_share_a_grammar);
+  RUN(two_thousand_commands);
+  RUN(five_hundred_options);
+  RUN(huge_lines);
+}
