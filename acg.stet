@@ -17,12 +17,18 @@ export fn Grammar.compile(definitions: [Definition]) -> Grammar fails GrammarErr
 
 // Parses a whole line, which may be any bytes.
 export fn Grammar.parse(self, line: [u8]) -> Command fails Mistake {
+  claim never panics
+  claim terminates
+
   @follow(words.split(line)).finish()
 }
 
 // Says what can come at the end of a partial line. Pass the line up to the cursor. It fails if a
 // word before the last has already gone wrong.
 export fn Grammar.complete(self, line: [u8]) -> Completions fails Mistake {
+  claim never panics
+  claim terminates
+
   (finished, partial) = words.split_partial(line)
   @follow(finished).complete(partial)
 }
@@ -30,6 +36,9 @@ export fn Grammar.complete(self, line: [u8]) -> Completions fails Mistake {
 // Returns the definitions of the commands that can begin with these words, or all of them for a
 // blank line. Reading about a destructive command does no harm, so it may be abbreviated here.
 export fn Grammar.help(self, line: [u8]) -> List<Definition> fails Mistake {
+  claim never panics
+  claim terminates
+
   var cursor = Walk.new(@graph)
   for word in words.split(line) { cursor.advance(word) }
   cursor.definitions()

@@ -39,6 +39,10 @@ pub data Node {
 
 // `first` leads to the nodes that a line can begin with.
 pub data Graph { definitions: List<Definition>, nodes: List<Node>, first: List<Edge> }
+  where every edge in first { edge.to < nodes.size },
+    every node in nodes {
+      node.definition < definitions.size and every edge in node.edges { edge.to < nodes.size }
+    }
 
 pub fn Label.name(self) -> Str {
   match self {

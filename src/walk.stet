@@ -31,6 +31,15 @@ pub type Walk {
   first_abbreviation: Abbreviation? = none,
   end: Size = 0,  // Where the last word ended.
 }
+  claim every move in @moves {
+    move.edge.to < @graph.nodes.size
+      and (@steps.is_empty() or move.previous < @steps[@steps.size - 1].size)
+  }
+  claim every index, steps in @steps {
+    every step in steps {
+      step.node < @graph.nodes.size and (index == 0 or step.previous < @steps[index - 1].size)
+    }
+  }
 
 pub fn Walk.new(graph: Graph) -> Walk {
   Walk { graph, moves: graph.first.map(edge => Move { edge, previous: 0 }) }
@@ -134,13 +143,22 @@ fn Walk.keywords(self, moves: [Move]) -> List<Str> {
   keywords
 }
 
+spec fn Walk.can_follow(self, step: Step) -> Bool {
+  step.node < @graph.nodes.size
+    and (@steps.is_empty() or step.previous < @steps[@steps.size - 1].size)
+}
+
 fn Walk.keyword_steps(self, keyword: Str) -> List<Step> {
+  claim every step in result { @can_follow(step) }
+
   @moves
     .filter(move => not move.is_repeat and @label(move) is :keyword(text) and text == keyword)
     .map(move => @step(move, :keyword))
 }
 
 fn Walk.value_steps(self, word: Word) -> List<Step> {
+  claim every step in result { @can_follow(step) }
+
   @moves.filter_map(move => {
     :value(slot) = @label(move) else return none
     @step(move, try slot.value_type.read(word))
@@ -163,6 +181,11 @@ fn Step.is_repeated_by(self, edge: Edge) -> Bool {
 }
 
 fn Walk.moves_after(self, steps: [Step]) -> List<Move> {
+  proved require every step in steps { step.node < @graph.nodes.size }
+  claim every move in result {
+    move.edge.to < @graph.nodes.size and move.previous < steps.size
+  }
+
   var moves = List<Move>()
   for previous, step in steps {
     for edge in @graph.nodes[step.node].edges {
