@@ -20,6 +20,15 @@ export fn Grammar.parse(self, line: [u8]) -> Command fails Mistake {
   claim never panics
   claim terminates
 
+  // A destructive command is only returned if each of its keywords was typed in full.
+  spec typed = words.split(line)
+  claim if succeeds and result.is_destructive { result.is_spelled_out_in(typed) }
+  claim if succeeds {
+    any definition in @graph.definitions {
+      definition.id == result.id and definition.is_destructive == result.is_destructive
+    }
+  }
+
   @follow(words.split(line)).finish()
 }
 
@@ -46,9 +55,12 @@ export fn Grammar.help(self, line: [u8]) -> List<Definition> fails Mistake {
 
 fn Grammar.follow(self, typed: [Word]) -> Walk {
   from self
+  claim if succeeds { result.has_read(typed) and identical(result.graph, @graph) }
 
   var cursor = Walk.new(@graph)
-  for word in typed {
+  for at, word in typed {
+    invariant cursor.has_read(typed[..at]) and identical(cursor.graph, @graph)
+
     cursor.advance(word)
     cursor.check_spelling()
   }

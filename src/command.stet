@@ -1,12 +1,19 @@
 // What a line is parsed into.
 
 import ./values { Value }
+import ./words { Word }
 
 // One word of a command. `name` is the keyword in full, or the value's name in the usage line.
 pub data Argument { name: Text, value: Value }
 
 // A parsed line. It has an argument for each word, in the order that they were typed.
 pub data Command { id: Int, is_destructive: Bool, arguments: List<Argument> }
+
+pub spec fn Command.is_spelled_out_in(self, typed: [Word]) -> Bool {
+  @arguments.size == typed.size and every index, argument in @arguments {
+    if argument.value is :keyword { argument.name == typed[index].text }
+  }
+}
 
 // Returns true if the keyword was typed, in full or not.
 export fn Command.has_keyword(self, keyword: Str) -> Bool {

@@ -25,7 +25,7 @@ type Move { edge: Edge, previous: Size, is_repeat: Bool = false }
 type Abbreviation { index: Size, word: Word, keyword: Text }
 
 pub type Walk {
-  graph: read Graph,
+  pub readonly graph: read Graph,
   steps: List<List<Step>> = [],  // For each word so far.
   moves: List<Move>,
   first_abbreviation: Abbreviation? = none,
@@ -41,11 +41,33 @@ pub type Walk {
     }
   }
 
+// The walk has taken these words, and if it knows of no abbreviation, there was none.
+pub spec fn Walk.has_read(self, typed: [Word]) -> Bool {
+  @steps.size == typed.size
+    and if @first_abbreviation is none {
+      every index, steps in @steps {
+        every step in steps { @is_in_full(step, typed[index].text) }
+      }
+    }
+}
+
+spec fn Walk.is_in_full(self, step: Step, text: Str) -> Bool {
+  step.node < @graph.nodes.size
+    and if step.value is :keyword { @graph.nodes[step.node].label.name() == text }
+}
+
 pub fn Walk.new(graph: Graph) -> Walk {
   Walk { graph, moves: graph.first.map(edge => Move { edge, previous: 0 }) }
 }
 
 pub fn Walk.advance(edit self, word: Word) fails Mistake {
+  claim identical(@graph, old @graph)
+  claim if succeeds {
+    every typed: [Word] {
+      if (old self).has_read(typed) { @has_read(typed + [word]) }
+    }
+  }
+
   index = @steps.size
   if word.flaw is some(flaw) { fail mistakes.flawed(index, word, flaw) }
 
@@ -83,6 +105,18 @@ fn Abbreviation.mistake(self) -> Mistake { mistakes.not_spelled_out(@index, @wor
 
 // Returns the command that the words so far make.
 pub fn Walk.finish(self) -> Command fails Mistake {
+  claim if succeeds and result.is_destructive {
+    every typed: [Word] {
+      if @has_read(typed) { result.is_spelled_out_in(typed) }
+    }
+  }
+
+  claim if succeeds {
+    any definition in @graph.definitions {
+      definition.id == result.id and definition.is_destructive == result.is_destructive
+    }
+  }
+
   (last, node) = @ending() else fail mistakes.incomplete(@steps.size, @end, @expected())
   Definition { id, is_destructive, .. } = @definition(node)
   if is_destructive and @first_abbreviation is some(abbreviation) { fail abbreviation.mistake() }
@@ -122,14 +156,29 @@ fn Walk.ending(self) -> (Size, Size)? {
 
 // Follows the steps back from one of the last word's.
 fn Walk.arguments(self, last: Size) -> List<Argument> {
+  proved require not @steps.is_empty() and last < @steps[@steps.size - 1].size
+  claim result.size == @steps.size
+  claim every index, argument in result { @is_argument(index, argument) }
+
   var arguments = List<Argument>(), at = last
-  for steps in reverse @steps {
+  for index, steps in reverse @steps {
+    invariant arguments.size == @steps.size - index
+    invariant index == 0 or at < @steps[index - 1].size
+    invariant every back, argument in arguments { @is_argument(@steps.size - 1 - back, argument) }
+
     step = steps[at]
     arguments.push(Argument { name: @graph.nodes[step.node].label.name(), value: step.value })
     at = step.previous
   }
 
   arguments.reversed()
+}
+
+// The argument is one of the ways in which that word was read.
+spec fn Walk.is_argument(self, index: Int, argument: Argument) -> Bool {
+  0 <= index < @steps.size and any step in @steps[index] {
+    step.value == argument.value and @graph.nodes[step.node].label.name() == argument.name
+  }
 }
 
 fn Walk.keywords(self, moves: [Move]) -> List<Str> {
@@ -149,7 +198,7 @@ spec fn Walk.can_follow(self, step: Step) -> Bool {
 }
 
 fn Walk.keyword_steps(self, keyword: Str) -> List<Step> {
-  claim every step in result { @can_follow(step) }
+  claim every step in result { @can_follow(step) and @is_in_full(step, keyword) }
 
   @moves
     .filter(move => not move.is_repeat and @label(move) is :keyword(text) and text == keyword)
@@ -157,7 +206,7 @@ fn Walk.keyword_steps(self, keyword: Str) -> List<Step> {
 }
 
 fn Walk.value_steps(self, word: Word) -> List<Step> {
-  claim every step in result { @can_follow(step) }
+  claim every step in result { @can_follow(step) and step.value is not :keyword }
 
   @moves.filter_map(move => {
     :value(slot) = @label(move) else return none
