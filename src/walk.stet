@@ -56,6 +56,16 @@ spec fn Walk.is_in_full(self, step: Step, text: Str) -> Bool {
     and if step.value is :keyword { @graph.nodes[step.node].label.name() == text }
 }
 
+spec fn Walk.has_keyword(self, text: Str) -> Bool {
+  any move in @moves { @label(move) is :keyword(keyword) and keyword == text }
+}
+
+spec fn Walk.is_sole_fit(self, text: Str, full: Str) -> Bool {
+  full.starts_with(text) and every move in @moves {
+    if @label(move) is :keyword(keyword) and keyword.starts_with(text) { keyword == full }
+  }
+}
+
 pub fn Walk.new(graph: Graph) -> Walk {
   Walk { graph, moves: graph.first.map(edge => Move { edge, previous: 0 }) }
 }
@@ -65,6 +75,23 @@ pub fn Walk.advance(edit self, word: Word) fails Mistake {
   claim if succeeds {
     every typed: [Word] {
       if (old self).has_read(typed) { @has_read(typed + [word]) }
+    }
+  }
+
+  // An unquoted word that's a keyword here is read as that keyword, and never as anything else.
+  spec is_exact = not word.is_quoted and (old self).has_keyword(word.text)
+  claim if succeeds and is_exact {
+    every step in @steps[@steps.size - 1] {
+      step.value is :keyword and @is_in_full(step, word.text)
+    }
+  }
+
+  // Any other word is only read as a keyword if that's the one keyword here that it begins.
+  claim if succeeds and not is_exact {
+    every step in @steps[@steps.size - 1] {
+      if step.value is :keyword {
+        (old self).is_sole_fit(word.text, @graph.nodes[step.node].label.name())
+      }
     }
   }
 
@@ -183,6 +210,14 @@ spec fn Walk.is_argument(self, index: Int, argument: Argument) -> Bool {
 
 fn Walk.keywords(self, moves: [Move]) -> List<Str> {
   from self
+  proved require every move in moves { move.edge.to < @graph.nodes.size }
+  claim every move in moves {
+    if @label(move) is :keyword(keyword) { result.has(keyword) }
+  }
+
+  claim every text in result {
+    any move in moves { @label(move) is :keyword(keyword) and keyword == text }
+  }
 
   var keywords = List<Str>()
   for move in moves {
