@@ -37,11 +37,17 @@ pub data Node {
   can_end: Bool = false,
 }
 
-// `first` leads to the nodes that a line can begin with.
+// `first` leads to the nodes that a line can begin with. From any node, a command can be ended by
+// going forward without taking an option, so no completion is a dead end.
 pub data Graph { definitions: List<Definition>, nodes: List<Node>, first: List<Edge> }
   where every edge in first { edge.to < nodes.size },
     every node in nodes {
       node.definition < definitions.size and every edge in node.edges { edge.to < nodes.size }
+    },
+    every index, node in nodes {
+      node.can_end or any edge in node.edges {
+        edge.to > index and edge.pick is none and nodes[edge.to].definition == node.definition
+      }
     }
 
 pub fn Label.name(self) -> Str {

@@ -1,5 +1,7 @@
 // Follows a line through the graph, a word at a time, along every path that it could be on.
 
+part walk_proof
+
 import ./command { Argument, Command }
 import ./graph { Definition, Edge, Graph, Label, Pick }
 import ./mistakes { Mistake }
@@ -66,6 +68,26 @@ spec fn Walk.is_sole_fit(self, text: Str, full: Str) -> Bool {
   }
 }
 
+spec fn spells(word: Word, label: Label) -> Bool {
+  word.flaw is none and match label {
+    :keyword(keyword) => not word.is_quoted and word.text == keyword
+    :value(slot) => word.is_quoted and slot.value_type.read(word) is not none
+  }
+}
+
+// The last word was read as this node, and each of its edges that isn't an option can be taken.
+spec fn Walk.is_at(self, node: Size) -> Bool {
+  node < @graph.nodes.size
+    and (any step in @last_steps() { step.node == node })
+    and every edge in @graph.nodes[node].edges {
+      edge.pick is not none or can_take(@moves, edge.to)
+    }
+}
+
+spec fn can_take(moves: [Move], node: Size) -> Bool {
+  any move in moves { move.edge.to == node and not move.is_repeat }
+}
+
 pub fn Walk.new(graph: Graph) -> Walk {
   Walk { graph, moves: graph.first.map(edge => Move { edge, previous: 0 }) }
 }
@@ -92,6 +114,13 @@ pub fn Walk.advance(edit self, word: Word) fails Mistake {
       if step.value is :keyword {
         (old self).is_sole_fit(word.text, @graph.nodes[step.node].label.name())
       }
+    }
+  }
+
+  // No move is lost by typing its keyword in full, or its value in quotes.
+  claim every move in old @moves {
+    if not move.is_repeat and spells(word, @label(move)) {
+      succeeds and @first_abbreviation == old @first_abbreviation and @is_at(move.edge.to)
     }
   }
 
@@ -124,14 +153,14 @@ pub fn Walk.advance(edit self, word: Word) fails Mistake {
 // in reading each word, so that `delete` can't turn into an abbreviation of `deleted`.
 pub fn Walk.check_spelling(self) fails Mistake {
   abbreviation = @first_abbreviation else return
-  steps = @steps.last() else return
-  if steps.all(step => @definition(step.node).is_destructive) { fail abbreviation.mistake() }
+  if not @last_steps().any(step => @is_allowed(step.node)) { fail abbreviation.mistake() }
 }
 
 fn Abbreviation.mistake(self) -> Mistake { mistakes.not_spelled_out(@index, @word, @keyword) }
 
 // Returns the command that the words so far make.
 pub fn Walk.finish(self) -> Command fails Mistake {
+  claim succeeds == any step in @last_steps() { @can_end(step) and @is_allowed(step.node) }
   claim if succeeds and result.is_destructive {
     every typed: [Word] {
       if @has_read(typed) { result.is_spelled_out_in(typed) }
@@ -144,14 +173,24 @@ pub fn Walk.finish(self) -> Command fails Mistake {
     }
   }
 
-  (last, node) = @ending() else fail mistakes.incomplete(@steps.size, @end, @expected())
-  Definition { id, is_destructive, .. } = @definition(node)
-  if is_destructive and @first_abbreviation is some(abbreviation) { fail abbreviation.mistake() }
+  steps = @last_steps()
+  last = steps.find_where(step => @can_end(step) and @is_allowed(step.node)) else {
+    if @first_abbreviation is some(abbreviation) and steps.any(step => @can_end(step)) {
+      fail abbreviation.mistake()
+    }
 
+    fail mistakes.incomplete(@steps.size, @end, @expected())
+  }
+
+  Definition { id, is_destructive, .. } = @definition(steps[last].node)
   Command { id, is_destructive, arguments: @arguments(last) }
 }
 
 pub fn Walk.complete(self, partial: Word) -> Completions fails Mistake {
+  claim if succeeds {
+    every text in result.keywords + result.placeholders { @offers(text) }
+  }
+
   if partial.flaw is some(flaw) { fail mistakes.flawed(@steps.size, partial, flaw) }
 
   keywords = @offered(label => {
@@ -174,12 +213,11 @@ pub fn Walk.definitions(self) -> List<Definition> {
   indexes.map(index => @graph.definitions[index])
 }
 
-// Returns the last word's step that can end a command, as an index, and its node.
-fn Walk.ending(self) -> (Size, Size)? {
-  steps = try @steps.last()
-  last = try steps.find_where(step => @graph.nodes[step.node].can_end)
-  (last, steps[last].node)
+fn Walk.last_steps(self) -> [Step] {
+  if @steps.last() is some(steps) { steps } else { [] }
 }
+
+fn Walk.can_end(self, step: Step) -> Bool { @graph.nodes[step.node].can_end }
 
 // Follows the steps back from one of the last word's.
 fn Walk.arguments(self, last: Size) -> List<Argument> {
@@ -234,6 +272,11 @@ spec fn Walk.can_follow(self, step: Step) -> Bool {
 
 fn Walk.keyword_steps(self, keyword: Str) -> List<Step> {
   claim every step in result { @can_follow(step) and @is_in_full(step, keyword) }
+  claim every move in @moves {
+    if not move.is_repeat and @label(move) is :keyword(text) and text == keyword {
+      any step in result { step.node == move.edge.to }
+    }
+  }
 
   @moves
     .filter(move => not move.is_repeat and @label(move) is :keyword(text) and text == keyword)
@@ -242,6 +285,11 @@ fn Walk.keyword_steps(self, keyword: Str) -> List<Step> {
 
 fn Walk.value_steps(self, word: Word) -> List<Step> {
   claim every step in result { @can_follow(step) and step.value is not :keyword }
+  claim every move in @moves {
+    if @label(move) is :value(slot) and slot.value_type.read(word) is not none {
+      any step in result { step.node == move.edge.to }
+    }
+  }
 
   @moves.filter_map(move => {
     :value(slot) = @label(move) else return none
@@ -270,6 +318,12 @@ fn Walk.moves_after(self, steps: [Step]) -> List<Move> {
     move.edge.to < @graph.nodes.size and move.previous < steps.size
   }
 
+  claim every step in steps {
+    every edge in @graph.nodes[step.node].edges {
+      edge.pick is not none or can_take(result, edge.to)
+    }
+  }
+
   var moves = List<Move>()
   for previous, step in steps {
     for edge in @graph.nodes[step.node].edges {
@@ -293,8 +347,14 @@ fn Walk.expected(self) -> List<Text> {
   @offered(label => label is :keyword(_)) + @offered(label => label is :value(_))
 }
 
+spec fn Walk.offers(self, text: Str) -> Bool {
+  any move in @moves { @can_offer(move) and @label(move).usage() == text }
+}
+
 // Returns the wanted labels that can come next, in order and once each.
 fn Walk.offered(self, is_wanted: fn(Label) -> Bool) -> List<Text> {
+  claim every text in result { @offers(text) }
+
   var texts = List<Text>()
   for move in @moves {
     if @can_offer(move) and is_wanted(@label(move)) { texts.push(@label(move).usage()) }
@@ -306,9 +366,11 @@ fn Walk.offered(self, is_wanted: fn(Label) -> Bool) -> List<Text> {
 }
 
 // Returns true if some valid command goes on by this move.
-fn Walk.can_offer(self, move: Move) -> Bool {
-  not move.is_repeat
-    and (@first_abbreviation is none or not @definition(move.edge.to).is_destructive)
+fn Walk.can_offer(self, move: Move) -> Bool { not move.is_repeat and @is_allowed(move.edge.to) }
+
+// Returns false if an abbreviation has ruled out the node's command.
+fn Walk.is_allowed(self, node: Size) -> Bool {
+  @first_abbreviation is none or not @definition(node).is_destructive
 }
 
 fn Walk.definition(self, node: Size) -> read Definition {
