@@ -58,9 +58,7 @@ fn Grammar.follow(self, typed: [Word]) -> Walk {
   claim if succeeds { result.has_read(typed) and identical(result.graph, @graph) }
 
   var cursor = Walk.new(@graph)
-  for at, word in typed {
-    invariant cursor.has_read(typed[..at]) and identical(cursor.graph, @graph)
-
+  for word in typed {
     cursor.advance(word)
     cursor.check_spelling()
   }

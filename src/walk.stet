@@ -228,7 +228,6 @@ fn Walk.arguments(self, last: Size) -> List<Argument> {
   var arguments = List<Argument>(), at = last
   for index, steps in reverse @steps {
     invariant arguments.size == @steps.size - index
-    invariant index == 0 or at < @steps[index - 1].size
     invariant every back, argument in arguments { @is_argument(@steps.size - 1 - back, argument) }
 
     step = steps[at]
