@@ -43,55 +43,11 @@ pub type Walk {
     }
   }
 
-// The walk has taken these words, and if it knows of no abbreviation, there was none.
-pub spec fn Walk.has_read(self, typed: [Word]) -> Bool {
-  @steps.size == typed.size
-    and if @first_abbreviation is none {
-      every index, steps in @steps {
-        every step in steps { @is_in_full(step, typed[index].text) }
-      }
-    }
-}
-
-spec fn Walk.is_in_full(self, step: Step, text: Str) -> Bool {
-  step.node < @graph.nodes.size
-    and if step.value is :keyword { @graph.nodes[step.node].label.name() == text }
-}
-
-spec fn Walk.has_keyword(self, text: Str) -> Bool {
-  any move in @moves { @label(move) is :keyword(keyword) and keyword == text }
-}
-
-spec fn Walk.is_sole_fit(self, text: Str, full: Str) -> Bool {
-  full.starts_with(text) and every move in @moves {
-    if @label(move) is :keyword(keyword) and keyword.starts_with(text) { keyword == full }
-  }
-}
-
-spec fn spells(word: Word, label: Label) -> Bool {
-  word.flaw is none and match label {
-    :keyword(keyword) => not word.is_quoted and word.text == keyword
-    :value(slot) => word.is_quoted and slot.value_type.read(word) is not none
-  }
-}
-
-// The last word was read as this node, and each of its edges that isn't an option can be taken.
-spec fn Walk.is_at(self, node: Size) -> Bool {
-  node < @graph.nodes.size
-    and (any step in @last_steps() { step.node == node })
-    and every edge in @graph.nodes[node].edges {
-      edge.pick is not none or can_take(@moves, edge.to)
-    }
-}
-
-spec fn can_take(moves: [Move], node: Size) -> Bool {
-  any move in moves { move.edge.to == node and not move.is_repeat }
-}
-
 pub fn Walk.new(graph: Graph) -> Walk {
   Walk { graph, moves: graph.first.map(edge => Move { edge, previous: 0 }) }
 }
 
+// Reads one more word. It doesn't refuse an abbreviated destructive command: `check_spelling` does.
 pub fn Walk.advance(edit self, word: Word) fails Mistake {
   claim identical(@graph, old @graph)
   claim if succeeds {
@@ -186,6 +142,7 @@ pub fn Walk.finish(self) -> Command fails Mistake {
   Command { id, is_destructive, arguments: @arguments(last) }
 }
 
+// Returns what could take the place of a word that's still being typed.
 pub fn Walk.complete(self, partial: Word) -> Completions fails Mistake {
   claim if succeeds {
     every text in result.keywords + result.placeholders { @offers(text) }
@@ -238,13 +195,6 @@ fn Walk.arguments(self, last: Size) -> List<Argument> {
   arguments.reversed()
 }
 
-// The argument is one of the ways in which that word was read.
-spec fn Walk.is_argument(self, index: Int, argument: Argument) -> Bool {
-  0 <= index < @steps.size and any step in @steps[index] {
-    step.value == argument.value and @graph.nodes[step.node].label.name() == argument.name
-  }
-}
-
 fn Walk.keywords(self, moves: [Move]) -> List<Str> {
   from self
   proved require every move in moves { move.edge.to < @graph.nodes.size }
@@ -262,11 +212,6 @@ fn Walk.keywords(self, moves: [Move]) -> List<Str> {
   }
 
   keywords
-}
-
-spec fn Walk.can_follow(self, step: Step) -> Bool {
-  step.node < @graph.nodes.size
-    and (@steps.is_empty() or step.previous < @steps[@steps.size - 1].size)
 }
 
 fn Walk.keyword_steps(self, keyword: Str) -> List<Step> {
@@ -344,10 +289,6 @@ fn Walk.suggestion(self, word: Word) -> Str? {
 // Returns all the keywords that can come next, and then the placeholders.
 fn Walk.expected(self) -> List<Text> {
   @offered(label => label is :keyword(_)) + @offered(label => label is :value(_))
-}
-
-spec fn Walk.offers(self, text: Str) -> Bool {
-  any move in @moves { @can_offer(move) and @label(move).usage() == text }
 }
 
 // Returns the wanted labels that can come next, in order and once each.

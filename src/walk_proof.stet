@@ -1,9 +1,74 @@
-// Shows that every completion can lead to a valid command, by typing the rest of one. C never calls
-// this, and it's left out of the library's archive.
+// The terms that Walk's claims use, and the proof about completions. None of this is built.
 
 part of walk
 
-// Takes the completion at `index`, if there is one, and goes on until a command is accepted.
+// The walk has taken these words, and if it knows of no abbreviation, there was none.
+pub spec fn Walk.has_read(self, typed: [Word]) -> Bool {
+  @steps.size == typed.size
+    and if @first_abbreviation is none {
+      every index, steps in @steps {
+        every step in steps { @is_in_full(step, typed[index].text) }
+      }
+    }
+}
+
+spec fn Walk.is_in_full(self, step: Step, text: Str) -> Bool {
+  step.node < @graph.nodes.size
+    and if step.value is :keyword { @graph.nodes[step.node].label.name() == text }
+}
+
+// The text is one of the keywords at this position.
+spec fn Walk.has_keyword(self, text: Str) -> Bool {
+  any move in @moves { @label(move) is :keyword(keyword) and keyword == text }
+}
+
+// The text begins `full`, and no other keyword at this position.
+spec fn Walk.is_sole_fit(self, text: Str, full: Str) -> Bool {
+  full.starts_with(text) and every move in @moves {
+    if @label(move) is :keyword(keyword) and keyword.starts_with(text) { keyword == full }
+  }
+}
+
+// The word is the label's keyword in full, or such a value in quotes.
+spec fn spells(word: Word, label: Label) -> Bool {
+  word.flaw is none and match label {
+    :keyword(keyword) => not word.is_quoted and word.text == keyword
+    :value(slot) => word.is_quoted and slot.value_type.read(word) is not none
+  }
+}
+
+// The last word was read as this node, and each of its edges that isn't an option can be taken.
+spec fn Walk.is_at(self, node: Size) -> Bool {
+  node < @graph.nodes.size
+    and (any step in @last_steps() { step.node == node })
+    and every edge in @graph.nodes[node].edges {
+      edge.pick is not none or can_take(@moves, edge.to)
+    }
+}
+
+spec fn can_take(moves: [Move], node: Size) -> Bool {
+  any move in moves { move.edge.to == node and not move.is_repeat }
+}
+
+// The argument is one of the ways in which that word was read.
+spec fn Walk.is_argument(self, index: Int, argument: Argument) -> Bool {
+  0 <= index < @steps.size and any step in @steps[index] {
+    step.value == argument.value and @graph.nodes[step.node].label.name() == argument.name
+  }
+}
+
+// The step's indexes are valid for the next word.
+spec fn Walk.can_follow(self, step: Step) -> Bool {
+  step.node < @graph.nodes.size
+    and (@steps.is_empty() or step.previous < @steps[@steps.size - 1].size)
+}
+
+spec fn Walk.offers(self, text: Str) -> Bool {
+  any move in @moves { @can_offer(move) and @label(move).usage() == text }
+}
+
+// Shows that every completion can lead to a valid command. It takes the one at `index`, if there is
+// one, and types on until a command is accepted.
 pub fn Walk.completion_leads_to_command(take self, partial: Word, index: Int) -> Bool {
   claim result
   claim never panics
