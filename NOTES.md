@@ -9,7 +9,7 @@
 - **What if two usage lines fit the same typed line?** The grammar is refused when it's compiled.
 
 ## Rules that must always hold
-1. A keyword that I type in full is read as that keyword, whatever else it could be.
+1. A keyword that I type in full, without quotes, is read as that keyword, whatever else it could be.
 2. My abbreviation is accepted only if it fits just one keyword at that position.
 3. A destructive command is never returned unless I spelled out all of its keywords.
 4. Every completion that I'm offered can lead to a valid command.

@@ -1,3 +1,122 @@
 # Admin Console Grammar
-A library for C that compiles a daemon's usage lines into one structure, which parses abbreviated
-commands, offers completions and points to the first word that went wrong.
+A library for C that compiles a daemon's usage lines into one structure. That structure parses
+abbreviated commands, offers completions, gives help and points to the first word that went wrong. The
+terminal and the carrying out of commands stay with the caller.
+
+## Try it
+    stet release acg.stet --lib c -o out
+    cc -O2 -iquote out hosts/c/console.c out/acg_rt.c out/libacg.a -pthread -o out/console
+    out/console
+
+[console.c](hosts/c/console.c) is a pretend storage daemon to start from. It shows no prompt, so `>`
+only marks what's typed here.
+
+    > vol cr logs 1M rep 3 thin
+    creating logs: 1048576 bytes, thin, replicas: 3
+    > volume de?
+    next: delete describe
+    > volume craete logs 1G
+    unknown word 'craete': did you mean 'create'?
+    > vol delete logs
+    this command is destructive, so 'vol' has to be spelled out as 'volume'
+
+It also underlines the word that went wrong.
+
+## Call it
+```c
+#include <stdio.h>
+#include <string.h>
+#include "acg.h"
+
+#define TEXT(literal) {literal, sizeof literal - 1, 0}
+
+int main(int argc, char **argv) {
+  acg_Definition definitions[] = {
+    {.id = 1, .usage = TEXT("volume show <name>")},
+    {.id = 2, .usage = TEXT("volume delete <name> [--force]"), .is_destructive = true},
+  };
+  acg_GrammarOrGrammarError grammar = acg_Grammar_compile((acg_DefinitionSlice){definitions, 2});
+  if (grammar.kind == acg_GrammarOrGrammarError_failed) {
+    printf("%.*s\n", (int)grammar.failed.message.size, grammar.failed.message.data);
+    acg_drop_GrammarError(&grammar.failed);
+    return 1;
+  }
+
+  const char *line = argc > 1 ? argv[1] : "vol sh logs";
+  acg_CommandOrMistake parsed = acg_Grammar_parse(&grammar.ok, (acg_Bytes){(const uint8_t *)line, strlen(line)});
+  if (parsed.kind == acg_CommandOrMistake_ok) {
+    acg_Str name = acg_Command_text(&parsed.ok, (acg_Str){"name", 4}).value;
+    printf("command %d on %.*s\n", (int)parsed.ok.id, (int)name.size, name.data);  // command 1 on logs
+    acg_drop_Command(&parsed.ok);
+  } else {
+    printf("%.*s\n", (int)parsed.failed.message.size, parsed.failed.message.data);
+    acg_drop_Mistake(&parsed.failed);
+  }
+  acg_drop_Grammar(&grammar.ok);
+}
+```
+
+| Function | Gives |
+|-|-|
+| `acg_Grammar_compile` | A grammar, or the definition and the offset at which it was refused |
+| `acg_Grammar_parse` | The command's id, and an argument for each word |
+| `acg_Grammar_complete` | The keywords and placeholders that can come at the end of a partial line |
+| `acg_Grammar_help` | The definitions of the commands that begin with some words |
+| `acg_Command_has_keyword`, `_text`, `_number` | An argument, by its name |
+
+Parsing, completion and help can give an `acg_Mistake` instead. It has the kind of problem, the word's
+index and byte offsets, what was expected, perhaps a spelling suggestion, and a message. The generated
+acg.h documents each type.
+
+Free each result with its `acg_drop_` function. Strings have a size, and no zero byte at the end. Several
+threads can use one grammar at once. A typed line may be any bytes, but the daemon's own strings have to
+be UTF-8. If one isn't, or memory runs out, the process aborts, unless the call is inside `acg_TRY` (see
+acg_rt.h). Memory grows with a line's length, so limit that where you read it.
+
+Compile once, on a thread that has 1 MiB of stack to spare. The time grows with the square of how many
+commands share a first word, and 2,000 commands under four first words take under half a second.
+
+## Usage lines
+| Write | For |
+|-|-|
+| `volume`, `--force` | A keyword, of ASCII letters, digits, `-` and `_`. Case matters. |
+| `<name>`, `<name:text>` | Any word. If it begins with `-`, it has to be typed in quotes. |
+| `<n:int>`, `<n:1..8>` | A decimal integer of 64 bits, or one in a range that includes both ends |
+| `<n:size>` | A number of bytes, perhaps followed by K, M, G, T, P or E, which are powers of 1024 |
+| `(a \| b <x>)` | A choice |
+| `[a]`, `[a \| b]` | A part that may be left out |
+| `<x>...`, `(a <x>)...` | One or more |
+| `{[a \| b] [c <x>] [d <y>]...}` | Options in any order. Each begins with a keyword, and can be given once, or often if `...` follows it. |
+
+Brackets can be nested 64 deep. A grammar is refused if a line could be read in two ways, as with
+`show [<a>] [<b>]` or `show (<id:int> | <name>)`. Tell them apart with a keyword.
+
+## Typed lines
+Spaces and tabs separate words, and a line break at the end is ignored. A word in double quotes is always
+a value, and in it `\"` is a quote and `\\` a backslash. Control characters are refused. Any other word is
+the first of these that applies at its position:
+1. A keyword in full.
+2. A value, if it fits the type.
+3. An abbreviation, if it begins just one keyword and isn't only dashes.
+
+So a keyword can't be abbreviated where text could come too, unless it begins with a dash. Each keyword of
+a destructive command has to be typed in full, and such a command isn't offered as a completion once an
+earlier word has been abbreviated.
+
+## What's proved
+- An unquoted word that's a keyword at its position is never read as anything else. Any other word is only
+  read as a keyword if that's the one keyword there that it begins.
+- If `parse` returns a command that's marked as destructive, each of its keywords is the very word that
+  was typed.
+- After any completion, there are further words that make an accepted command. This relies on the
+  compiled structure having no dead ends, which is checked each time that a grammar is compiled.
+- No line makes `parse`, `complete` or `help` panic or loop forever.
+
+These are about the compiled structure and a line's words. It's only tested that the structure means what
+the usage lines say, that a line is split into the right words, and that values are read correctly. So are
+the refusal of ambiguous grammars, that no completion is missing, which word a mistake points to,
+suggestions and help.
+
+Parsing and completion are compared with a plain model on random grammars. test/hosts.sh runs the C
+callers under the address and undefined-behavior sanitizers, with threads, 2,000 commands, 500 options
+and a line of 200,000 words.
