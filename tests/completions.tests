@@ -1,3 +1,4 @@
+import /src/mistakes { Mistake }
 import ./helpers { grammar }
 
 const usages: List<Str> = [
@@ -47,4 +48,10 @@ test completed {
 
   "volume x y"                => "unknown_word at 1"
   `volume show a"`            => "bad_quotes at 2"
+}
+
+test "a last word with a control character or broken UTF-8 is refused, even in an open quote" {
+  byte: u8 = each(0, 27, 127, 0xff)
+  line = concat(["volume show ", each("", "a", `"a`), [byte]])
+  expect grammar(usages).complete(line) fails Mistake { problem: :bad_character, word: 2, .. }
 }

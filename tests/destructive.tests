@@ -1,3 +1,5 @@
+import /acg { Grammar }
+import /src/graph { Definition }
 import /src/mistakes { Mistake }
 import ./helpers { grammar, outcome }
 
@@ -47,4 +49,15 @@ test "the mistake points back to the abbreviation, and gives its keyword" {
 
 test "a destructive command isn't expected after an abbreviation" {
   expect grammar(usages).parse("vol") fails Mistake { expected: ["deleted", "describe"], .. }
+}
+
+test "definitions that share an id keep their own marks" {
+  trim = Definition { id: 5, usage: "pool trim <name>", is_destructive: true }
+  dry_run = Definition { id: 5, usage: "pool trim <name> dry-run" }
+  all = Grammar.compile(each([trim, dry_run], [dry_run, trim]))
+  expect all.parse("pool trim a").is_destructive
+  expect not all.parse("pool trim a dry-run").is_destructive
+  expect outcome(all, "p trim a") == "not_spelled_out at 0"
+  expect outcome(all, "p trim a d") == "5: pool trim name=a dry-run"
+  expect all.help("pool").size == 2
 }

@@ -63,3 +63,12 @@ test "arguments are found by name, and a keyword isn't taken for a value of the 
   expect command.text("size") is none and command.number("pool") is none
   expect command.has_keyword("pool") and not command.has_keyword("note")
 }
+
+// A quoted word takes more bytes in the line than its text has, and so does an escape.
+test "offsets count the bytes that were typed" {
+  all = grammar(usages)
+  expect all.parse(`volume grow "my \"é\"" `) fails Mistake { word: 3, start: 23, end: 23, .. }
+  expect all.parse(`volume grow "a b"  "1 K"`) fails Mistake { word: 3, start: 19, end: 24, .. }
+  expect all.parse("volume\tgrow é\r\n") fails Mistake { word: 3, start: 14, end: 14, .. }
+  expect all.parse(" \t") fails Mistake { word: 0, start: 0, end: 0, .. }
+}
