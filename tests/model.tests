@@ -2,7 +2,7 @@
 // library's code, and has no graph. It keeps a tree of what's left to type, and rewrites it by
 // word.
 
-pub type Leaf = keyword(Text) | text | digit
+pub type Leaf = keyword(Text) | text | range(Int, Int) | size
 pub data Option { shape: Shape, is_repeatable: Bool, is_given: Bool = false }
 
 pub type Shape =
@@ -19,7 +19,8 @@ pub fn Leaf.usage(self) -> Text {
   match self {
     :keyword(keyword) => keyword
     :text => "<t>"
-    :digit => "<d:0..9>"
+    :range(low, high) => "<n:{low}..{high}>"
+    :size => "<s:size>"
   }
 }
 
@@ -49,21 +50,21 @@ pub fn Shape.shortest(self) -> List<Text> {
   }
 }
 
+// Returns a word that fits a keyword or a placeholder.
 pub fn example(usage: Str) -> Text {
+  if usage.strip_prefix("<n:") is some(range) { return range.cut('.').0 }
   if usage.starts_with("<") { "7" } else { usage }
 }
 
 // A word that a shape can begin with, and what's then left of it.
-type Opening { leaf: Leaf, rest: Shape, is_repeat: Bool = false }
+type Opening { leaf: Leaf, rest: List<Shape> = [], is_repeat: Bool = false }
 
-fn Opening.then(self, more: [Shape]) -> Opening {
-  Opening { ..self, rest: :sequence([@rest] + more) }
-}
+fn Opening.then(self, more: [Shape]) -> Opening { Opening { ..self, rest: @rest + more } }
 
 fn Shape.openings(self) -> List<Opening> {
   var found = List<Opening>()
   match self {
-    :leaf(leaf) => found.push(Opening { leaf, rest: :sequence([]) })
+    :leaf(leaf) => found.push(Opening { leaf })
     :choice(parts) => found = parts.flat_map(part => part.openings())
     :optional(inner) => found = inner.openings()
     :repeat(inner) => found = inner.openings().map(each => each.then([:optional(self)]))
@@ -90,8 +91,22 @@ fn Shape.openings(self) -> List<Opening> {
 // One way to have read the words so far.
 pub data Way { id: Int, is_destructive: Bool, arguments: Text, rest: Shape }
 
-pub data Model { ways: List<Way>, word_count: Int = 0, first_abbreviation: Int? = none }
-pub data Refusal { outcome: Text }
+// What the library's Mistake should have, apart from its message.
+pub data Refusal {
+  problem: Text,
+  word: Int,
+  start: Int,
+  end: Int,
+  expected: List<Text> = [],
+  suggestion: Text? = none,
+}
+
+pub data Model {
+  ways: List<Way>,
+  line: Text = "",  // It stops at the last word's end.
+  word_count: Int = 0,
+  first_abbreviation: Refusal? = none,  // How a destructive command would be refused.
+}
 
 pub fn Model.new(rules: [Rule]) -> Model {
   var ways = List<Way>()
@@ -102,31 +117,50 @@ pub fn Model.new(rules: [Rule]) -> Model {
   Model { ways }
 }
 
+// Returns the blanks that go before the next word. They vary, so that offsets do.
+pub fn Model.gap(self) -> Text {
+  ["", " ", "\t", "  "][if @line.is_empty() { 0 } else { 1 + @word_count % 3 }]
+}
+
+fn is_quoted(word: Str) -> Bool {
+  word.size > 1 and word.starts_with(`"`) and word.ends_with(`"`)
+}
+
+fn unquoted(word: Str) -> Text {
+  if is_quoted(word) { word[1..word.size - 1].replace(`\"`, `"`) } else { word }
+}
+
+fn flaw(word: Str) -> Text? {
+  if word.bytes.any(byte => byte < ' ') { return "bad_character" }
+  if word.has('"') and not is_quoted(word) { "bad_quotes" } else { none }
+}
+
 // Returns the argument as `helpers.outcome` describes it, if the word is such a value.
 fn Leaf.value(self, word: Str) -> Text? {
-  bare = word.trim_chars("\"")
+  bare = unquoted(word)
   match self {
     :text if not word.starts_with("-") => "t={bare}"
-    :digit if bare.size == 1 and bare[0].is_digit() => "d=#{bare}"
+    :range(low, high) if bare.to_int() is some(n) and low <= n <= high => "n=#{n}"
+    :size if bare.trim_suffix("K").to_u64() is some(n) => {
+      "s=#{if bare.ends_with("K") { n * 1024 } else { n }}"
+    }
     else => none
   }
 }
 
 pub fn Model.after(self, word: Str) -> Model {
+  if flaw(word) is some(problem) { fail @refusal(problem, word) }
+
   leaves = @ways.flat_map(way => way.rest.openings()).map(opening => opening.leaf)
-  fitting = Set.of(leaves.filter(leaf => leaf is :keyword(full) and full.starts_with(word))).keys()
-  var next = Model { ..self, ways: [], word_count: @word_count + 1 }
+  var next = Model { ..self, ways: [], line: @line + @gap() + word, word_count: @word_count + 1 }
   var keyword: Leaf? = none
   if leaves.has(:keyword(word)) {
     keyword = :keyword(word)
   } else if leaves.all(leaf => leaf.value(word) is none) {
-    if fitting.size > 1 { fail refusal("ambiguous", @word_count) }
-    if fitting.is_empty() {
-      fail refusal(if @offers().is_empty() { "extra_word" } else { "unknown_word" }, @word_count)
-    }
-
-    keyword = fitting[0]
-    next.first_abbreviation = @first_abbreviation else @word_count
+    full = @lengthened(word, leaves)
+    keyword = :keyword(full)
+    next.first_abbreviation = @first_abbreviation
+      else Refusal { ..@refusal("not_spelled_out", word), expected: [full], suggestion: full }
   }
 
   for way in @ways {
@@ -136,37 +170,103 @@ pub fn Model.after(self, word: Str) -> Model {
       next.ways.push_unique(Way {
         ..way,
         arguments: "{way.arguments} {argument}",
-        rest: opening.rest,
+        rest: :sequence(opening.rest),
       })
     }
   }
 
-  if next.ways.is_empty() { fail refusal("repeated_option", @word_count) }
-  if next.first_abbreviation is some(at) and next.ways.all(way => way.is_destructive) {
-    fail refusal("not_spelled_out", at)
+  if next.ways.is_empty() {
+    fail Refusal { ..@refusal("repeated_option", word), expected: @expected() }
+  }
+
+  if next.first_abbreviation is some(refusal) and next.ways.all(way => way.is_destructive) {
+    fail refusal
   }
 
   next
 }
 
-fn refusal(problem: Str, at: Int) -> Refusal { Refusal { outcome: "{problem} at {at}" } }
+// Returns the one keyword that the word is short for.
+fn Model.lengthened(self, word: Str, leaves: [Leaf]) -> Text {
+  fitting = usages(leaves.filter(leaf => leaf is :keyword(full) and full.starts_with(word)))
+  if fitting.is_empty() or word.trim_chars("-").is_empty() {
+    expected = @expected()
+    refusal = @refusal(if expected.is_empty() { "extra_word" } else { "unknown_word" }, word)
+    fail Refusal { ..refusal, expected, suggestion: @suggestion(unquoted(word)) }
+  }
 
-// Returns each different thing that the line could mean if it ended here.
-pub fn Model.outcomes(self) -> List<Text> {
-  endings = @ways.filter(way => way.rest.shortest().is_empty())
-  if endings.is_empty() { return ["incomplete at {@word_count}"] }
+  if fitting.size > 1 {
+    fail Refusal { ..@refusal("ambiguous", word), expected: fitting }
+  }
 
-  outcomes = endings.map(way => {
-    if way.is_destructive and @first_abbreviation is some(at) { return "not_spelled_out at {at}" }
-    "{way.id}:{way.arguments}"
-  })
-
-  Set.of(outcomes).keys()
+  fitting[0]
 }
 
-// Returns the keywords and placeholders that can come next, sorted.
-pub fn Model.offers(self) -> List<Text> {
-  ways = @ways.filter(way => not way.is_destructive or @first_abbreviation is none)
-  openings = ways.flat_map(way => way.rest.openings()).filter(opening => not opening.is_repeat)
-  Set.of(openings.map(opening => opening.leaf.usage())).keys().sorted()
+fn Model.refusal(self, problem: Str, word: Str) -> Refusal {
+  start = @line.size + @gap().size
+  Refusal { problem, word: @word_count, start, end: start + word.size }
+}
+
+// Returns each different thing that the line could mean if it ended here.
+pub fn Model.commands(self) -> List<Text> {
+  endings = @ways.filter(way => way.rest.shortest().is_empty())
+  if endings.is_empty() {
+    end = @line.size
+    fail Refusal {
+      problem: "incomplete",
+      word: @word_count,
+      start: end,
+      end,
+      expected: @expected(),
+    }
+  }
+
+  if @first_abbreviation is some(refusal) and endings.any(way => way.is_destructive) {
+    fail refusal
+  }
+
+  Set.of(endings.map(way => "{way.id}:{way.arguments}")).keys()
+}
+
+fn next_leaves(ways: [Way]) -> List<Leaf> {
+  openings = ways.flat_map(way => way.rest.openings())
+  openings.filter(opening => not opening.is_repeat).map(opening => opening.leaf)
+}
+
+fn usages(leaves: [Leaf]) -> List<Text> { Set.of(leaves.map(leaf => leaf.usage())).keys().sorted() }
+
+// Returns the keywords and then the placeholders that could replace a word that's being typed.
+pub fn Model.completions(self, partial: Str) -> List<Text> {
+  leaves = next_leaves(@ways.filter(way => not way.is_destructive or @first_abbreviation is none))
+  keywords = leaves.filter(leaf => leaf is :keyword(full) and full.starts_with(partial))
+  slots = leaves.filter(leaf => leaf is not :keyword(_))
+  usages(keywords) + usages(slots.filter(leaf => partial == "" or leaf.value(partial) is not none))
+}
+
+fn Model.expected(self) -> List<Text> { @completions("") }
+
+fn Model.suggestion(self, word: Str) -> Text? {
+  keywords = usages(next_leaves(@ways).filter(leaf => leaf is :keyword(_)))
+  for edits in 0..=3 {
+    for keyword in keywords {
+      if edits <= (keyword.size + 1) / 3 and is_within(word.lower_ascii(), keyword, edits) {
+        return keyword
+      }
+    }
+  }
+
+  none
+}
+
+// Returns true if that many insertions, deletions, replacements and swaps turn `a` into `b`.
+fn is_within(a: [u8], b: [u8], edits: Int) -> Bool {
+  if a.is_empty() or b.is_empty() { return a.size + b.size <= edits }
+  if a[0] == b[0] { return is_within(a[1..], b[1..], edits) }
+  if edits == 0 { return false }
+
+  is_swap = a.size > 1 and b.size > 1 and a[0] == b[1] and a[1] == b[0]
+  (is_swap and is_within(a[2..], b[2..], edits - 1))
+    or is_within(a[1..], b, edits - 1)
+    or is_within(a, b[1..], edits - 1)
+    or is_within(a[1..], b[1..], edits - 1)
 }

@@ -1,13 +1,21 @@
-// Tries every short line on random grammars.
+// Tries every short line, and some long ones, on random grammars.
 
 import random
 import /acg { Grammar }
+import /src/mistakes { Mistake }
 import ./helpers { grammar, outcome }
-import ./model { Model, Option, Rule, Shape }
+import ./model { Leaf, Model, Option, Refusal, Rule, Shape }
 
 // Some of these begin others, so that abbreviations often collide.
 const keywords: List<Text> = ["st", "stop", "start", "add", "all", "--force"]
 const others: List<Text> = ["s", "sta", "a", "ad", "--f", "7", "zz", `"add"`]
+
+// These are only tried on the long lines, to save time.
+const numbers: List<Text> = ["-8", "-7", "-2", "-1", "0", "3", "10", "2K", "-2K", `"-3"`]
+const typos: List<Text> = ["--", "STOP", "sotp", "strt", "al", "--froce", "adl", "é"]
+const odd_words: List<Text> = numbers + typos + [`""`, `"a \"b\""`, `a"d`, `"add"x`, "a\u{1b}"]
+
+const slots: List<Leaf> = [:text, :text, :size, :range(0, 9), :range(-7, -2), :range(-1, 3)]
 
 fn random_keyword(edit rng: random.Rng) -> Shape {
   :leaf(:keyword(keywords[rng.below(keywords.size)]))
@@ -30,7 +38,7 @@ fn random_option(edit rng: random.Rng, depth: Int) -> Option {
 fn random_shape(edit rng: random.Rng, depth: Int) -> Shape {
   match rng.below(if depth == 0 { 4 } else { 11 }) {
     0 | 1 | 2 => random_keyword(edit rng)
-    3 => :leaf(if rng.below(2) == 0 { :text } else { :digit })
+    3 => :leaf(slots[rng.below(slots.size)])
     4 => :sequence(random_shapes(edit rng, 2, depth - 1))
     5 => :choice(random_shapes(edit rng, 2, depth - 1))
     6 => :optional(random_shape(edit rng, depth - 1))
@@ -60,48 +68,107 @@ fn random_grammar(seed: Int) -> (Grammar, Model) {
   panic("a hundred grammars in a row were refused")
 }
 
-// Returns the lines of up to four words that haven't gone wrong, each with a space at its end.
-fn open_lines(start: Model) -> List<(Text, Model)> {
-  var lines: List<(Text, Model)> = [("", start)], at = 0
+// Returns the lines of up to four words that haven't gone wrong.
+fn short_lines(start: Model) -> List<Model> {
+  var lines: List<Model> = [start], at = 0
   while at < lines.size {
-    (line, state) = copy lines[at]
+    state = copy lines[at]
     at += 1
     if state.word_count == 4 or lines.size > 200 { break }
     for word in keywords + others {
       next = state.after(word) catch _ { continue }
-      lines.push(("{line}{word} ", next))
+      lines.push(next)
     }
   }
 
   lines
 }
 
+// Returns the beginnings of one line of up to twelve words that hasn't gone wrong.
+fn long_line(start: Model, edit rng: random.Rng) -> List<Model> {
+  var lines: List<Model> = [start]
+  for count in 0..12 {
+    words = if rng.below(3) == 0 { keywords + others + odd_words } else { keywords + ["7"] }
+    choices = words.filter_map(word => lines[count].after(word) catch _ { return none })
+    lines.push(rng.choice(choices) else break)
+  }
+
+  lines
+}
+
+fn as_refusal(mistake: Mistake) -> Refusal {
+  Mistake { problem, word, start, end, expected, suggestion, .. } = mistake
+  Refusal { problem: problem.name, word, start, end, expected, suggestion }
+}
+
+fn parse_refusal(compiled: Grammar, line: Str) -> Refusal? {
+  _ = compiled.parse(line) catch e { return as_refusal(e) }
+  none
+}
+
+fn complete_refusal(compiled: Grammar, line: Str) -> Refusal? {
+  _ = compiled.complete(line) catch e { return as_refusal(e) }
+  none
+}
+
+// Compares the line as it is, and with each of these words that would be wrong after it.
+fn compare_parsing(compiled: Grammar, state: Model, words: [Text]) {
+  for word in words {
+    _ = state.after(word) catch refusal {
+      expect parse_refusal(compiled, "{state.line}{state.gap()}{word} zz") == refusal
+    }
+  }
+
+  commands = state.commands() catch refusal {
+    expect parse_refusal(compiled, "{state.line} ") == refusal
+    return
+  }
+
+  expect [outcome(compiled, "{state.line} ")] == commands
+}
+
+fn compare_completions(compiled: Grammar, state: Model, partials: [Text]) {
+  line = state.line + state.gap()
+  for partial in partials {
+    found = compiled.complete(line + partial)
+    expect found.keywords + found.placeholders == state.completions(partial)
+    expect found.start == line.size
+  }
+
+  for offer in state.completions("") {
+    word = model.example(offer)
+    endings = state.after(word).ways.map(way => way.rest.shortest().join(" "))
+    expect endings.any(ending => not outcome(compiled, "{line}{word} {ending}").contains(" at "))
+  }
+}
+
 test "each line has one meaning, or one first mistake, and it's the model's" (seed: Int) {
   set_time_limit(120s)
   (compiled, start) = random_grammar(seed)
-  for (line, state) in open_lines(start) {
-    expect [outcome(compiled, line)] == state.outcomes()
-    for word in keywords + others {
-      _ = state.after(word) catch refusal {
-        expect outcome(compiled, "{line}{word} zz") == refusal.outcome
-      }
-    }
-  }
+  for state in short_lines(start) { compare_parsing(compiled, state, keywords + others) }
 }
 
 test "the completions are the model's, and each leads to a valid command" (seed: Int) {
   set_time_limit(120s)
   (compiled, start) = random_grammar(seed)
-  for (line, state) in open_lines(start) {
-    found = compiled.complete(line)
-    offers = found.keywords + found.placeholders
-    expect offers.sorted() == state.offers()
-    expect compiled.complete("{line}st").keywords == found.keywords.filter(k => k.starts_with("st"))
+  for state in short_lines(start) { compare_completions(compiled, state, ["", "st"]) }
+}
 
-    for offer in offers {
-      word = model.example(offer)
-      endings = state.after(word).ways.map(way => way.rest.shortest().join(" "))
-      expect endings.any(ending => not outcome(compiled, "{line}{word} {ending}").contains(" at "))
+test "long lines and odd words agree with the model too" (seed: Int) {
+  set_time_limit(120s)
+  (compiled, start) = random_grammar(seed)
+  var rng = random.new(seed)
+  for state in long_line(start, edit rng) {
+    words = (keywords + others + odd_words).filter(_ => rng.below(3) == 0)
+    compare_parsing(compiled, state, words)
+    compare_completions(compiled, state, ["", "a", "add", "-", "-2", "2K", `"add"`])
+    for word in words {
+      next = state.after(word) catch refusal {
+        expect complete_refusal(compiled, "{state.line}{state.gap()}{word} z") == refusal
+        continue
+      }
+
+      compare_parsing(compiled, next, [])
     }
   }
 }
