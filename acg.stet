@@ -4,7 +4,7 @@ import ./src/command { Command }
 import ./src/graph { Definition, Graph }
 import ./src/mistakes { Mistake }
 import ./src/usage { GrammarError }
-import ./src/walk { Completions, Walk }
+import ./src/walk { Completions, Purpose, Walk }
 import ./src/words { Word }
 
 // A compiled set of commands. Nothing changes it, so several threads can use one at once.
@@ -29,7 +29,7 @@ export fn Grammar.parse(self, line: [u8]) -> Command fails Mistake {
     }
   }
 
-  @follow(words.split(line)).finish()
+  @follow(words.split(line), :run).finish()
 }
 
 // Says what can come at the end of a partial line. Pass the line up to the cursor. It fails if a
@@ -39,7 +39,7 @@ export fn Grammar.complete(self, line: [u8]) -> Completions fails Mistake {
   claim terminates
 
   (finished, partial) = words.split_partial(line)
-  @follow(finished).complete(partial)
+  @follow(finished, :run).complete(partial)
 }
 
 // Returns the definitions of the commands that can begin with these words, or all of them for a
@@ -48,16 +48,15 @@ export fn Grammar.help(self, line: [u8]) -> List<Definition> fails Mistake {
   claim never panics
   claim terminates
 
-  var cursor = Walk.new(@graph)
-  for word in words.split(line) { cursor.advance(word) }
-  cursor.definitions()
+  @follow(words.split(line), :help).definitions()
 }
 
-fn Grammar.follow(self, typed: [Word]) -> Walk {
+fn Grammar.follow(self, typed: [Word], purpose: Purpose) -> Walk {
   from self
   claim if succeeds { result.has_read(typed) and identical(result.graph, @graph) }
+  claim if succeeds { result.purpose == purpose }
 
-  var cursor = Walk.new(@graph)
+  var cursor = Walk.new(@graph, purpose)
   for word in typed {
     cursor.advance(word)
     cursor.check_spelling()

@@ -26,8 +26,12 @@ type Move { edge: Edge, previous: Size, is_repeat: Bool = false }
 
 type Abbreviation { index: Size, word: Word, keyword: Text }
 
+// Reading about a destructive command does no harm, so it may be abbreviated for help.
+pub type Purpose = run | help
+
 pub type Walk {
   pub readonly graph: read Graph,
+  pub readonly purpose: Purpose,
   steps: List<List<Step>> = [],  // For each word so far.
   moves: List<Move>,
   first_abbreviation: Abbreviation? = none,
@@ -43,13 +47,13 @@ pub type Walk {
     }
   }
 
-pub fn Walk.new(graph: Graph) -> Walk {
-  Walk { graph, moves: graph.first.map(edge => Move { edge, previous: 0 }) }
+pub fn Walk.new(graph: Graph, purpose: Purpose) -> Walk {
+  Walk { graph, purpose, moves: graph.first.map(edge => Move { edge, previous: 0 }) }
 }
 
 // Reads one more word. It doesn't refuse an abbreviated destructive command: `check_spelling` does.
 pub fn Walk.advance(edit self, word: Word) fails Mistake {
-  claim identical(@graph, old @graph)
+  claim identical(@graph, old @graph) and @purpose == old @purpose
   claim if succeeds {
     every typed: [Word] {
       if (old self).has_read(typed) { @has_read(typed + [word]) }
@@ -117,7 +121,7 @@ fn Abbreviation.mistake(self) -> Mistake { mistakes.not_spelled_out(@index, @wor
 // Returns the command that the words so far make.
 pub fn Walk.finish(self) -> Command fails Mistake {
   claim succeeds == any step in @last_steps() { @can_end(step) and @is_allowed(step.node) }
-  claim if succeeds and result.is_destructive {
+  claim if succeeds and result.is_destructive and @purpose is :run {
     every typed: [Word] {
       if @has_read(typed) { result.is_spelled_out_in(typed) }
     }
@@ -310,7 +314,7 @@ fn Walk.can_offer(self, move: Move) -> Bool { not move.is_repeat and @is_allowed
 
 // Returns false if an abbreviation has ruled out the node's command.
 fn Walk.is_allowed(self, node: Size) -> Bool {
-  @first_abbreviation is none or not @definition(node).is_destructive
+  @purpose is :help or @first_abbreviation is none or not @definition(node).is_destructive
 }
 
 fn Walk.definition(self, node: Size) -> read Definition {

@@ -1,5 +1,6 @@
 import /acg { Grammar }
 import /src/graph { Definition }
+import /src/mistakes { Mistake }
 import ./helpers { grammar }
 
 const usages: List<Str> = [
@@ -27,4 +28,13 @@ test listed {
 test "help gives a definition back as it was declared" {
   wipe = Definition { id: -4, usage: " wipe  <disk>", summary: "Erases it.", is_destructive: true }
   expect Grammar.compile([wipe]).help("wipe") == [wipe]
+}
+
+test "a destructive command is expected after an abbreviation, since help would accept it" {
+  expect grammar(usages).help("v zz") fails Mistake { expected: ["create", "delete", "show"], .. }
+  expect grammar(usages).help("v del -x") fails Mistake {
+    problem: :unknown_word,
+    message: "expected <name>, not '-x'",
+    ..,
+  }
 }

@@ -117,6 +117,11 @@ pub fn Model.new(rules: [Rule]) -> Model {
   Model { ways }
 }
 
+// Help reads a line as if no command were destructive.
+pub fn Model.for_help(self) -> Model {
+  Model { ..self, ways: @ways.map(way => Way { ..way, is_destructive: false }) }
+}
+
 // Returns the blanks that go before the next word. They vary, so that offsets do.
 pub fn Model.gap(self) -> Text {
   ["", " ", "\t", "  "][if @line.is_empty() { 0 } else { 1 + @word_count % 3 }]

@@ -111,6 +111,11 @@ fn complete_refusal(compiled: Grammar, line: Str) -> Refusal? {
   none
 }
 
+fn help_refusal(compiled: Grammar, line: Str) -> Refusal? {
+  _ = compiled.help(line) catch e { return as_refusal(e) }
+  none
+}
+
 // Compares the line as it is, and with each of these words that would be wrong after it.
 fn compare_parsing(compiled: Grammar, state: Model, words: [Text]) {
   for word in words {
@@ -169,6 +174,21 @@ test "long lines and odd words agree with the model too" (seed: Int) {
       }
 
       compare_parsing(compiled, next, [])
+    }
+  }
+}
+
+test "help lists the model's commands, or has its first mistake" (seed: Int) {
+  set_time_limit(120s)
+  (compiled, start) = random_grammar(seed)
+  var rng = random.new(seed)
+  for state in long_line(start.for_help(), edit rng) {
+    ids = Set.of(state.ways.map(way => way.id)).keys().sorted()
+    expect compiled.help(state.line).map(definition => definition.id) == ids
+    for word in keywords + others {
+      _ = state.after(word) catch refusal {
+        expect help_refusal(compiled, "{state.line}{state.gap()}{word} zz") == refusal
+      }
     }
   }
 }
