@@ -57,11 +57,11 @@ pub fn example(usage: Str) -> Text {
 }
 
 // A word that a shape can begin with, and what's then left of it.
-type Opening { leaf: Leaf, rest: List<Shape> = [], is_repeat: Bool = false }
+pub data Opening { leaf: Leaf, rest: List<Shape> = [], is_repeat: Bool = false }
 
 fn Opening.then(self, more: [Shape]) -> Opening { Opening { ..self, rest: @rest + more } }
 
-fn Shape.openings(self) -> List<Opening> {
+pub fn Shape.openings(self) -> List<Opening> {
   var found = List<Opening>()
   match self {
     :leaf(leaf) => found.push(Opening { leaf })

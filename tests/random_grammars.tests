@@ -5,6 +5,7 @@ import /acg { Grammar }
 import /src/mistakes { Mistake }
 import ./helpers { grammar, outcome }
 import ./model { Leaf, Model, Option, Refusal, Rule, Shape }
+import ./model_readings { has_two_readings }
 
 // Some of these begin others, so that abbreviations often collide.
 const keywords: List<Text> = ["st", "stop", "start", "add", "all", "--force"]
@@ -52,20 +53,54 @@ fn random_options(edit rng: random.Rng, depth: Int) -> Shape {
   :options(List.filled_by(2, _ => random_option(edit rng, depth)))
 }
 
+fn random_rules(edit rng: random.Rng, depth: Int) -> List<Rule> {
+  List.filled_by(1 + rng.below(3), _ => Rule {
+    shape: :sequence(random_shapes(edit rng, 2, depth)),
+    is_destructive: rng.below(3) == 0,
+  })
+}
+
+fn compile(rules: [Rule]) -> Grammar {
+  usages = rules.map(rule => "{if rule.is_destructive { "!" } else { "" }}{rule.shape.usage()}")
+  grammar(usages.map(usage => usage[..]))
+}
+
 // Draws grammars until one compiles.
 fn random_grammar(seed: Int) -> (Grammar, Model) {
   var rng = random.new(seed)
   for _ in 0..100 {
-    rules = List.filled_by(1 + rng.below(3), _ => {
-      Rule { shape: :sequence(random_shapes(edit rng, 2, 3)), is_destructive: rng.below(3) == 0 }
-    })
-
-    usages = rules.map(rule => "{if rule.is_destructive { "!" } else { "" }}{rule.shape.usage()}")
-    compiled = grammar(usages.map(usage => usage[..])) catch _ { continue }
+    rules = random_rules(edit rng, 3)
+    compiled = compile(rules) catch _ { continue }
     return (compiled, Model.new(rules))
   }
 
   panic("a hundred grammars in a row were refused")
+}
+
+fn compare_compiling(rules: [Rule]) {
+  wordless = rules.find_where(rule => rule.shape.shortest().is_empty())
+  _ = compile(rules) catch e {
+    if wordless is some(index) {
+      expect e.definition == index and e.message == "a command has to have at least one word"
+    } else if e.message == "a line could be read in two ways" {
+      expect has_two_readings([rules[e.definition]])
+    } else {
+      other = rules.first_where(rule => e.message.ends_with("this and '{rule.shape.usage()}'"))
+      expect other is some(rule) and has_two_readings([rule, rules[e.definition]])
+    }
+
+    return
+  }
+
+  expect wordless is none and not has_two_readings(rules)
+}
+
+test "a grammar is refused just when a command has no words, or a line has two readings" (
+  seed: Int,
+) {
+  set_time_limit(120s)
+  var rng = random.new(seed)
+  for count in 0..30 { compare_compiling(random_rules(edit rng, 1 + count % 3)) }
 }
 
 // Returns the lines of up to four words that haven't gone wrong.
