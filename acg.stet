@@ -12,6 +12,8 @@ pub type Grammar { graph: Graph }
 
 // Compiles the definitions, and keeps its own copy of them.
 export fn Grammar.compile(definitions: [Definition]) -> Grammar fails GrammarError {
+  claim if succeeds { result.graph.definitions == definitions }
+
   Grammar { graph: usage.compile(definitions) }
 }
 
@@ -23,10 +25,10 @@ export fn Grammar.parse(self, line: [u8]) -> Command fails Mistake {
   // A destructive command is only returned if each of its keywords was typed in full.
   spec typed = words.split(line)
   claim if succeeds and result.is_destructive { result.is_spelled_out_in(typed) }
+
+  // The words fit one definition, and the command has that one's id and mark, and their values.
   claim if succeeds {
-    any definition in @graph.definitions {
-      definition.id == result.id and definition.is_destructive == result.is_destructive
-    }
+    any path in @graph.paths(typed) { @graph.gives(path, typed, result) }
   }
 
   @follow(words.split(line), :run).finish()
@@ -53,11 +55,13 @@ export fn Grammar.help(self, line: [u8]) -> List<Definition> fails Mistake {
 
 fn Grammar.follow(self, typed: [Word], purpose: Purpose) -> Walk {
   from self
-  claim if succeeds { result.has_read(typed) and identical(result.graph, @graph) }
+  claim if succeeds { result.typed == typed and identical(result.graph, @graph) }
   claim if succeeds { result.purpose == purpose }
 
   var cursor = Walk.new(@graph, purpose)
-  for word in typed {
+  for index, word in typed {
+    invariant cursor.typed == typed[..index]
+
     cursor.advance(word)
     cursor.check_spelling()
   }

@@ -1,7 +1,11 @@
 // The structure that usage lines are compiled into. It has a node for each keyword and value that
 // they mention, and an edge to each node that may come next. A command is a path through it.
 
-import ./values { ValueType }
+part paths
+
+import ./command { Argument, Command }
+import ./values { Value, ValueType }
+import ./words { Word }
 
 // One command, as the daemon declares it. `id` is the daemon's own, and is handed back when a line
 // is parsed. Several definitions may share one.
@@ -38,7 +42,8 @@ pub data Node {
 }
 
 // `first` leads to the nodes that a line can begin with. From any node, a command can be ended by
-// going forward without taking an option, so no completion is a dead end.
+// going forward without taking an option, so no completion is a dead end. No edge leaves its
+// definition, and an option begins with a keyword.
 pub data Graph { definitions: List<Definition>, nodes: List<Node>, first: List<Edge> }
   where every edge in first { edge.to < nodes.size },
     every node in nodes {
@@ -47,6 +52,12 @@ pub data Graph { definitions: List<Definition>, nodes: List<Node>, first: List<E
     every index, node in nodes {
       node.can_end or any edge in node.edges {
         edge.to > index and edge.pick is none and nodes[edge.to].definition == node.definition
+      }
+    },
+    every node in nodes {
+      every edge in node.edges {
+        nodes[edge.to].definition == node.definition
+          and (edge.pick is none or nodes[edge.to].label is :keyword(_))
       }
     }
 

@@ -21,6 +21,8 @@ pub fn read(word: Word, keywords: [Str], fits_value: Bool) -> Reading {
       and every other in keywords { other == keyword or not other.starts_with(word.text) }
   }
 
+  claim if result is :short_for(_) | :ambiguous { can_abbreviate(word) }
+
   // And it's only refused if it fits none, or two.
   claim if result is :unknown and can_abbreviate(word) {
     every keyword in keywords { not keyword.starts_with(word.text) }

@@ -22,6 +22,8 @@ const max_nesting = 64
 const name_bytes = ascii_set_where(c => c is 'a'..='z' | 'A'..='Z' | '0'..='9' | '-' | '_')
 
 pub fn compile(definitions: [Definition]) -> Graph fails GrammarError {
+  claim if succeeds { result.definitions == definitions }
+
   var nodes = List<Node>(), first = List<Edge>()
   for index, definition in definitions {
     var builder = Builder { input: scan.new(definition.usage), definition: index, nodes }

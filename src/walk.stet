@@ -3,7 +3,10 @@
 part walk_proof
 
 import ./command { Argument, Command }
-import ./graph { Definition, Edge, Graph, Label, Pick }
+import ./graph {
+  Definition, Edge, Graph, Label, Pick, ends_in_repeat, given_options, has_value, is_exactly,
+  is_short_for, is_value_for,
+}
 import ./mistakes { Mistake }
 import ./reading
 import ./spelling
@@ -17,12 +20,18 @@ pub data Completions { start: Size, keywords: List<Text>, placeholders: List<Tex
 
 // One way to have read a word. `previous` is an index in the steps of the word before.
 // `given` has the options that this path can't take again.
-type Step { node: Size, previous: Size, value: Value, given: List<Pick> }
+type Step {
+  node: Size,
+  previous: Size,
+  value: Value,
+  given: List<Pick>,
+  path: ProofOnly<List<Edge>>,
+}
 
 // One way to go on. `previous` is an index in the steps of the last word.
 // A repeat of an option can't be taken, but still counts as a keyword at its position. So it isn't
 // mistaken for a value, and an abbreviation means the same whatever the order of the options.
-type Move { edge: Edge, previous: Size, is_repeat: Bool = false }
+type Move { edge: Edge, previous: Size, is_repeat: Bool = false, path: ProofOnly<List<Edge>> }
 
 type Abbreviation { index: Size, word: Word, keyword: Text }
 
@@ -32,7 +41,8 @@ pub type Purpose = run | help
 pub type Walk {
   pub readonly graph: read Graph,
   pub readonly purpose: Purpose,
-  steps: List<List<Step>> = [],  // For each word so far.
+  pub readonly typed: ProofOnly<List<Word>> = proof_only([]),  // The words so far.
+  steps: List<List<Step>> = [],                                // For each word so far.
   moves: List<Move>,
   first_abbreviation: Abbreviation? = none,
   end: Size = 0,  // Where the last word ended.
@@ -47,18 +57,44 @@ pub type Walk {
     }
   }
 
+  // The last word's steps are just the paths that the words can be read along.
+  claim @steps.size == @typed.size
+  claim @steps.is_empty() or are_steps_of(@steps[@steps.size - 1], @graph.paths(@typed))
+
+  // Each step goes on from the one that it points back to.
+  claim every index, steps in @steps {
+    every step in steps {
+      step.reads(@graph, @typed[index])
+        and step.path == path_to(@steps, index, step.previous) + [step.path[step.path.size - 1]]
+        and step.path.size == index + 1
+    }
+  }
+
+  // The moves are just the edges that leave those paths, so they include every option.
+  claim are_moves_of(@moves, @graph.onward(@graph.paths(@typed)))
+  claim every move in @moves {
+    move.path == path_to(@steps, @steps.size, move.previous) + [move.edge]
+      and move.is_marked(@graph)
+  }
+
+  // No abbreviation goes unnoticed.
+  claim every path in @graph.paths(@typed) {
+    @graph.first_abbreviation(path, @typed) == @first_abbreviation?.index
+  }
+
 pub fn Walk.new(graph: Graph, purpose: Purpose) -> Walk {
-  Walk { graph, purpose, moves: graph.first.map(edge => Move { edge, previous: 0 }) }
+  claim identical(result.graph, graph) and result.purpose == purpose and result.typed.is_empty()
+
+  Walk { graph, purpose, moves: graph.first.map(first_move) }
 }
+
+fn first_move(edge: Edge) -> Move { Move { edge, previous: 0, path: proof_only([edge]) } }
 
 // Reads one more word. It doesn't refuse an abbreviated destructive command: `check_spelling` does.
 pub fn Walk.advance(edit self, word: Word) fails Mistake {
   claim identical(@graph, old @graph) and @purpose == old @purpose
-  claim if succeeds {
-    every typed: [Word] {
-      if (old self).has_read(typed) { @has_read(typed + [word]) }
-    }
-  }
+  claim if succeeds { @typed == old @typed + [word] }
+  claim fails == (old @graph).paths(old @typed + [word]).is_empty()
 
   // An unquoted word that's a keyword here is read as that keyword, and never as anything else.
   spec is_exact = not word.is_quoted and (old self).has_keyword(word.text)
@@ -84,12 +120,60 @@ pub fn Walk.advance(edit self, word: Word) fails Mistake {
     }
   }
 
+  (steps, short_for) = @steps_for(word)
+  moves = @moves_after(steps)
+  proof @graph.one_more_word(@typed, word)
+  prove are_moves_of(moves, @graph.onward(@graph.paths(@typed + [word])))
+  prove every move in moves { move.is_marked(@graph) }
+
+  if short_for is some(keyword) and @first_abbreviation is none {
+    @first_abbreviation = Abbreviation { index: @steps.size, word, keyword }
+  }
+
+  @moves = moves
+  @steps.push(steps)
+  @typed = proof_only(@typed + [word])
+  @end = word.end
+}
+
+// Returns each way to read the word, and its keyword in full if it's an abbreviation.
+fn Walk.steps_for(self, word: Word) -> (List<Step>, Str?) fails Mistake {
+  from self
+  spec paths = @graph.paths(@typed + [word])
+  claim fails == paths.is_empty()
+  claim if succeeds { are_steps_of(result.0, paths) }
+  claim if succeeds {
+    every step in result.0 {
+      (any move in @moves { step.makes(move) })
+        and step.reads(@graph, word)
+        and is_short_for(word, @graph.label(step.path)) == (result.1 is not none)
+    }
+  }
+
+  proof @graph.one_more_word(@typed, word)
   index = @steps.size
   if word.flaw is some(flaw) { fail mistakes.flawed(index, word, flaw) }
 
   keywords = @keywords(@moves)
   value_steps = @value_steps(word)
   meaning = reading.read(word, keywords, not value_steps.is_empty())
+  spec candidates = @graph.onward(@graph.paths(@typed))
+  prove every move in @moves { @graph.label(move.path) == @label(move) }
+  prove (meaning is :exact) == any path in candidates { is_exactly(word, @graph.label(path)) }
+  prove value_steps.is_empty() != any move in @moves { is_value_for(word, @label(move)) } by {
+    if not value_steps.is_empty() { prove value_steps.has(value_steps[0]) }
+  }
+
+  prove value_steps.is_empty() != any path in candidates { is_value_for(word, @graph.label(path)) }
+  prove every move in @moves {
+    @graph.means(word, @label(move), candidates) == match meaning {
+      :exact => is_exactly(word, @label(move))
+      :value => is_value_for(word, @label(move))
+      :short_for(keyword) => @label(move) is :keyword(text) and text == keyword
+      :ambiguous | :unknown => false
+    }
+  }
+
   steps = match meaning {
     :exact => @keyword_steps(word.text)
     :value => value_steps
@@ -98,15 +182,32 @@ pub fn Walk.advance(edit self, word: Word) fails Mistake {
     :unknown => fail mistakes.unexpected(index, word, @expected(), @suggestion(word))
   }
 
-  if steps.is_empty() { fail mistakes.repeated_option(index, word, @expected()) }
-
-  if meaning is :short_for(keyword) and @first_abbreviation is none {
-    @first_abbreviation = Abbreviation { index, word, keyword }
+  prove every step in steps {
+    any move in @moves {
+      step.makes(move) and not move.is_repeat and @graph.means(word, @label(move), candidates)
+    }
   }
 
-  @moves = @moves_after(steps)
-  @steps.push(steps)
-  @end = word.end
+  prove every move in @moves {
+    if not move.is_repeat and @graph.means(word, @label(move), candidates) {
+      any step in steps { step.makes(move) }
+    }
+  }
+
+  prove every move in @moves {
+    paths.has(move.path) == (not move.is_repeat and @graph.means(word, @label(move), candidates))
+  }
+
+  prove are_steps_of(steps, paths)
+  prove steps.is_empty() == paths.is_empty() by {
+    if not steps.is_empty() { prove paths.has(steps[0].path) }
+    if not paths.is_empty() {
+      prove any step in steps { step.path == paths[0] }
+    }
+  }
+
+  if steps.is_empty() { fail mistakes.repeated_option(index, word, @expected()) }
+  (steps, if meaning is :short_for(keyword) { keyword } else { none })
 }
 
 // Fails once an abbreviation has left only destructive commands. Until then, those still take part
@@ -122,15 +223,11 @@ fn Abbreviation.mistake(self) -> Mistake { mistakes.not_spelled_out(@index, @wor
 pub fn Walk.finish(self) -> Command fails Mistake {
   claim succeeds == any step in @last_steps() { @can_end(step) and @is_allowed(step.node) }
   claim if succeeds and result.is_destructive and @purpose is :run {
-    every typed: [Word] {
-      if @has_read(typed) { result.is_spelled_out_in(typed) }
-    }
+    result.is_spelled_out_in(@typed)
   }
 
   claim if succeeds {
-    any definition in @graph.definitions {
-      definition.id == result.id and definition.is_destructive == result.is_destructive
-    }
+    any path in @graph.paths(@typed) { @graph.gives(path, @typed, result) }
   }
 
   steps = @last_steps()
@@ -183,13 +280,18 @@ fn Walk.can_end(self, step: Step) -> Bool { @graph.nodes[step.node].can_end }
 // Follows the steps back from one of the last word's.
 fn Walk.arguments(self, last: Size) -> List<Argument> {
   proved require not @steps.is_empty() and last < @steps[@steps.size - 1].size
+  spec path = @steps[@steps.size - 1][last].path
   claim result.size == @steps.size
-  claim every index, argument in result { @is_argument(index, argument) }
+  claim every index, argument in result { @graph.is_argument(path[index], @typed[index], argument) }
 
   var arguments = List<Argument>(), at = last
   for index, steps in reverse @steps {
     invariant arguments.size == @steps.size - index
-    invariant every back, argument in arguments { @is_argument(@steps.size - 1 - back, argument) }
+    invariant index == 0
+      or (0 <= at < @steps[index - 1].size and @steps[index - 1][at].path == path[..index])
+    invariant every back, argument in arguments {
+      @graph.is_argument(path[@steps.size - 1 - back], @typed[@steps.size - 1 - back], argument)
+    }
 
     step = steps[at]
     arguments.push(Argument { name: @graph.nodes[step.node].label.name(), value: step.value })
@@ -219,10 +321,15 @@ fn Walk.keywords(self, moves: [Move]) -> List<Str> {
 }
 
 fn Walk.keyword_steps(self, keyword: Str) -> List<Step> {
-  claim every step in result { @can_follow(step) and @is_in_full(step, keyword) }
+  claim every step in result {
+    step.value is :keyword and any move in @moves {
+      step.makes(move) and not move.is_repeat and @label(move) is :keyword(text) and text == keyword
+    }
+  }
+
   claim every move in @moves {
     if not move.is_repeat and @label(move) is :keyword(text) and text == keyword {
-      any step in result { step.node == move.edge.to }
+      any step in result { step.makes(move) }
     }
   }
 
@@ -232,10 +339,17 @@ fn Walk.keyword_steps(self, keyword: Str) -> List<Step> {
 }
 
 fn Walk.value_steps(self, word: Word) -> List<Step> {
-  claim every step in result { @can_follow(step) and step.value is not :keyword }
+  claim every step in result {
+    step.value is not :keyword and any move in @moves {
+      step.makes(move)
+        and is_value_for(word, @label(move))
+        and has_value(word, @label(move), step.value)
+    }
+  }
+
   claim every move in @moves {
-    if @label(move) is :value(slot) and slot.value_type.read(word) is not none {
-      any step in result { step.node == move.edge.to }
+    if is_value_for(word, @label(move)) {
+      any step in result { step.makes(move) }
     }
   }
 
@@ -246,13 +360,16 @@ fn Walk.value_steps(self, word: Word) -> List<Step> {
 }
 
 fn Walk.step(self, move: Move, value: Value) -> Step {
+  proved require @moves.has(move)
+  claim result.makes(move) and result.value == value
+
   var given: List<Pick> = if @steps.last() is some(steps) { steps[move.previous].given } else { [] }
   if move.edge.pick is some(pick) {
     if pick.is_first { given.retain(earlier => earlier.group != pick.group) }
     if not pick.is_repeatable { given.push(pick) }
   }
 
-  Step { node: move.edge.to, previous: move.previous, value, given }
+  Step { node: move.edge.to, previous: move.previous, value, given, path: move.path }
 }
 
 fn Step.is_repeated_by(self, edge: Edge) -> Bool {
@@ -263,19 +380,24 @@ fn Step.is_repeated_by(self, edge: Edge) -> Bool {
 fn Walk.moves_after(self, steps: [Step]) -> List<Move> {
   proved require every step in steps { step.node < @graph.nodes.size }
   claim every move in result {
-    move.edge.to < @graph.nodes.size and move.previous < steps.size
+    move.previous < steps.size and move.leaves(steps[move.previous], @graph)
   }
 
   claim every step in steps {
     every edge in @graph.nodes[step.node].edges {
-      edge.pick is not none or can_take(result, edge.to)
+      any move in result { move.edge == edge and move.leaves(step, @graph) }
     }
   }
 
   var moves = List<Move>()
   for previous, step in steps {
     for edge in @graph.nodes[step.node].edges {
-      moves.push(Move { edge, previous, is_repeat: step.is_repeated_by(edge) })
+      moves.push(Move {
+        edge,
+        previous,
+        is_repeat: step.is_repeated_by(edge),
+        path: proof_only(step.path + [edge]),
+      })
     }
   }
 

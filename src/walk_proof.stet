@@ -2,14 +2,50 @@
 
 part of walk
 
-// The walk has taken these words, and if it knows of no abbreviation, there was none.
-pub spec fn Walk.has_read(self, typed: [Word]) -> Bool {
-  @steps.size == typed.size
-    and if @first_abbreviation is none {
-      every index, steps in @steps {
-        every step in steps { @is_in_full(step, typed[index].text) }
-      }
-    }
+spec fn are_steps_of(steps: [Step], paths: [[Edge]]) -> Bool {
+  (every step in steps { paths.has(step.path) }) and every path in paths {
+    any step in steps { step.path == path }
+  }
+}
+
+spec fn are_moves_of(moves: [Move], paths: [[Edge]]) -> Bool {
+  (every move in moves { paths.has(move.path) }) and every path in paths {
+    any move in moves { move.path == path }
+  }
+}
+
+// Returns the path that a step or a move for the word at `index` goes on from.
+spec fn path_to(steps: [List<Step>], index: Int, previous: Int) -> [Edge] {
+  before = steps.get(index - 1) else return []
+  step = before.get(previous) else return []
+  step.path
+}
+
+// The step is at its path's end, and has the word's value.
+spec fn Step.reads(self, graph: Graph, word: Word) -> Bool {
+  @path.last() is some(last)
+    and last.to == @node
+    and @given == given_options(@path)
+    and has_value(word, graph.label(@path), @value)
+}
+
+spec fn Step.makes(self, move: Move) -> Bool {
+  @node == move.edge.to
+    and @previous == move.previous
+    and @path == move.path
+    and @given == given_options(@path)
+}
+
+// The move knows whether it's a repeat, and only a keyword can be one.
+spec fn Move.is_marked(self, graph: Graph) -> Bool {
+  @is_repeat == ends_in_repeat(@path) and (not @is_repeat or graph.label_at(@edge) is :keyword(_))
+}
+
+spec fn Move.leaves(self, step: Step, graph: Graph) -> Bool {
+  step.node < graph.nodes.size
+    and graph.nodes[step.node].edges.has(@edge)
+    and @path == step.path + [@edge]
+    and @is_repeat == step.is_repeated_by(@edge)
 }
 
 spec fn Walk.is_in_full(self, step: Step, text: Str) -> Bool {
@@ -48,19 +84,6 @@ spec fn Walk.is_at(self, node: Size) -> Bool {
 
 spec fn can_take(moves: [Move], node: Size) -> Bool {
   any move in moves { move.edge.to == node and not move.is_repeat }
-}
-
-// The argument is one of the ways in which that word was read.
-spec fn Walk.is_argument(self, index: Int, argument: Argument) -> Bool {
-  0 <= index < @steps.size and any step in @steps[index] {
-    step.value == argument.value and @graph.nodes[step.node].label.name() == argument.name
-  }
-}
-
-// The step's indexes are valid for the next word.
-spec fn Walk.can_follow(self, step: Step) -> Bool {
-  step.node < @graph.nodes.size
-    and (@steps.is_empty() or step.previous < @steps[@steps.size - 1].size)
 }
 
 spec fn Walk.offers(self, text: Str) -> Bool {

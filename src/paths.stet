@@ -1,0 +1,173 @@
+// What a line's words mean in a graph, by the rules in README.md. The claims are stated in these
+// terms. None of this is built, and it knows nothing of how a Walk works.
+//
+// A path is a list of edges from the graph's start, with one for each word.
+
+part of graph
+
+// Returns every path that the words can be read along.
+pub spec fn Graph.paths(self, typed: [Word]) -> [[Edge]] {
+  opaque
+
+  claim every path in result { path.size == typed.size }
+
+  word = typed.last() else return [[]]
+  candidates = @onward(@paths(typed[..typed.size - 1]))
+  candidates.filter(path => not ends_in_repeat(path) and @means(word, @label(path), candidates))
+}
+
+// Returns each of the paths, made longer by each edge that leaves it. Their labels are what's "at
+// this position", so that includes an option that was already given.
+pub spec fn Graph.onward(self, paths: [[Edge]]) -> [[Edge]] {
+  opaque
+
+  claim every path in paths {
+    every edge in @edges_after(path) { result.has(path + [edge]) }
+  }
+
+  claim every path in result {
+    not path.is_empty()
+      and paths.has(path[..path.size - 1])
+      and @edges_after(path[..path.size - 1]).has(path[path.size - 1])
+  }
+
+  paths.flat_map(path => @edges_after(path).map(edge => path + [edge]))
+}
+
+pub spec fn Graph.edges_after(self, path: [Edge]) -> [Edge] {
+  last = path.last() else return @first
+  node = @nodes.get(last.to) else return []
+  node.edges
+}
+
+// Returns the label that a path ends at.
+pub spec fn Graph.label(self, path: [Edge]) -> Label {
+  last = path.last() else return :keyword("")
+  @label_at(last)
+}
+
+pub spec fn Graph.label_at(self, edge: Edge) -> Label {
+  node = @nodes.get(edge.to) else return :keyword("")
+  node.label
+}
+
+// The word is read as this label: as a keyword in full, or else as a value, or else as the one
+// keyword that it begins.
+pub spec fn Graph.means(self, word: Word, label: Label, candidates: [[Edge]]) -> Bool {
+  opaque
+
+  claim if result { word.flaw is none }
+
+  if word.flaw is not none { return false }
+  if any path in candidates { is_exactly(word, @label(path)) } { return is_exactly(word, label) }
+  if any path in candidates { is_value_for(word, @label(path)) } {
+    return is_value_for(word, label)
+  }
+
+  begins(word, label)
+    and (any byte in word.text.bytes { byte != '-' })
+    and every path in candidates {
+      if begins(word, @label(path)) { @label(path) == label }
+    }
+}
+
+pub spec fn is_exactly(word: Word, label: Label) -> Bool {
+  not word.is_quoted and label is :keyword(keyword) and keyword == word.text
+}
+
+pub spec fn begins(word: Word, label: Label) -> Bool {
+  not word.is_quoted and label is :keyword(keyword) and keyword.starts_with(word.text)
+}
+
+pub spec fn is_value_for(word: Word, label: Label) -> Bool {
+  label is :value(slot) and slot.value_type.read(word) is not none
+}
+
+// The word has this value, when it's read as this label.
+pub spec fn has_value(word: Word, label: Label, value: Value) -> Bool {
+  match label {
+    :keyword(_) => value is :keyword
+    :value(slot) => slot.value_type.read(word) == value
+  }
+}
+
+// The path's last edge is an option that it had already given.
+pub spec fn ends_in_repeat(path: [Edge]) -> Bool {
+  opaque
+  path.last() is some(last)
+    and last.pick is some(pick)
+    and not pick.is_first
+    and any earlier in given_options(path[..path.size - 1]) { earlier.option == pick.option }
+}
+
+// Returns the options that can only be given once, and have been since their group was last
+// entered.
+pub spec fn given_options(path: [Edge]) -> [Pick] {
+  last = path.last() else return []
+  before = given_options(path[..path.size - 1])
+  pick = last.pick else return before
+  kept = if pick.is_first { before.filter(earlier => earlier.group != pick.group) } else { before }
+  if pick.is_repeatable { kept } else { kept + [pick] }
+}
+
+// Returns the index of the first word that's read as a keyword, and isn't that keyword in full.
+pub spec fn Graph.first_abbreviation(self, path: [Edge], typed: [Word]) -> Int? {
+  claim if result is some(index) { 0 <= index < min(path.size, typed.size) }
+  claim if path.size == typed.size {
+    every index in 0..(result else path.size) {
+      not is_short_for(typed[index], @label_at(path[index]))
+    }
+  }
+
+  word = typed.last() else return none
+  if path.size != typed.size { return none }
+  last = path.size - 1
+  if @first_abbreviation(path[..last], typed[..last]) is some(index) { return index }
+  if is_short_for(word, @label(path)) { last } else { none }
+}
+
+pub spec fn is_short_for(word: Word, label: Label) -> Bool {
+  label is :keyword(keyword) and keyword != word.text
+}
+
+// The path is a whole command, and this is what it gives the daemon: the id and the mark of the
+// definition that it's in, and an argument for each word.
+pub spec fn Graph.gives(self, path: [Edge], typed: [Word], command: Command) -> Bool {
+  @can_end(path)
+    and @definitions.get(@definition(path)) is some(definition)
+    and command.id == definition.id
+    and command.is_destructive == definition.is_destructive
+    and command.arguments.size == path.size == typed.size
+    and every index, argument in command.arguments {
+      @is_argument(path[index], typed[index], argument)
+    }
+}
+
+pub spec fn Graph.is_argument(self, edge: Edge, word: Word, argument: Argument) -> Bool {
+  argument.name == @label_at(edge).name() and has_value(word, @label_at(edge), argument.value)
+}
+
+pub spec fn Graph.can_end(self, path: [Edge]) -> Bool {
+  path.last() is some(last) and @nodes.get(last.to) is some(node) and node.can_end
+}
+
+// Returns the index of the definition that a path is in.
+pub spec fn Graph.definition(self, path: [Edge]) -> Int {
+  last = path.last() else return -1
+  node = @nodes.get(last.to) else return -1
+  node.definition
+}
+
+// One more word keeps the paths that it can be read along.
+pub proof fn Graph.one_more_word(self, typed: [Word], word: Word) {
+  spec candidates = @onward(@paths(typed))
+  claim every path in @paths(typed + [word]) {
+    candidates.has(path) and not ends_in_repeat(path) and @means(word, @label(path), candidates)
+  }
+
+  claim every path in candidates {
+    if not ends_in_repeat(path) and @means(word, @label(path), candidates) {
+      @paths(typed + [word]).has(path)
+    }
+  }
+}
