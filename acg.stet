@@ -1,10 +1,10 @@
 // Admin Console Grammar: compiles a daemon's usage lines into one structure that parses commands.
 
 import ./src/command { Command }
-import ./src/graph { Definition, Graph }
+import ./src/graph { Definition, Graph, Purpose }
 import ./src/mistakes { Mistake }
 import ./src/usage { GrammarError }
-import ./src/walk { Completions, Purpose, Walk }
+import ./src/walk { Completions, Walk }
 import ./src/words { Word }
 
 // A compiled set of commands. Nothing changes it, so several threads can use one at once.
@@ -25,6 +25,9 @@ export fn Grammar.parse(self, line: [u8]) -> Command fails Mistake {
   // A destructive command is only returned if each of its keywords was typed in full.
   spec typed = words.split(line)
   claim if succeeds and result.is_destructive { result.is_spelled_out_in(typed) }
+
+  // A line is accepted just when its words are a valid command.
+  claim succeeds == @graph.accepts(typed, :run)
 
   // The words fit one definition, and the command has that one's id and mark, and their values.
   claim if succeeds {
@@ -55,12 +58,16 @@ export fn Grammar.help(self, line: [u8]) -> List<Definition> fails Mistake {
 
 fn Grammar.follow(self, typed: [Word], purpose: Purpose) -> Walk {
   from self
+  claim succeeds == @graph.is_open(typed, purpose)
   claim if succeeds { result.typed == typed and identical(result.graph, @graph) }
   claim if succeeds { result.purpose == purpose }
 
   var cursor = Walk.new(@graph, purpose)
   for index, word in typed {
-    invariant cursor.typed == typed[..index]
+    invariant cursor.typed == typed[..index] and @graph.is_open(typed[..index], purpose)
+
+    proof @graph.stays_wrong(typed, index + 1, purpose)
+    prove typed[..index] + [word] == typed[..index + 1]
 
     cursor.advance(word)
     cursor.check_spelling()

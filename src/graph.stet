@@ -1,7 +1,7 @@
 // The structure that usage lines are compiled into. It has a node for each keyword and value that
 // they mention, and an edge to each node that may come next. A command is a path through it.
 
-part paths
+part paths, paths_proof
 
 import ./command { Argument, Command }
 import ./values { Value, ValueType }
@@ -15,6 +15,10 @@ pub data Definition {
   summary: Text = "",            // What it does, for help.
   is_destructive: Bool = false,  // If so, each of its keywords has to be typed in full.
 }
+
+// Why a line is being read. Reading about a destructive command does no harm, so it may be
+// abbreviated for help.
+pub type Purpose = run | help
 
 // A place for a value. `placeholder` is how the usage line wrote it, such as `<count:1..8>`.
 pub data Slot { name: Text, value_type: ValueType, placeholder: Text }

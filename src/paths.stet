@@ -130,6 +130,25 @@ pub spec fn is_short_for(word: Word, label: Label) -> Bool {
   label is :keyword(keyword) and keyword != word.text
 }
 
+// No abbreviation has ruled out the path's command.
+pub spec fn Graph.is_allowed(self, path: [Edge], typed: [Word], purpose: Purpose) -> Bool {
+  purpose is :help or @first_abbreviation(path, typed) is none or not @is_destructive(path)
+}
+
+pub spec fn Graph.is_destructive(self, path: [Edge]) -> Bool {
+  @definitions.get(@definition(path)) is some(definition) and definition.is_destructive
+}
+
+// None of the words has gone wrong, though more may be needed.
+pub spec fn Graph.is_open(self, typed: [Word], purpose: Purpose) -> Bool {
+  any path in @paths(typed) { @is_allowed(path, typed, purpose) }
+}
+
+// The words are a whole, valid command.
+pub spec fn Graph.accepts(self, typed: [Word], purpose: Purpose) -> Bool {
+  any path in @paths(typed) { @can_end(path) and @is_allowed(path, typed, purpose) }
+}
+
 // The path is a whole command, and this is what it gives the daemon: the id and the mark of the
 // definition that it's in, and an argument for each word.
 pub spec fn Graph.gives(self, path: [Edge], typed: [Word], command: Command) -> Bool {
@@ -156,18 +175,4 @@ pub spec fn Graph.definition(self, path: [Edge]) -> Int {
   last = path.last() else return -1
   node = @nodes.get(last.to) else return -1
   node.definition
-}
-
-// One more word keeps the paths that it can be read along.
-pub proof fn Graph.one_more_word(self, typed: [Word], word: Word) {
-  spec candidates = @onward(@paths(typed))
-  claim every path in @paths(typed + [word]) {
-    candidates.has(path) and not ends_in_repeat(path) and @means(word, @label(path), candidates)
-  }
-
-  claim every path in candidates {
-    if not ends_in_repeat(path) and @means(word, @label(path), candidates) {
-      @paths(typed + [word]).has(path)
-    }
-  }
 }

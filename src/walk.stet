@@ -4,8 +4,8 @@ part walk_proof
 
 import ./command { Argument, Command }
 import ./graph {
-  Definition, Edge, Graph, Label, Pick, ends_in_repeat, given_options, has_value, is_exactly,
-  is_short_for, is_value_for,
+  Definition, Edge, Graph, Label, Pick, Purpose, ends_in_repeat, given_options, has_value,
+  is_exactly, is_short_for, is_value_for,
 }
 import ./mistakes { Mistake }
 import ./reading
@@ -35,9 +35,6 @@ type Move { edge: Edge, previous: Size, is_repeat: Bool = false, path: ProofOnly
 
 type Abbreviation { index: Size, word: Word, keyword: Text }
 
-// Reading about a destructive command does no harm, so it may be abbreviated for help.
-pub type Purpose = run | help
-
 pub type Walk {
   pub readonly graph: read Graph,
   pub readonly purpose: Purpose,
@@ -58,7 +55,7 @@ pub type Walk {
   }
 
   // The last word's steps are just the paths that the words can be read along.
-  claim @steps.size == @typed.size
+  claim @steps.size == @typed.size and not @graph.paths(@typed).is_empty()
   claim @steps.is_empty() or are_steps_of(@steps[@steps.size - 1], @graph.paths(@typed))
 
   // Each step goes on from the one that it points back to.
@@ -213,6 +210,9 @@ fn Walk.steps_for(self, word: Word) -> (List<Step>, Str?) fails Mistake {
 // Fails once an abbreviation has left only destructive commands. Until then, those still take part
 // in reading each word, so that `delete` can't turn into an abbreviation of `deleted`.
 pub fn Walk.check_spelling(self) fails Mistake {
+  claim succeeds == @graph.is_open(@typed, @purpose)
+
+  proof @is_allowed_is_right()
   abbreviation = @first_abbreviation else return
   if not @last_steps().any(step => @is_allowed(step.node)) { fail abbreviation.mistake() }
 }
@@ -222,6 +222,7 @@ fn Abbreviation.mistake(self) -> Mistake { mistakes.not_spelled_out(@index, @wor
 // Returns the command that the words so far make.
 pub fn Walk.finish(self) -> Command fails Mistake {
   claim succeeds == any step in @last_steps() { @can_end(step) and @is_allowed(step.node) }
+  claim succeeds == @graph.accepts(@typed, @purpose)
   claim if succeeds and result.is_destructive and @purpose is :run {
     result.is_spelled_out_in(@typed)
   }
@@ -230,6 +231,7 @@ pub fn Walk.finish(self) -> Command fails Mistake {
     any path in @graph.paths(@typed) { @graph.gives(path, @typed, result) }
   }
 
+  proof @is_allowed_is_right()
   steps = @last_steps()
   last = steps.find_where(step => @can_end(step) and @is_allowed(step.node)) else {
     if @first_abbreviation is some(abbreviation) and steps.any(step => @can_end(step)) {

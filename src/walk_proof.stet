@@ -48,6 +48,12 @@ spec fn Move.leaves(self, step: Step, graph: Graph) -> Bool {
     and @is_repeat == step.is_repeated_by(@edge)
 }
 
+proof fn Walk.is_allowed_is_right(self) {
+  claim every step in @last_steps() {
+    @is_allowed(step.node) == @graph.is_allowed(step.path, @typed, @purpose)
+  }
+}
+
 spec fn Walk.is_in_full(self, step: Step, text: Str) -> Bool {
   step.node < @graph.nodes.size
     and if step.value is :keyword { @graph.nodes[step.node].label.name() == text }
