@@ -34,6 +34,13 @@ export fn Grammar.parse(self, line: [u8]) -> Command fails Mistake {
     any path in @graph.paths(typed) { @graph.gives(path, typed, result) }
   }
 
+  // An exact keyword wins, and an abbreviation fits only one keyword at its position.
+  claim if succeeds {
+    every index, word in typed {
+      @graph.respects_keywords(typed[..index], word, result.arguments[index])
+    }
+  }
+
   @follow(words.split(line), :run).finish()
 }
 

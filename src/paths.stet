@@ -176,3 +176,22 @@ pub spec fn Graph.definition(self, path: [Edge]) -> Int {
   node = @nodes.get(last.to) else return -1
   node.definition
 }
+
+// The word that follows `before` was made into this argument without breaking a rule for keywords.
+pub spec fn Graph.respects_keywords(self, before: [Word], word: Word, argument: Argument) -> Bool {
+  here = @onward(@paths(before))
+
+  // A keyword in full is never read as anything else.
+  if any path in here { is_exactly(word, @label(path)) } {
+    return argument.value is :keyword and argument.name == word.text
+  }
+
+  // Any other word is only read as a keyword if that's the one keyword here that it begins.
+  if argument.value is :keyword {
+    argument.name.starts_with(word.text) and every path in here {
+      if begins(word, @label(path)) { @label(path).name() == argument.name }
+    }
+  } else {
+    true
+  }
+}

@@ -36,3 +36,31 @@ pub proof fn Graph.stays_wrong(self, typed: [Word], count: Int, purpose: Purpose
     @stays_wrong(before, count, purpose)
   }
 }
+
+// A path reads each word by the rules, and stays in one definition.
+pub proof fn Graph.reads_each_word(self, typed: [Word], path: [Edge], index: Int) {
+  require @paths(typed).has(path), 0 <= index < typed.size
+  claim @means(typed[index], @label_at(path[index]), @onward(@paths(typed[..index])))
+  claim @edges_after(path[..index]).has(path[index])
+  claim @definition(path[..index + 1]) == @definition(path)
+  decreases typed.size
+
+  last = typed.size - 1
+  @one_more_word(typed[..last], typed[last])
+  prove typed[..last] + [typed[last]] == typed
+  if index < last {
+    @reads_each_word(typed[..last], path[..last], index)
+    prove typed[..last][..index] == typed[..index]
+    prove path[..last][..index] == path[..index]
+    prove path[..last][..index + 1] == path[..index + 1]
+  }
+}
+
+pub proof fn Graph.commands_respect_keywords(self, typed: [Word], path: [Edge], command: Command) {
+  require @paths(typed).has(path), @gives(path, typed, command)
+  claim every index, word in typed {
+    @respects_keywords(typed[..index], word, command.arguments[index])
+  } by {
+    @reads_each_word(typed, path, index)
+  }
+}

@@ -93,23 +93,6 @@ pub fn Walk.advance(edit self, word: Word) fails Mistake {
   claim if succeeds { @typed == old @typed + [word] }
   claim fails == (old @graph).paths(old @typed + [word]).is_empty()
 
-  // An unquoted word that's a keyword here is read as that keyword, and never as anything else.
-  spec is_exact = not word.is_quoted and (old self).has_keyword(word.text)
-  claim if succeeds and is_exact {
-    every step in @steps[@steps.size - 1] {
-      step.value is :keyword and @is_in_full(step, word.text)
-    }
-  }
-
-  // Any other word is only read as a keyword if that's the one keyword here that it begins.
-  claim if succeeds and not is_exact {
-    every step in @steps[@steps.size - 1] {
-      if step.value is :keyword {
-        (old self).is_sole_fit(word.text, @graph.nodes[step.node].label.name())
-      }
-    }
-  }
-
   // No move is lost by typing its keyword in full, or its value in quotes.
   claim every move in old @moves {
     if not move.is_repeat and spells(word, @label(move)) {
@@ -231,6 +214,12 @@ pub fn Walk.finish(self) -> Command fails Mistake {
     any path in @graph.paths(@typed) { @graph.gives(path, @typed, result) }
   }
 
+  claim if succeeds {
+    every index, word in @typed {
+      @graph.respects_keywords(@typed[..index], word, result.arguments[index])
+    }
+  }
+
   proof @is_allowed_is_right()
   steps = @last_steps()
   last = steps.find_where(step => @can_end(step) and @is_allowed(step.node)) else {
@@ -242,7 +231,9 @@ pub fn Walk.finish(self) -> Command fails Mistake {
   }
 
   Definition { id, is_destructive, .. } = @definition(steps[last].node)
-  Command { id, is_destructive, arguments: @arguments(last) }
+  command = Command { id, is_destructive, arguments: @arguments(last) }
+  proof @graph.commands_respect_keywords(@typed, steps[last].path, command)
+  command
 }
 
 // Returns what could take the place of a word that's still being typed.

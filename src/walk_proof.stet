@@ -54,23 +54,6 @@ proof fn Walk.is_allowed_is_right(self) {
   }
 }
 
-spec fn Walk.is_in_full(self, step: Step, text: Str) -> Bool {
-  step.node < @graph.nodes.size
-    and if step.value is :keyword { @graph.nodes[step.node].label.name() == text }
-}
-
-// The text is one of the keywords at this position.
-spec fn Walk.has_keyword(self, text: Str) -> Bool {
-  any move in @moves { @label(move) is :keyword(keyword) and keyword == text }
-}
-
-// The text begins `full`, and no other keyword at this position.
-spec fn Walk.is_sole_fit(self, text: Str, full: Str) -> Bool {
-  full.starts_with(text) and every move in @moves {
-    if @label(move) is :keyword(keyword) and keyword.starts_with(text) { keyword == full }
-  }
-}
-
 // The word is the label's keyword in full, or such a value in quotes.
 spec fn spells(word: Word, label: Label) -> Bool {
   word.flaw is none and match label {
