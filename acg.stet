@@ -50,7 +50,27 @@ export fn Grammar.complete(self, line: [u8]) -> Completions fails Mistake {
   claim never panics
   claim terminates
 
+  // It gives all that can follow the finished words and fits the last one, and nothing else.
+  spec typed = words.split_partial(line).0
+  spec last = words.split_partial(line).1
+  claim succeeds == (@graph.is_open(typed, :run) and last.flaw is none)
+  claim if succeeds { result.is_right_for(@graph.choices(typed, :run), last) }
+
+  // Every completion can lead to a command that `parse` accepts.
+  claim if succeeds {
+    every keyword in result.keywords { @graph.leads_to_command(typed, :keyword(keyword)) }
+  }
+
+  claim if succeeds {
+    every placeholder in result.placeholders {
+      any label in @graph.choices(typed, :run) {
+        label.usage() == placeholder and @graph.leads_to_command(typed, label)
+      }
+    }
+  }
+
   (finished, partial) = words.split_partial(line)
+  proof @graph.choices_lead_to_commands(finished)
   @follow(finished, :run).complete(partial)
 }
 

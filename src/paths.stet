@@ -149,6 +149,50 @@ pub spec fn Graph.accepts(self, typed: [Word], purpose: Purpose) -> Bool {
   any path in @paths(typed) { @can_end(path) and @is_allowed(path, typed, purpose) }
 }
 
+// Returns the keywords and values with which some command can go on from these words.
+pub spec fn Graph.choices(self, typed: [Word], purpose: Purpose) -> [Label] {
+  opaque
+  spec here = @onward(@paths(typed))
+  claim every path in here {
+    if @can_offer(path, typed, purpose) { result.has(@label(path)) }
+  }
+
+  claim every label in result {
+    any path in here { @can_offer(path, typed, purpose) and @label(path) == label }
+  }
+
+  @onward(@paths(typed)).filter(path => @can_offer(path, typed, purpose)).map(path => @label(path))
+}
+
+// The path goes one edge past the words, and neither an earlier option nor an abbreviation rules
+// that edge out.
+pub spec fn Graph.can_offer(self, path: [Edge], typed: [Word], purpose: Purpose) -> Bool {
+  path.size == typed.size + 1
+    and not ends_in_repeat(path)
+    and (purpose is :help
+      or @first_abbreviation(path[..typed.size], typed) is none
+      or not @is_destructive(path))
+}
+
+// However this label is spelled out after the words, there are more words, or none, that then make
+// a valid command.
+pub spec fn Graph.leads_to_command(self, typed: [Word], label: Label) -> Bool {
+  every word: Word {
+    if spells(word, label) { @can_be_finished(typed + [word]) }
+  }
+}
+
+pub spec data Words { list: List<Word> }
+
+pub spec fn Graph.can_be_finished(self, typed: [Word]) -> Bool {
+  any more: Words { @accepts(typed + more.list, :run) }
+}
+
+// The word is the label's keyword in full, or such a value in quotes.
+pub spec fn spells(word: Word, label: Label) -> Bool {
+  word.flaw is none and (is_exactly(word, label) or (word.is_quoted and is_value_for(word, label)))
+}
+
 // The path is a whole command, and this is what it gives the daemon: the id and the mark of the
 // definition that it's in, and an argument for each word.
 pub spec fn Graph.gives(self, path: [Edge], typed: [Word], command: Command) -> Bool {

@@ -64,3 +64,76 @@ pub proof fn Graph.commands_respect_keywords(self, typed: [Word], path: [Edge], 
     @reads_each_word(typed, path, index)
   }
 }
+
+// Every completion can lead to a valid command.
+pub proof fn Graph.choices_lead_to_commands(self, typed: [Word]) {
+  claim every label in @choices(typed, :run) { @leads_to_command(typed, label) }
+
+  prove every path in @onward(@paths(typed)) {
+    if @can_offer(path, typed, :run) { @leads_to_command(typed, @label(path)) }
+  } by {
+    prove every word: Word {
+      if spells(word, @label(path)) { @can_be_finished(typed + [word]) }
+    } by {
+      @spelling_out_follows(typed, path, word)
+      @finishes(typed + [word], path)
+    }
+  }
+}
+
+proof fn Graph.spelling_out_follows(self, typed: [Word], path: [Edge], word: Word) {
+  require @onward(@paths(typed)).has(path),
+    @can_offer(path, typed, :run),
+    spells(word, @label(path))
+  claim @paths(typed + [word]).has(path) and @is_allowed(path, typed + [word], :run)
+
+  @one_more_word(typed, word)
+  prove @means(word, @label(path), @onward(@paths(typed)))
+}
+
+// It types on, along edges that go forward and aren't options, until the command can end.
+proof fn Graph.finishes(self, typed: [Word], path: [Edge]) {
+  require not path.is_empty(),
+    @paths(typed).has(path),
+    @is_allowed(path, typed, :run),
+    path[path.size - 1].to < @nodes.size
+  claim @can_be_finished(typed)
+  decreases @nodes.size - path[path.size - 1].to
+
+  at = path[path.size - 1].to
+  node = @nodes[at]
+  if node.can_end {
+    @is_finished_by(typed, Words { list: [] })
+  } else if node.edges.first_where(edge => edge.to > at and edge.pick is none) is some(edge) {
+    word = typed_in_full(@label_at(edge))
+    prove @onward(@paths(typed)).has(path + [edge])
+    prove @can_offer(path + [edge], typed, :run)
+    @spelling_out_follows(typed, path + [edge], word)
+    @finishes(typed + [word], path + [edge])
+    prove every more: Words {
+      if @accepts(typed + [word] + more.list, :run) { @can_be_finished(typed) }
+    } by {
+      prove typed + [word] + more.list == typed + ([word] + more.list)
+      @is_finished_by(typed, Words { list: [word] + more.list })
+    }
+  }
+}
+
+proof fn Graph.is_finished_by(self, typed: [Word], more: Words) {
+  require @accepts(typed + more.list, :run)
+  claim @can_be_finished(typed)
+}
+
+fn typed_in_full(label: Label) -> Word {
+  claim spells(result, label)
+  claim never panics
+  claim terminates
+
+  match label {
+    :keyword(text) => Word { text, is_quoted: false, start: 0, end: 0 }
+    :value(slot) => {
+      text: Text = if slot.value_type is :int(range) { "{range.low}" } else { "1" }
+      Word { text, is_quoted: true, start: 0, end: 0 }
+    }
+  }
+}

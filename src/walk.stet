@@ -4,7 +4,7 @@ part walk_proof
 
 import ./command { Argument, Command }
 import ./graph {
-  Definition, Edge, Graph, Label, Pick, Purpose, ends_in_repeat, given_options, has_value,
+  Definition, Edge, Graph, Label, Pick, Purpose, begins, ends_in_repeat, given_options, has_value,
   is_exactly, is_short_for, is_value_for,
 }
 import ./mistakes { Mistake }
@@ -92,13 +92,6 @@ pub fn Walk.advance(edit self, word: Word) fails Mistake {
   claim identical(@graph, old @graph) and @purpose == old @purpose
   claim if succeeds { @typed == old @typed + [word] }
   claim fails == (old @graph).paths(old @typed + [word]).is_empty()
-
-  // No move is lost by typing its keyword in full, or its value in quotes.
-  claim every move in old @moves {
-    if not move.is_repeat and spells(word, @label(move)) {
-      succeeds and @first_abbreviation == old @first_abbreviation and @is_at(move.edge.to)
-    }
-  }
 
   (steps, short_for) = @steps_for(word)
   moves = @moves_after(steps)
@@ -204,7 +197,6 @@ fn Abbreviation.mistake(self) -> Mistake { mistakes.not_spelled_out(@index, @wor
 
 // Returns the command that the words so far make.
 pub fn Walk.finish(self) -> Command fails Mistake {
-  claim succeeds == any step in @last_steps() { @can_end(step) and @is_allowed(step.node) }
   claim succeeds == @graph.accepts(@typed, @purpose)
   claim if succeeds and result.is_destructive and @purpose is :run {
     result.is_spelled_out_in(@typed)
@@ -238,8 +230,9 @@ pub fn Walk.finish(self) -> Command fails Mistake {
 
 // Returns what could take the place of a word that's still being typed.
 pub fn Walk.complete(self, partial: Word) -> Completions fails Mistake {
+  claim succeeds == (partial.flaw is none)
   claim if succeeds {
-    every text in result.keywords + result.placeholders { @offers(text) }
+    result.is_right_for(@graph.choices(@typed, @purpose), partial)
   }
 
   if partial.flaw is some(flaw) { fail mistakes.flawed(@steps.size, partial, flaw) }
@@ -412,10 +405,24 @@ fn Walk.expected(self) -> List<Text> {
 
 // Returns the wanted labels that can come next, in order and once each.
 fn Walk.offered(self, is_wanted: fn(Label) -> Bool) -> List<Text> {
-  claim every text in result { @offers(text) }
+  spec choices = @graph.choices(@typed, @purpose)
+  claim every text in result {
+    any label in choices { is_wanted(label) and label.usage() == text }
+  }
 
+  claim every label in choices {
+    if is_wanted(label) { result.has(label.usage()) }
+  }
+
+  claim every index in 1..result.size { result[index - 1] < result[index] }
+
+  proof @offers_the_choices()
   var texts = List<Text>()
-  for move in @moves {
+  for index, move in @moves {
+    invariant every done in @moves[..index] {
+      if @can_offer(done) and is_wanted(@label(done)) { texts.has(@label(done).usage()) }
+    }
+
     if @can_offer(move) and is_wanted(@label(move)) { texts.push(@label(move).usage()) }
   }
 

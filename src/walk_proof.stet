@@ -1,4 +1,4 @@
-// The terms that Walk's claims use, and the proof about completions. None of this is built.
+// The terms that Walk's claims use, and its lemmas. None of this is built.
 
 part of walk
 
@@ -54,75 +54,39 @@ proof fn Walk.is_allowed_is_right(self) {
   }
 }
 
-// The word is the label's keyword in full, or such a value in quotes.
-spec fn spells(word: Word, label: Label) -> Bool {
-  word.flaw is none and match label {
-    :keyword(keyword) => not word.is_quoted and word.text == keyword
-    :value(slot) => word.is_quoted and slot.value_type.read(word) is not none
+proof fn Walk.offers_the_choices(self) {
+  spec choices = @graph.choices(@typed, @purpose)
+  claim every move in @moves {
+    if @can_offer(move) { choices.has(@label(move)) }
+  }
+
+  claim every label in choices {
+    any move in @moves { @can_offer(move) and @label(move) == label }
+  }
+
+  prove every move in @moves {
+    @can_offer(move) == @graph.can_offer(move.path, @typed, @purpose)
+      and @graph.label(move.path) == @label(move)
   }
 }
 
-// The last word was read as this node, and each of its edges that isn't an option can be taken.
-spec fn Walk.is_at(self, node: Size) -> Bool {
-  node < @graph.nodes.size
-    and (any step in @last_steps() { step.node == node })
-    and every edge in @graph.nodes[node].edges {
-      edge.pick is not none or can_take(@moves, edge.to)
+// These are just the choices that could take the place of a word that's still being typed.
+pub spec fn Completions.is_right_for(self, choices: [Label], partial: Word) -> Bool {
+  @start == partial.start
+    and (every text in @keywords {
+      choices.has(:keyword(text)) and begins(partial, :keyword(text))
+    })
+    and (every text in @placeholders {
+      any label in choices { may_become(partial, label) and label.usage() == text }
+    })
+    and (every label in choices {
+      if begins(partial, label) { @keywords.has(label.usage()) }
+    })
+    and every label in choices {
+      if may_become(partial, label) { @placeholders.has(label.usage()) }
     }
 }
 
-spec fn can_take(moves: [Move], node: Size) -> Bool {
-  any move in moves { move.edge.to == node and not move.is_repeat }
-}
-
-spec fn Walk.offers(self, text: Str) -> Bool {
-  any move in @moves { @can_offer(move) and @label(move).usage() == text }
-}
-
-// Shows that every completion can lead to a valid command. It takes the one at `index`, if there is
-// one, and types on until a command is accepted.
-pub fn Walk.completion_leads_to_command(take self, partial: Word, index: Int) -> Bool {
-  claim result
-  claim never panics
-  claim terminates
-
-  found = @complete(partial) catch _ { return true }
-  offers = found.keywords + found.placeholders
-  offer = offers.get(index) else return true
-  chosen =
-    @moves.first_where(move => @can_offer(move) and @label(move).usage() == offer) else return false
-
-  var rest = self, node = chosen.edge.to
-  loop {
-    invariant node < rest.graph.nodes.size and can_take(rest.moves, node) and rest.is_allowed(node)
-    decreases rest.graph.nodes.size - node
-
-    here = copy rest.graph.nodes[node]
-    rest.advance(typed_in_full(here.label)) catch _ { return false }
-    rest.check_spelling() catch _ { return false }
-    if here.can_end {
-      _ = rest.finish() catch _ { return false }
-      return true
-    }
-
-    onward = here.edges.first_where(edge => {
-      edge.to > node
-        and edge.pick is none
-        and rest.graph.nodes[edge.to].definition == here.definition
-    }) else return false
-
-    node = onward.to
-  }
-}
-
-fn typed_in_full(label: Label) -> Word {
-  claim spells(result, label)
-
-  match label {
-    :keyword(text) => Word { text, is_quoted: false, start: 0, end: 0 }
-    :value(slot) => {
-      text: Text = if slot.value_type is :int(range) { "{range.low}" } else { "1" }
-      Word { text, is_quoted: true, start: 0, end: 0 }
-    }
-  }
+spec fn may_become(partial: Word, label: Label) -> Bool {
+  label is :value(_) and (partial.text.is_empty() or is_value_for(partial, label))
 }
