@@ -80,6 +80,10 @@ export fn Grammar.help(self, line: [u8]) -> List<Definition> fails Mistake {
   claim never panics
   claim terminates
 
+  spec typed = words.split(line)
+  claim succeeds == @graph.is_open(typed, :help)
+  claim if succeeds { @graph.is_help_for(typed, result) }
+
   @follow(words.split(line), :help).definitions()
 }
 

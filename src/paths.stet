@@ -239,3 +239,15 @@ pub spec fn Graph.respects_keywords(self, before: [Word], word: Word, argument: 
     true
   }
 }
+
+// These are just the definitions that the words can begin.
+pub spec fn Graph.is_help_for(self, typed: [Word], listed: [Definition]) -> Bool {
+  if typed.is_empty() { return listed == @definitions }
+
+  (every definition in listed {
+    any path in @paths(typed) { @definitions.get(@definition(path)) == definition }
+  })
+    and every path in @paths(typed) {
+      @definitions.get(@definition(path)) is some(definition) and listed.has(definition)
+    }
+}

@@ -250,10 +250,32 @@ pub fn Walk.complete(self, partial: Word) -> Completions fails Mistake {
 
 // Returns the definitions that the words so far fit, in the order that they were declared.
 pub fn Walk.definitions(self) -> List<Definition> {
+  claim @graph.is_help_for(@typed, result)
+
   steps = @steps.last() else return @graph.definitions
   var indexes = steps.map(step => @graph.nodes[step.node].definition)
+  prove every step in steps {
+    @graph.definition(step.path) == @graph.nodes[step.node].definition
+      and indexes.has(@graph.nodes[step.node].definition)
+  }
+
   indexes.sort()
   indexes.dedup()
+  prove every index in indexes {
+    any step in steps { @graph.nodes[step.node].definition == index }
+  }
+
+  prove every step in steps { indexes.has(@graph.nodes[step.node].definition) }
+  prove every index in indexes {
+    any path in @graph.paths(@typed) { @graph.definition(path) == index }
+  }
+
+  prove every path in @graph.paths(@typed) {
+    any index in indexes {
+      @graph.definition(path) == index and index < @graph.definitions.size
+    }
+  }
+
   indexes.map(index => @graph.definitions[index])
 }
 
