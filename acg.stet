@@ -29,6 +29,15 @@ export fn Grammar.parse(self, line: [u8]) -> Command fails Mistake {
   // A line is accepted just when its words are a valid command.
   claim succeeds == @graph.accepts(typed, :run)
 
+  // A mistake points to the first word that went wrong, or just past the last if none did.
+  claim if fails mistake {
+    if @graph.is_open(typed, :run) {
+      @graph.is_mistake_at_end(typed, mistake)
+    } else {
+      @graph.is_first_mistake(typed, :run, mistake)
+    }
+  }
+
   // The words fit one definition, and the command has that one's id and mark, and their values.
   claim if succeeds {
     any path in @graph.paths(typed) { @graph.gives(path, typed, result) }
@@ -55,6 +64,13 @@ export fn Grammar.complete(self, line: [u8]) -> Completions fails Mistake {
   spec last = words.split_partial(line).1
   claim succeeds == (@graph.is_open(typed, :run) and last.flaw is none)
   claim if succeeds { result.is_right_for(@graph.choices(typed, :run), last) }
+  claim if fails mistake {
+    if @graph.is_open(typed, :run) {
+      mistake.refuses(typed.size, last)
+    } else {
+      @graph.is_first_mistake(typed, :run, mistake)
+    }
+  }
 
   // Every completion can lead to a command that `parse` accepts.
   claim if succeeds {
@@ -83,6 +99,7 @@ export fn Grammar.help(self, line: [u8]) -> List<Definition> fails Mistake {
   spec typed = words.split(line)
   claim succeeds == @graph.is_open(typed, :help)
   claim if succeeds { @graph.is_help_for(typed, result) }
+  claim if fails mistake { @graph.is_first_mistake(typed, :help, mistake) }
 
   @follow(words.split(line), :help).definitions()
 }
@@ -90,6 +107,7 @@ export fn Grammar.help(self, line: [u8]) -> List<Definition> fails Mistake {
 fn Grammar.follow(self, typed: [Word], purpose: Purpose) -> Walk {
   from self
   claim succeeds == @graph.is_open(typed, purpose)
+  claim if fails mistake { @graph.is_first_mistake(typed, purpose, mistake) }
   claim if succeeds { result.typed == typed and identical(result.graph, @graph) }
   claim if succeeds { result.purpose == purpose }
 

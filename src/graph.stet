@@ -4,6 +4,7 @@
 part paths, paths_proof
 
 import ./command { Argument, Command }
+import ./mistakes { Mistake }
 import ./values { Value, ValueType }
 import ./words { Word }
 

@@ -25,6 +25,15 @@ pub data Mistake {
   message: Text,
 }
 
+pub spec fn Mistake.points_to(self, index: Int, word: Word) -> Bool {
+  @word == index and @start == word.start and @end == word.end
+}
+
+// The word can't be read at all at its position.
+pub spec fn Mistake.refuses(self, index: Int, word: Word) -> Bool {
+  @points_to(index, word) and @problem is not :not_spelled_out and @problem is not :incomplete
+}
+
 pub fn flawed(index: Size, word: Word, flaw: Flaw) -> Mistake {
   match flaw {
     :open_quote => new(:bad_quotes, index, word, [], "the quote isn't closed")

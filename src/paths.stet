@@ -251,3 +251,48 @@ pub spec fn Graph.is_help_for(self, typed: [Word], listed: [Definition]) -> Bool
       @definitions.get(@definition(path)) is some(definition) and listed.has(definition)
     }
 }
+
+// The mistake is at the first word that went wrong: the words before it are fine, and it can't
+// follow them. Or it's at the first abbreviation of a destructive command, once no other command is
+// left.
+pub spec fn Graph.is_first_mistake(
+  self,
+  typed: [Word],
+  purpose: Purpose,
+  mistake: Mistake,
+) -> Bool {
+  at = mistake.word
+  word = typed.get(at) else return false
+  if mistake.problem is :not_spelled_out {
+    return mistake.points_to(at, word) and any count in 0..=typed.size {
+      not @is_open(typed[..count], purpose) and any path in @paths(typed[..count]) {
+        @is_destructive(path) and @first_abbreviation(path, typed[..count]) == at
+      }
+    }
+  }
+
+  mistake.refuses(at, word)
+    and @is_open(typed[..at], purpose)
+    and @paths(typed[..at + 1]).is_empty()
+}
+
+// The mistake is why these words aren't a command, though none has gone wrong yet. They're an
+// abbreviation of a destructive one, or else the line ends too soon.
+pub spec fn Graph.is_mistake_at_end(self, typed: [Word], mistake: Mistake) -> Bool {
+  if mistake.problem is :not_spelled_out {
+    return typed.get(mistake.word) is some(word)
+      and mistake.points_to(mistake.word, word)
+      and any path in @paths(typed) {
+        @can_end(path)
+          and @is_destructive(path)
+          and @first_abbreviation(path, typed) == mistake.word
+      }
+  }
+
+  mistake.problem is :incomplete
+    and mistake.word == typed.size
+    and mistake.start == mistake.end == end_of(typed)
+    and every path in @paths(typed) { not @can_end(path) }
+}
+
+pub spec fn end_of(typed: [Word]) -> Int { typed.last()?.end else 0 }

@@ -4,8 +4,8 @@ part walk_proof
 
 import ./command { Argument, Command }
 import ./graph {
-  Definition, Edge, Graph, Label, Pick, Purpose, begins, ends_in_repeat, given_options, has_value,
-  is_exactly, is_short_for, is_value_for,
+  Definition, Edge, Graph, Label, Pick, Purpose, begins, end_of, ends_in_repeat, given_options,
+  has_value, is_exactly, is_short_for, is_value_for,
 }
 import ./mistakes { Mistake }
 import ./reading
@@ -79,6 +79,11 @@ pub type Walk {
     @graph.first_abbreviation(path, @typed) == @first_abbreviation?.index
   }
 
+  claim if @first_abbreviation is some(abbreviation) {
+    @typed.get(abbreviation.index) == abbreviation.word
+  }
+  claim @end == end_of(@typed)
+
 pub fn Walk.new(graph: Graph, purpose: Purpose) -> Walk {
   claim identical(result.graph, graph) and result.purpose == purpose and result.typed.is_empty()
 
@@ -92,6 +97,7 @@ pub fn Walk.advance(edit self, word: Word) fails Mistake {
   claim identical(@graph, old @graph) and @purpose == old @purpose
   claim if succeeds { @typed == old @typed + [word] }
   claim fails == (old @graph).paths(old @typed + [word]).is_empty()
+  claim if fails mistake { mistake.refuses(old @typed.size, word) }
 
   (steps, short_for) = @steps_for(word)
   moves = @moves_after(steps)
@@ -114,6 +120,7 @@ fn Walk.steps_for(self, word: Word) -> (List<Step>, Str?) fails Mistake {
   from self
   spec paths = @graph.paths(@typed + [word])
   claim fails == paths.is_empty()
+  claim if fails mistake { mistake.refuses(@typed.size, word) }
   claim if succeeds { are_steps_of(result.0, paths) }
   claim if succeeds {
     every step in result.0 {
@@ -187,6 +194,9 @@ fn Walk.steps_for(self, word: Word) -> (List<Step>, Str?) fails Mistake {
 // in reading each word, so that `delete` can't turn into an abbreviation of `deleted`.
 pub fn Walk.check_spelling(self) fails Mistake {
   claim succeeds == @graph.is_open(@typed, @purpose)
+  claim if fails mistake {
+    mistake.problem is :not_spelled_out and @graph.is_first_mistake(@typed, @purpose, mistake)
+  }
 
   proof @is_allowed_is_right()
   abbreviation = @first_abbreviation else return
@@ -198,6 +208,7 @@ fn Abbreviation.mistake(self) -> Mistake { mistakes.not_spelled_out(@index, @wor
 // Returns the command that the words so far make.
 pub fn Walk.finish(self) -> Command fails Mistake {
   claim succeeds == @graph.accepts(@typed, @purpose)
+  claim if fails mistake { @graph.is_mistake_at_end(@typed, mistake) }
   claim if succeeds and result.is_destructive and @purpose is :run {
     result.is_spelled_out_in(@typed)
   }
@@ -231,6 +242,7 @@ pub fn Walk.finish(self) -> Command fails Mistake {
 // Returns what could take the place of a word that's still being typed.
 pub fn Walk.complete(self, partial: Word) -> Completions fails Mistake {
   claim succeeds == (partial.flaw is none)
+  claim if fails mistake { mistake.refuses(@typed.size, partial) }
   claim if succeeds {
     result.is_right_for(@graph.choices(@typed, @purpose), partial)
   }
