@@ -27,6 +27,22 @@ fn parse_range(text: Str) -> Range? {
 
 // Returns none if the word isn't a value of this type.
 pub fn ValueType.read(self, word: Word) -> Value? {
+  // The daemon gets the value that was typed, and a number is never outside its range.
+  claim match self {
+    :text => result
+      == if word.is_quoted or not word.text.starts_with("-") { :text(word.text) } else { none }
+    :int(range) => match result {
+      some(:number(number)) => parsed_int(word.text) == number and range.low <= number <= range.high
+      some(_) => false
+      none => not (parsed_int(word.text) is some(number) and range.low <= number <= range.high)
+    }
+    :size => match result {
+      some(:number(number)) => bytes_meant(word.text) == number and number >= 0
+      some(_) => false
+      none => not (bytes_meant(word.text) is some(number) and number <= Int.max_value())
+    }
+  }
+
   match self {
     // Otherwise a mistyped option, such as --froce, would be taken for a name.
     :text if word.text.starts_with("-") and not word.is_quoted => none
@@ -37,6 +53,24 @@ pub fn ValueType.read(self, word: Word) -> Value? {
     }
     :size => :number(try parse_size(word.text))
   }
+}
+
+// Returns how many bytes a size stands for, however many that is.
+spec fn bytes_meant(text: [u8]) -> Int? {
+  last = text.last() else return none
+  unit = match last {
+    'k' | 'K' => 1024
+    'm' | 'M' => 1024 * 1024
+    'g' | 'G' => 1024 * 1024 * 1024
+    't' | 'T' => 1024 * 1024 * 1024 * 1024
+    'p' | 'P' => 1024 * 1024 * 1024 * 1024 * 1024
+    'e' | 'E' => 1024 * 1024 * 1024 * 1024 * 1024 * 1024
+    else => 1
+  }
+
+  digits = if unit == 1 { text } else { text[..text.size - 1] }
+  if digits.is_empty() or any byte in digits { not '0' <= byte <= '9' } { return none }
+  value_of_digits(digits, 10) * unit
 }
 
 fn parse_size(text: [u8]) -> Int? {

@@ -6,16 +6,43 @@ pub type Flaw = open_quote | stray_quote | bad_character
 // first that went wrong. `start` and `end` are byte offsets in the line, and take in any quotes.
 pub data Word { text: Text, is_quoted: Bool, start: Size, end: Size, flaw: Flaw? = none }
 
+// The word's offsets are where it was typed. Without quotes, its text is those very bytes.
+pub spec fn Word.is_in(self, line: [u8]) -> Bool {
+  @start < @end <= line.size
+    and @is_quoted == (line[@start] == '"')
+    and not @text.has_controls()
+    and (@is_quoted or every at in @start..@end { not is_blank(line[at]) })
+    and (@is_quoted or @flaw is not none or @text.bytes == line[@start..@end])
+}
+
+spec fn is_blank(byte: u8) -> Bool { byte == ' ' or byte == '\t' }
+
 const blanks = ascii_set(" \t")
 const line_breaks = ascii_set("\r\n")
 
 // Only spaces and tabs separate words. If a line break did too, two pasted commands would be read
 // as one, and the second's words could become the first's values.
 pub fn split(line: [u8]) -> List<Word> {
+  claim every word in result { word.is_in(line) }
+
+  // The words are in order, with something between them, and nothing else that was typed is lost.
+  claim every index in 1..result.size { result[index - 1].end < result[index].start }
+  claim every at, byte in line.trim_end_chars(line_breaks) {
+    is_blank(byte) or any word in result { word.start <= at < word.end }
+  }
+
   body = line.trim_end_chars(line_breaks)
   var words = List<Word>(), at = body.skip(0, blanks)
   while at < body.size {
+    invariant 0 <= at <= body.size and (at == body.size or not is_blank(body[at]))
+    invariant every word in words { word.is_in(line) and (word.end < at or at == body.size) }
+    invariant every index in 1..words.size { words[index - 1].end < words[index].start }
+    invariant every before in 0..at {
+      is_blank(body[before]) or any word in words { word.start <= before < word.end }
+    }
+
     word = if body[at] == '"' { quoted_word(body, at) } else { bare_word(body, at) }
+    prove word.is_in(line)
     at = body.skip(word.end, blanks)
     words.push(word)
   }
@@ -26,6 +53,17 @@ pub fn split(line: [u8]) -> List<Word> {
 // Splits a line that's still being typed into its finished words and its last one. That one is
 // empty if it hasn't been begun, and its quote may still be open.
 pub fn split_partial(line: [u8]) -> (List<Word>, Word) {
+  spec all = split(line)
+  spec is_begun = all.last()?.end == line.trim_end_chars(line_breaks).size
+  claim result.0 == if is_begun { all[..all.size - 1] } else { all }
+  claim if is_begun {
+    all.last() is some(last)
+      and result.1 == Word { ..last, flaw: result.1.flaw }
+      and result.1.flaw == if last.flaw == :open_quote { none } else { last.flaw }
+  } else {
+    result.1.text.is_empty() and result.1.start == line.trim_end_chars(line_breaks).size
+  }
+
   var words = split(line)
   end = line.trim_end_chars(line_breaks).size
   if words.last()?.end == end and words.pop() is some(last) {
@@ -36,6 +74,10 @@ pub fn split_partial(line: [u8]) -> (List<Word>, Word) {
 }
 
 fn bare_word(line: [u8], start: Size) -> Word {
+  proved require start < line.size and line[start] != '"' and not is_blank(line[start])
+  claim result.start == start and result.is_in(line)
+  claim result.end == line.size or is_blank(line[result.end])
+
   end = next_blank(line, start)
   bytes = line[start..end]
   new_word(bytes, false, start, end, if bytes.has('"') { :stray_quote } else { none })
@@ -43,6 +85,10 @@ fn bare_word(line: [u8], start: Size) -> Word {
 
 // Between quotes, \" is a quote and \\ is a backslash. Any other backslash is itself.
 fn quoted_word(line: [u8], start: Size) -> Word {
+  proved require start < line.size and line[start] == '"'
+  claim result.start == start and result.is_in(line)
+  claim result.end == line.size or is_blank(line[result.end])
+
   var bytes = List<u8>(), at = start + 1
   while at < line.size and line[at] != '"' {
     if line[at] == '\\' and line.get(at + 1) is some('"' | '\\') { at += 1 }
@@ -56,6 +102,10 @@ fn quoted_word(line: [u8], start: Size) -> Word {
 }
 
 fn next_blank(line: [u8], start: Size) -> Size {
+  proved require start <= line.size
+  claim start <= result <= line.size and (result == line.size or is_blank(line[result]))
+  claim every at in start..result { not is_blank(line[at]) }
+
   var at = start
   while at < line.size and not blanks.has(line[at]) { at += 1 }
   at
