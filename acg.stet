@@ -25,6 +25,20 @@ export fn Grammar.parse(self, line: [u8]) -> Command fails Mistake {
   // A destructive command is only returned if each of its keywords was typed in full.
   spec typed = words.split(line)
   claim if succeeds and result.is_destructive { result.is_spelled_out_in(typed) }
+  claim if succeeds and result.is_destructive {
+    every index, argument in result.arguments {
+      if argument.value is :keyword {
+        line[typed[index].start..typed[index].end] == argument.name.bytes
+      }
+    }
+  }
+
+  // C would cut a value short at a zero byte, and a terminal would obey an escape.
+  claim if succeeds {
+    every argument in result.arguments {
+      if argument.value is :text(text) { not text.has_controls() }
+    }
+  }
 
   // A line is accepted just when its words are a valid command.
   claim succeeds == @graph.accepts(typed, :run)

@@ -225,6 +225,9 @@ pub spec fn Graph.definition(self, path: [Edge]) -> Int {
 pub spec fn Graph.respects_keywords(self, before: [Word], word: Word, argument: Argument) -> Bool {
   here = @onward(@paths(before))
 
+  // A word in quotes is always a value, and one with a flaw is nothing.
+  if word.flaw is not none or (word.is_quoted and argument.value is :keyword) { return false }
+
   // A keyword in full is never read as anything else.
   if any path in here { is_exactly(word, @label(path)) } {
     return argument.value is :keyword and argument.name == word.text
