@@ -130,7 +130,6 @@ fn Grammar.follow(self, typed: [Word], purpose: Purpose) -> Walk {
     invariant cursor.typed == typed[..index] and @graph.is_open(typed[..index], purpose)
 
     proof @graph.stays_wrong(typed, index + 1, purpose)
-    prove typed[..index] + [word] == typed[..index + 1]
 
     cursor.advance(word)
     cursor.check_spelling()

@@ -25,7 +25,6 @@ pub proof fn Graph.stays_wrong(self, typed: [Word], count: Int, purpose: Purpose
   if count < typed.size {
     before = typed[..typed.size - 1]
     @one_more_word(before, typed[before.size])
-    prove before + [typed[before.size]] == typed
     prove every path in @paths(typed) {
       @paths(before).has(path[..before.size])
         and if @is_allowed(path, typed, purpose) {
@@ -75,6 +74,7 @@ pub proof fn Graph.choices_lead_to_commands(self, typed: [Word]) {
     prove every word: Word {
       if spells(word, @label(path)) { @can_be_finished(typed + [word]) }
     } by {
+      // The word is read along this path, which can then be finished.
       @spelling_out_follows(typed, path, word)
       @finishes(typed + [word], path)
     }
@@ -86,9 +86,6 @@ proof fn Graph.spelling_out_follows(self, typed: [Word], path: [Edge], word: Wor
     @can_offer(path, typed, :run),
     spells(word, @label(path))
   claim @paths(typed + [word]).has(path) and @is_allowed(path, typed + [word], :run)
-
-  @one_more_word(typed, word)
-  prove @means(word, @label(path), @onward(@paths(typed)))
 }
 
 // It types on, along edges that go forward and aren't options, until the command can end.

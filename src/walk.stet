@@ -139,12 +139,10 @@ fn Walk.steps_for(self, word: Word) -> (List<Step>, Str?) fails Mistake {
   meaning = reading.read(word, keywords, not value_steps.is_empty())
   spec candidates = @graph.onward(@graph.paths(@typed))
   prove every move in @moves { @graph.label(move.path) == @label(move) }
-  prove (meaning is :exact) == any path in candidates { is_exactly(word, @graph.label(path)) }
   prove value_steps.is_empty() != any move in @moves { is_value_for(word, @label(move)) } by {
     if not value_steps.is_empty() { prove value_steps.has(value_steps[0]) }
   }
 
-  prove value_steps.is_empty() != any path in candidates { is_value_for(word, @graph.label(path)) }
   prove every move in @moves {
     @graph.means(word, @label(move), candidates) == match meaning {
       :exact => is_exactly(word, @label(move))
@@ -180,7 +178,6 @@ fn Walk.steps_for(self, word: Word) -> (List<Step>, Str?) fails Mistake {
 
   prove are_steps_of(steps, paths)
   prove steps.is_empty() == paths.is_empty() by {
-    if not steps.is_empty() { prove paths.has(steps[0].path) }
     if not paths.is_empty() {
       prove any step in steps { step.path == paths[0] }
     }

@@ -34,9 +34,7 @@ pub fn split(line: [u8]) -> List<Word> {
   body = line.trim_end_chars(line_breaks)
   var words = List<Word>(), at = body.skip(0, blanks)
   while at < body.size {
-    invariant 0 <= at <= body.size and (at == body.size or not is_blank(body[at]))
     invariant every word in words { word.is_in(line) and (word.end < at or at == body.size) }
-    invariant every index in 1..words.size { words[index - 1].end < words[index].start }
     invariant every before in 0..at {
       is_blank(body[before]) or any word in words { word.start <= before < word.end }
     }
