@@ -160,29 +160,7 @@ fn Walk.steps_for(self, word: Word) -> (List<Step>, Str?) fails Mistake {
     :unknown => fail mistakes.unexpected(index, word, @expected(), @suggestion(word))
   }
 
-  prove every step in steps {
-    any move in @moves {
-      step.makes(move) and not move.is_repeat and @graph.means(word, @label(move), candidates)
-    }
-  }
-
-  prove every move in @moves {
-    if not move.is_repeat and @graph.means(word, @label(move), candidates) {
-      any step in steps { step.makes(move) }
-    }
-  }
-
-  prove every move in @moves {
-    paths.has(move.path) == (not move.is_repeat and @graph.means(word, @label(move), candidates))
-  }
-
-  prove are_steps_of(steps, paths)
-  prove steps.is_empty() == paths.is_empty() by {
-    if not paths.is_empty() {
-      prove any step in steps { step.path == paths[0] }
-    }
-  }
-
+  proof @steps_are_the_paths(word, steps)
   if steps.is_empty() { fail mistakes.repeated_option(index, word, @expected()) }
   (steps, if meaning is :short_for(keyword) { keyword } else { none })
 }
@@ -263,28 +241,9 @@ pub fn Walk.definitions(self) -> List<Definition> {
 
   steps = @steps.last() else return @graph.definitions
   var indexes = steps.map(step => @graph.nodes[step.node].definition)
-  prove every step in steps {
-    @graph.definition(step.path) == @graph.nodes[step.node].definition
-      and indexes.has(@graph.nodes[step.node].definition)
-  }
-
   indexes.sort()
   indexes.dedup()
-  prove every index in indexes {
-    any step in steps { @graph.nodes[step.node].definition == index }
-  }
-
-  prove every step in steps { indexes.has(@graph.nodes[step.node].definition) }
-  prove every index in indexes {
-    any path in @graph.paths(@typed) { @graph.definition(path) == index }
-  }
-
-  prove every path in @graph.paths(@typed) {
-    any index in indexes {
-      @graph.definition(path) == index and index < @graph.definitions.size
-    }
-  }
-
+  proof @indexes_are_the_paths(indexes)
   indexes.map(index => @graph.definitions[index])
 }
 

@@ -48,6 +48,59 @@ spec fn Move.leaves(self, step: Step, graph: Graph) -> Bool {
     and @is_repeat == step.is_repeated_by(@edge)
 }
 
+// If the steps make just the moves that the word means, they're the paths for one more word.
+proof fn Walk.steps_are_the_paths(self, word: Word, steps: [Step]) {
+  spec candidates = @graph.onward(@graph.paths(@typed))
+  spec paths = @graph.paths(@typed + [word])
+
+  require every step in steps {
+    any move in @moves {
+      step.makes(move) and not move.is_repeat and @graph.means(word, @label(move), candidates)
+    }
+  }
+
+  require every move in @moves {
+    if not move.is_repeat and @graph.means(word, @label(move), candidates) {
+      any step in steps { step.makes(move) }
+    }
+  }
+
+  claim are_steps_of(steps, paths) and steps.is_empty() == paths.is_empty()
+
+  @graph.one_more_word(@typed, word)
+  prove every move in @moves {
+    paths.has(move.path) == (not move.is_repeat and @graph.means(word, @label(move), candidates))
+  }
+
+  prove are_steps_of(steps, paths)
+  if not paths.is_empty() {
+    prove any step in steps { step.path == paths[0] }
+  }
+}
+
+// The definitions of the last word's steps are those of the paths.
+proof fn Walk.indexes_are_the_paths(self, indexes: [Size]) {
+  require not @steps.is_empty()
+  require every step in @last_steps() { indexes.has(@graph.nodes[step.node].definition) }
+  require every index in indexes {
+    any step in @last_steps() { @graph.nodes[step.node].definition == index }
+  }
+
+  claim every index in indexes {
+    any path in @graph.paths(@typed) { @graph.definition(path) == index }
+  }
+
+  claim every path in @graph.paths(@typed) {
+    any index in indexes {
+      @graph.definition(path) == index and index < @graph.definitions.size
+    }
+  }
+
+  prove every step in @last_steps() {
+    @graph.definition(step.path) == @graph.nodes[step.node].definition
+  }
+}
+
 proof fn Walk.is_allowed_is_right(self) {
   claim every step in @last_steps() {
     @is_allowed(step.node) == @graph.is_allowed(step.path, @typed, @purpose)
