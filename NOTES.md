@@ -27,3 +27,5 @@
   abbreviation has ruled that command out.
 - A keyword is suggested if the word is within (its length + 1) / 3 edits of it, ignoring case. A tie
   goes to the first in order. Unlike a completion, it may be a destructive keyword after an abbreviation.
+- Help reads a line as if no command were destructive, so its mistakes expect those commands even after
+  an abbreviation.

@@ -73,8 +73,18 @@ threads can use one grammar at once. A typed line may be any bytes, but the daem
 be UTF-8. If one isn't, or memory runs out, the process aborts, unless the call is inside `acg_TRY` (see
 acg_rt.h). Memory grows with a line's length, so limit that where you read it.
 
-Compile once, on a thread that has 1 MiB of stack to spare. The time grows with the square of how many
-commands share a first word, and 2,000 commands under four first words take under half a second.
+Compile once, on a thread that has 1 MiB of stack to spare. Both the time and the memory that compiling
+takes grow with the square of how many commands share a first word. That memory is freed before it
+returns, and a grammar of 5,000 commands keeps about 10 MB. In each range below, the first figure is for
+commands like `group verb <name>`, and the second for ones like `group <name> verb` with two options.
+
+| Commands | First words | Time | Peak memory |
+|-:|-:|-:|-:|
+| 200 | 1 | 0.01 s | 3 MB |
+| 2,000 | 4 | 0.06 to 0.25 s | 25 to 45 MB |
+| 2,000 | 1 | 0.3 to 1 s | 100 to 160 MB |
+| 5,000 | 100 | 0.03 to 0.06 s | 12 to 20 MB |
+| 5,000 | 1 | 3 to 8 s | 600 to 1,000 MB |
 
 ## Usage lines
 | Write | For |
@@ -104,19 +114,44 @@ a destructive command has to be typed in full, and such a command isn't offered 
 earlier word has been abbreviated.
 
 ## What's proved
+These are proved of the functions that C calls, in [acg.stet](acg.stet), for every line and every compiled
+grammar. [src/paths.stet](src/paths.stet) defines their terms, such as the keywords at a position, which
+include any options that were already given.
+- `parse` accepts a line just when its words make a valid command. The result has the id and the mark of
+  the definition that they fit, even if others share that id, and an argument for each word.
 - An unquoted word that's a keyword at its position is never read as anything else. Any other word is only
-  read as a keyword if that's the one keyword there that it begins.
-- If `parse` returns a command that's marked as destructive, each of its keywords is the very word that
-  was typed.
-- After any completion, there are further words that make an accepted command. This relies on the
-  compiled structure having no dead ends, which is checked each time that a grammar is compiled.
-- No line makes `parse`, `complete` or `help` panic or loop forever.
+  read as a keyword if that's the one keyword there that it begins. A quoted word never is.
+- If the definition is marked as destructive, each of its keywords is in the line, byte for byte.
+- A number is the one that was typed, and is in its range. A text has no control characters, and if it had
+  no quotes, it's the very bytes that were typed.
+- `complete` gives all that can follow the finished words and fits the last one, and nothing else. After
+  any of those keywords, or a quoted value for any of those placeholders, the line is a valid command or
+  further words can make it one.
+- `help` lists just the definitions that the words can begin.
+- A mistake has the index and the offsets of the first word that can't follow those before it. If only a
+  destructive command is left, it has those of the first abbreviation, and if the line is incomplete, it
+  points just past the last word.
+- Looking up an argument finds the first one of that name and kind.
+- No line makes `parse`, `complete` or `help` panic or loop forever, though memory can run out.
 
-These are about the compiled structure and a line's words. It's only tested that the structure means what
-the usage lines say, that a line is split into the right words, and that values are read correctly. So are
-the refusal of ambiguous grammars, that no completion is missing, which word a mistake points to,
-suggestions and help.
+## What's checked at run time
+Each time that a grammar is compiled, its structure is checked: it has no dead ends, no edge leads from
+one definition into another, and each option begins with a keyword. The proofs rely on that. Only a bug
+in the library could fail the check, and `compile` would then panic.
 
-Parsing and completion are compared with a plain model on random grammars. test/hosts.sh runs the C
-callers under the address and undefined-behavior sanitizers, with threads, 2,000 commands, 500 options
-and a line of 200,000 words.
+## What's only tested
+The proofs begin at the compiled structure. Of `compile`, it's only proved that it keeps the definitions
+as they were given. So these are only tested:
+- That the structure means what the usage lines say, with the right names, types and placeholders.
+- That a grammar is refused just when it should be, and so that a line has only one meaning.
+- That no usage line makes `compile` panic.
+- Where a quoted word ends, what its escapes mean, and which words have bad quotes or characters.
+- A mistake's `expected` list, suggestion and message, and its kind, unless that's `incomplete` or
+  `not_spelled_out`.
+- The order of completions and of help, and that neither has repeats.
+
+On random grammars, `compile`, `parse`, `complete` and `help` are compared with a plain model that has no
+graph. That covers which grammars are refused, lines of up to 13 words, and all of a mistake but its
+message. test/hosts.sh runs the C callers under the address and undefined-behavior sanitizers, with
+threads, 2,000 commands, 500 options and a line of 200,000 words. The times and memory above were
+measured by hand, and no test holds the library to them.
