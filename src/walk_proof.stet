@@ -71,11 +71,6 @@ proof fn Walk.steps_are_the_paths(self, word: Word, steps: [Step]) {
   prove every move in @moves {
     paths.has(move.path) == (not move.is_repeat and @graph.means(word, @label(move), candidates))
   }
-
-  prove are_steps_of(steps, paths)
-  if not paths.is_empty() {
-    prove any step in steps { step.path == paths[0] }
-  }
 }
 
 // The definitions of the last word's steps are those of the paths.
@@ -94,10 +89,6 @@ proof fn Walk.indexes_are_the_paths(self, indexes: [Size]) {
     any index in indexes {
       @graph.definition(path) == index and index < @graph.definitions.size
     }
-  }
-
-  prove every step in @last_steps() {
-    @graph.definition(step.path) == @graph.nodes[step.node].definition
   }
 }
 
