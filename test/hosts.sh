@@ -15,5 +15,9 @@ build console
 sed -n 's/^> \{0,1\}//p' test/session.txt | dist/console > dist/printed.txt
 sed -n 's/^| \{0,1\}//p' test/session.txt | diff - dist/printed.txt
 
+# Asking what comes next deletes nothing, though telnet ends the line with CR LF.
+printf 'volume delete logs?\r\n' | dist/console > dist/printed.txt
+echo 'next: <name>' | diff - dist/printed.txt
+
 build test_api
 dist/test_api
