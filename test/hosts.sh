@@ -10,10 +10,13 @@ build() {
     -iquote dist/c "hosts/c/$1.c" dist/c/acg_rt.c dist/c/libacg.a -pthread -o "dist/$1"
 }
 
-# In session.txt, > marks what's typed and | what's printed.
+# In session.txt, > marks what's typed and | what's printed. Nothing invisible at the end of a line
+# changes what it does.
 build console
-sed -n 's/^> \{0,1\}//p' test/session.txt | dist/console > dist/printed.txt
-sed -n 's/^| \{0,1\}//p' test/session.txt | diff - dist/printed.txt
+for ending in '\n' '\r\n' '\r\r\n' ' \n' '\t\n' ' \t \r\n'; do
+  sed -n 's/^> \{0,1\}//p' test/session.txt | awk -v ORS="$ending" 1 | dist/console > dist/printed.txt
+  sed -n 's/^| \{0,1\}//p' test/session.txt | diff - dist/printed.txt
+done
 
 # Asking what comes next deletes nothing, though telnet ends the line with CR LF.
 printf 'volume delete logs?\r\n' | dist/console > dist/printed.txt
