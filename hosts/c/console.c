@@ -5,6 +5,7 @@
 #include <inttypes.h>
 #include <stdio.h>
 #include <stdlib.h>
+#include <string.h>
 
 #include "acg.h"
 
@@ -153,7 +154,9 @@ int main(void) {
   size_t capacity = 0;
   ssize_t size;
   while ((size = getline(&buffer, &capacity, stdin)) > 0) {
-    acg_Bytes line = {(const uint8_t *)buffer, (size_t)size - (buffer[size - 1] == '\n')};
+    // Neither a blank nor a CR may hide a final ?, or the question would be carried out as a command.
+    acg_Bytes line = {(const uint8_t *)buffer, (size_t)size};
+    while (line.size > 0 && memchr(" \t\r\n", line.data[line.size - 1], 4)) line.size--;
     if (line.size > 0 && line.data[line.size - 1] == '?') {
       complete(&compiled.ok, (acg_Bytes){line.data, line.size - 1});
     } else if (!run(&compiled.ok, line)) {
