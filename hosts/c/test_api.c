@@ -1,4 +1,4 @@
-// Tests what only a caller in C can show: ownership, raw bytes, threads and large inputs.
+// Tests what only a caller in C can show: ownership, raw bytes, threads, large inputs and capped heaps.
 #define _POSIX_C_SOURCE 200809L
 #include <pthread.h>
 #include <stdio.h>
@@ -56,6 +56,26 @@ static char *numbered(const char *start, const char *format, int count, const ch
   fputs(end, stream);
   EXPECT(fclose(stream) == 0);
   return text;
+}
+
+// Returns `count` definitions, whose usage lines are `format` printed with their ids. They last until the next call.
+static acg_DefinitionSlice numbered_definitions(const char *format, int count) {
+  enum { MAX_COUNT = 2000, MAX_SIZE = 100 };
+  static char usages[MAX_COUNT][MAX_SIZE];
+  static acg_Definition definitions[MAX_COUNT];
+  EXPECT(count <= MAX_COUNT);
+  for (int i = 0; i < count; i++) {
+    int size = snprintf(usages[i], MAX_SIZE, format, i);
+    EXPECT(size < MAX_SIZE);
+    definitions[i] = (acg_Definition){.id = i, .usage = {usages[i], (size_t)size, 0}};
+  }
+  return (acg_DefinitionSlice){definitions, (size_t)count};
+}
+
+static acg_Grammar numbered_grammar(const char *format, int count) {
+  acg_GrammarOrGrammarError compiled = acg_Grammar_compile(numbered_definitions(format, count));
+  EXPECT(compiled.kind == acg_GrammarOrGrammarError_ok);
+  return compiled.ok;
 }
 
 static void bad_usage_is_reported(void) {
@@ -160,6 +180,19 @@ static void huge_lines(void) {
   free(long_word);
 }
 
+// A heap's limit counts only what the library allocates, so it means the same on any machine.
+static void a_long_name_that_many_commands_take(void) {
+  acg_Grammar grammar = numbered_grammar("volume <name> verb%d", 500);
+  char *line = numbered("volume ", "x", 1000000, " verb7");
+  acg_Heap heap = {.limit = 16 << 20};
+  static acg_CommandOrMistake parsed;
+  EXPECT(acg_TRY(&heap, parsed = acg_Grammar_parse(&grammar, bytes(line))) == acg_RETURNED);
+  EXPECT(parsed.kind == acg_CommandOrMistake_ok && parsed.ok.id == 7);
+  acg_free_heap(&heap);
+  acg_drop_Grammar(&grammar);
+  free(line);
+}
+
 static void run(const char *name, void (*test)(void)) {
   clock_t start = clock();
   test();
@@ -176,4 +209,5 @@ int main(void) {
   RUN(two_thousand_commands);
   RUN(five_hundred_options);
   RUN(huge_lines);
+  RUN(a_long_name_that_many_commands_take);
 }
