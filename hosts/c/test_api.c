@@ -193,6 +193,57 @@ static void a_long_name_that_many_commands_take(void) {
   free(line);
 }
 
+static size_t usage_bytes(acg_DefinitionSlice definitions) {
+  size_t total = 0;
+  for (size_t i = 0; i < definitions.size; i++) total += definitions.data[i].usage.size;
+  return total;
+}
+
+// The limit has a share for the line and a share for the grammar, and none for their product.
+static void expect_cheap_to_read(acg_DefinitionSlice definitions, const char *line) {
+  acg_GrammarOrGrammarError compiled = acg_Grammar_compile(definitions);
+  EXPECT(compiled.kind == acg_GrammarOrGrammarError_ok);
+  acg_Command command = accepted(&compiled.ok, bytes(line));
+  size_t limit = 600 * command.arguments.size + 8 * strlen(line) + 100 * usage_bytes(definitions);
+  acg_drop_Command(&command);
+
+  acg_Heap heaps[] = {{.limit = limit}, {.limit = limit}, {.limit = limit}};
+  EXPECT(acg_TRY(&heaps[0], acg_Grammar_parse(&compiled.ok, bytes(line))) == acg_RETURNED);
+  EXPECT(acg_TRY(&heaps[1], acg_Grammar_complete(&compiled.ok, bytes(line))) == acg_RETURNED);
+  EXPECT(acg_TRY(&heaps[2], acg_Grammar_help(&compiled.ok, bytes(line))) == acg_RETURNED);
+  for (int i = 0; i < 3; i++) acg_free_heap(&heaps[i]);
+  acg_drop_Grammar(&compiled.ok);
+}
+
+static void a_grammar_does_not_multiply_a_lines_memory(void) {
+  // In each case, every command stays possible until the line's last word.
+  const struct { const char *format, *repeated; } cases[] = {
+    {"v <name> verb%d", "long-name-long-name-"},
+    {"v <name>... verb%d", "x%d "},
+    {"v <name%1$d>... verb%1$d", "\"x %d\" "},
+    {"v <bay:int>... verb%d", "%d "},
+    {"v (on | off)... verb%d", "on of "},
+    {"v {[tag <tag>]...} verb%d", "tag x "},
+    {"v (disk {[ssd] [spare]})... verb%d", "disk spare ssd "},
+  };
+  for (size_t i = 0; i < sizeof cases / sizeof *cases; i++) {
+    char *line = numbered("v ", cases[i].repeated, 3000, " verb0");
+    for (int count = 1; count <= 100; count *= 10) {
+      expect_cheap_to_read(numbered_definitions(cases[i].format, count), line);
+    }
+    free(line);
+  }
+
+  // Nor does each word cost more for the options that came before it.
+  char *usage = numbered("set {", "[o%d]", 200, "} <name>..."), *options = numbered("set", " o%d", 200, "");
+  char *line = numbered(options, " x", 3000, "");
+  acg_Definition definition = {.usage = {usage, strlen(usage), 0}};
+  expect_cheap_to_read((acg_DefinitionSlice){&definition, 1}, line);
+  free(usage);
+  free(options);
+  free(line);
+}
+
 static void run(const char *name, void (*test)(void)) {
   clock_t start = clock();
   test();
@@ -209,5 +260,6 @@ int main(void) {
   RUN(two_thousand_commands);
   RUN(five_hundred_options);
   RUN(huge_lines);
+  RUN(a_grammar_does_not_multiply_a_lines_memory);
   RUN(a_long_name_that_many_commands_take);
 }
