@@ -64,7 +64,10 @@ export fn Grammar.parse(self, line: [u8]) -> Command fails Mistake {
     }
   }
 
-  @follow(words.split(line), :run).finish()
+  // One walk finds the definition, and a second finds what each word is in it.
+  all = words.split(line)
+  definition = @follow(all, :run).finish()
+  @follow(all, :run, traced: definition).command(all)
 }
 
 // Says what can come at the end of a partial line. Pass the line up to the cursor. It fails if a
@@ -118,14 +121,14 @@ export fn Grammar.help(self, line: [u8]) -> List<Definition> fails Mistake {
   @follow(words.split(line), :help).definitions()
 }
 
-fn Grammar.follow(self, typed: [Word], purpose: Purpose) -> Walk {
+fn Grammar.follow(self, typed: [Word], purpose: Purpose, traced: Size? = none) -> Walk {
   from self
   claim succeeds == @graph.is_open(typed, purpose)
   claim if fails mistake { @graph.is_first_mistake(typed, purpose, mistake) }
   claim if succeeds { result.typed == typed and identical(result.graph, @graph) }
-  claim if succeeds { result.purpose == purpose }
+  claim if succeeds { result.purpose == purpose and result.traced == traced }
 
-  var cursor = Walk.new(@graph, purpose)
+  var cursor = Walk.new(@graph, purpose, traced)
   for index, word in typed {
     invariant cursor.typed == typed[..index] and @graph.is_open(typed[..index], purpose)
 

@@ -149,6 +149,13 @@ pub spec fn Graph.accepts(self, typed: [Word], purpose: Purpose) -> Bool {
   any path in @paths(typed) { @can_end(path) and @is_allowed(path, typed, purpose) }
 }
 
+// And they're a command of the definition that has this index.
+pub spec fn Graph.accepts_as(self, definition: Int, typed: [Word], purpose: Purpose) -> Bool {
+  any path in @paths(typed) {
+    @can_end(path) and @is_allowed(path, typed, purpose) and @definition(path) == definition
+  }
+}
+
 // Returns the keywords and values with which some command can go on from these words.
 pub spec fn Graph.choices(self, typed: [Word], purpose: Purpose) -> [Label] {
   opaque

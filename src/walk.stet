@@ -5,11 +5,12 @@ part walk_proof
 import ./command { Argument, Command }
 import ./graph {
   Definition, Edge, Graph, Label, Pick, Purpose, begins, end_of, ends_in_repeat, given_options,
-  has_value, is_exactly, is_short_for, is_value_for,
+  is_exactly, is_short_for, is_value_for,
 }
 import ./mistakes { Mistake }
 import ./reading
 import ./spelling
+import ./trail { Trail }
 import ./values { Value }
 import ./words { Word }
 
@@ -18,15 +19,9 @@ import ./words { Word }
 // is listed if the word hasn't been begun, or is already such a value.
 pub data Completions { start: Size, keywords: List<Text>, placeholders: List<Text> }
 
-// One way to have read a word. `previous` is an index in the steps of the word before.
+// One way to have read the last word. `previous` is an index in the steps of the word before.
 // `given` has the options that this path can't take again.
-type Step {
-  node: Size,
-  previous: Size,
-  value: Value,
-  given: List<Pick>,
-  path: ProofOnly<List<Edge>>,
-}
+type Step { edge: Edge, previous: Size, given: List<Pick>, path: ProofOnly<List<Edge>> }
 
 // One way to go on. `previous` is an index in the steps of the last word.
 // A repeat of an option can't be taken, but still counts as a keyword at its position. So it isn't
@@ -35,43 +30,40 @@ type Move { edge: Edge, previous: Size, is_repeat: Bool = false, path: ProofOnly
 
 type Abbreviation { index: Size, word: Word, keyword: Text }
 
+// A word may fit thousands of definitions, so a walk only remembers how earlier words were read in
+// the one that it traces, if any. Otherwise the grammar would multiply the memory that a line
+// takes.
 pub type Walk {
   pub readonly graph: read Graph,
   pub readonly purpose: Purpose,
+  pub readonly traced: Size?,                                  // The index of a definition.
   pub readonly typed: ProofOnly<List<Word>> = proof_only([]),  // The words so far.
-  steps: List<List<Step>> = [],                                // For each word so far.
+  word_count: Size = 0,
+  steps: List<Step> = [],
   moves: List<Move>,
+  trail: Trail = Trail.new(),
+  marks: List<Size> = [0],  // Each traced step's mark in the trail, or at first the empty path's.
   first_abbreviation: Abbreviation? = none,
   end: Size = 0,  // Where the last word ended.
 }
   claim every move in @moves {
-    move.edge.to < @graph.nodes.size
-      and (@steps.is_empty() or move.previous < @steps[@steps.size - 1].size)
-  }
-  claim every index, steps in @steps {
-    every step in steps {
-      step.node < @graph.nodes.size and (index == 0 or step.previous < @steps[index - 1].size)
-    }
+    move.edge.to < @graph.nodes.size and move.previous < @marks.size
   }
 
-  // The last word's steps are just the paths that the words can be read along.
-  claim @steps.size == @typed.size and not @graph.paths(@typed).is_empty()
-  claim @steps.is_empty() or are_steps_of(@steps[@steps.size - 1], @graph.paths(@typed))
+  // The steps are just the paths that the words can be read along.
+  claim @word_count == @typed.size and not @graph.paths(@typed).is_empty()
+  claim @steps.is_empty() == @typed.is_empty()
+  claim @steps.is_empty() or are_steps_of(@steps, @graph.paths(@typed))
+  claim every step in @steps { step.ends_its_path(@graph) }
 
-  // Each step goes on from the one that it points back to.
-  claim every index, steps in @steps {
-    every step in steps {
-      step.reads(@graph, @typed[index])
-        and step.path == path_to(@steps, index, step.previous) + [step.path[step.path.size - 1]]
-        and step.path.size == index + 1
-    }
-  }
+  // The trail has each of those that's in the traced definition.
+  claim if @steps.is_empty() { @marks == [0] } else { @marks.size == @steps.size }
+  claim every index, step in @steps { step.is_kept_at(@marks[index], @trail, @graph, @traced) }
 
   // The moves are just the edges that leave those paths, so they include every option.
   claim are_moves_of(@moves, @graph.onward(@graph.paths(@typed)))
   claim every move in @moves {
-    move.path == path_to(@steps, @steps.size, move.previous) + [move.edge]
-      and move.is_marked(@graph)
+    move.path == path_to(@steps, move.previous) + [move.edge] and move.is_marked(@graph)
   }
 
   // No abbreviation goes unnoticed.
@@ -84,17 +76,19 @@ pub type Walk {
   }
   claim @end == end_of(@typed)
 
-pub fn Walk.new(graph: Graph, purpose: Purpose) -> Walk {
-  claim identical(result.graph, graph) and result.purpose == purpose and result.typed.is_empty()
+pub fn Walk.new(graph: Graph, purpose: Purpose, traced: Size?) -> Walk {
+  claim identical(result.graph, graph) and result.purpose == purpose and result.traced == traced
+  claim result.typed.is_empty()
 
-  Walk { graph, purpose, moves: graph.first.map(first_move) }
+  Walk { graph, purpose, traced, moves: graph.first.map(first_move) }
 }
 
 fn first_move(edge: Edge) -> Move { Move { edge, previous: 0, path: proof_only([edge]) } }
 
 // Reads one more word. It doesn't refuse an abbreviated destructive command: `check_spelling` does.
 pub fn Walk.advance(edit self, word: Word) fails Mistake {
-  claim identical(@graph, old @graph) and @purpose == old @purpose
+  proved require @typed.size < Size.largest()
+  claim identical(@graph, old @graph) and @purpose == old @purpose and @traced == old @traced
   claim if succeeds { @typed == old @typed + [word] }
   claim fails == (old @graph).paths(old @typed + [word]).is_empty()
   claim if fails mistake { mistake.refuses(old @typed.size, word) }
@@ -106,13 +100,52 @@ pub fn Walk.advance(edit self, word: Word) fails Mistake {
   prove every move in moves { move.is_marked(@graph) }
 
   if short_for is some(keyword) and @first_abbreviation is none {
-    @first_abbreviation = Abbreviation { index: @steps.size, word, keyword }
+    @first_abbreviation = Abbreviation { index: @word_count, word, keyword }
   }
 
+  @marks = mark_steps(edit @trail, steps, @marks, @graph, @traced)
   @moves = moves
-  @steps.push(steps)
+  @steps = steps
   @typed = proof_only(@typed + [word])
+  @word_count += 1
   @end = word.end
+}
+
+// Adds the traced steps to the trail, given the marks of the word before, and returns their marks.
+fn mark_steps(
+  edit trail: Trail,
+  steps: [Step],
+  before: [Size],
+  graph: Graph,
+  traced: Size?,
+) -> List<Size> {
+  proved require every step in steps {
+    step.edge.to < graph.nodes.size
+      and step.previous < before.size
+      and if graph.nodes[step.edge.to].definition == traced {
+        trail.has(before[step.previous])
+          and step.path == trail.path(before[step.previous]) + [step.edge]
+      }
+  }
+
+  claim result.size == steps.size
+  claim every index, step in steps { step.is_kept_at(result[index], trail, graph, traced) }
+
+  var marks = List<Size>()
+  for index, step in steps {
+    invariant marks.size == index
+    invariant every done in 0..index { steps[done].is_kept_at(marks[done], trail, graph, traced) }
+    invariant every mark: Int {
+      if (old trail).has(mark) {
+        trail.has(mark) and trail.path(mark) == (old trail).path(mark)
+      }
+    }
+
+    is_traced = graph.nodes[step.edge.to].definition == traced
+    marks.push(if is_traced { trail.extend(before[step.previous], step.edge) } else { 0 })
+  }
+
+  marks
 }
 
 // Returns each way to read the word, and its keyword in full if it's an abbreviation.
@@ -125,13 +158,13 @@ fn Walk.steps_for(self, word: Word) -> (List<Step>, Str?) fails Mistake {
   claim if succeeds {
     every step in result.0 {
       (any move in @moves { step.makes(move) })
-        and step.reads(@graph, word)
+        and step.ends_its_path(@graph)
         and is_short_for(word, @graph.label(step.path)) == (result.1 is not none)
     }
   }
 
   proof @graph.one_more_word(@typed, word)
-  index = @steps.size
+  index = @word_count
   if word.flaw is some(flaw) { fail mistakes.flawed(index, word, flaw) }
 
   keywords = @keywords(@moves)
@@ -175,42 +208,45 @@ pub fn Walk.check_spelling(self) fails Mistake {
 
   proof @is_allowed_is_right()
   abbreviation = @first_abbreviation else return
-  if not @last_steps().any(step => @is_allowed(step.node)) { fail abbreviation.mistake() }
+  if not @steps.any(step => @is_allowed(step.edge.to)) { fail abbreviation.mistake() }
 }
 
 fn Abbreviation.mistake(self) -> Mistake { mistakes.not_spelled_out(@index, @word, @keyword) }
 
-// Returns the command that the words so far make.
-pub fn Walk.finish(self) -> Command fails Mistake {
+// Returns the index of the definition whose command the words so far make.
+pub fn Walk.finish(self) -> Size fails Mistake {
   claim succeeds == @graph.accepts(@typed, @purpose)
   claim if fails mistake { @graph.is_mistake_at_end(@typed, mistake) }
-  claim if succeeds and result.is_destructive and @purpose is :run {
-    result.is_spelled_out_in(@typed)
-  }
-
-  claim if succeeds {
-    any path in @graph.paths(@typed) { @graph.gives(path, @typed, result) }
-  }
-
-  claim if succeeds {
-    every index, word in @typed {
-      @graph.respects_keywords(@typed[..index], word, result.arguments[index])
-    }
-  }
+  claim if succeeds { @graph.accepts_as(result, @typed, @purpose) }
 
   proof @is_allowed_is_right()
-  steps = @last_steps()
-  last = steps.find_where(step => @can_end(step) and @is_allowed(step.node)) else {
-    if @first_abbreviation is some(abbreviation) and steps.any(step => @can_end(step)) {
+  last = @steps.first_where(step => @can_end(step) and @is_allowed(step.edge.to)) else {
+    if @first_abbreviation is some(abbreviation) and @steps.any(step => @can_end(step)) {
       fail abbreviation.mistake()
     }
 
-    fail mistakes.incomplete(@steps.size, @end, @expected())
+    fail mistakes.incomplete(@word_count, @end, @expected())
   }
 
-  Definition { id, is_destructive, .. } = @definition(steps[last].node)
-  command = Command { id, is_destructive, arguments: @arguments(last) }
-  proof @graph.commands_respect_keywords(@typed, steps[last].path, command)
+  @graph.nodes[last.edge.to].definition
+}
+
+// Returns the command that the words so far make, in the traced definition.
+pub fn Walk.command(self, typed: [Word]) -> Command {
+  proved require typed == @typed
+  proved require @traced is some(traced) and @graph.accepts_as(traced, typed, @purpose)
+  claim if result.is_destructive and @purpose is :run { result.is_spelled_out_in(typed) }
+  claim any path in @graph.paths(typed) { @graph.gives(path, typed, result) }
+  claim every index, word in typed {
+    @graph.respects_keywords(typed[..index], word, result.arguments[index])
+  }
+
+  last = @steps.find_where(
+    step => @can_end(step) and @graph.nodes[step.edge.to].definition == @traced
+  ) else panic("the words are a command of the traced definition")
+  Definition { id, is_destructive, .. } = @definition(@steps[last].edge.to)
+  command = Command { id, is_destructive, arguments: @arguments(last, typed) }
+  proof @graph.commands_respect_keywords(typed, @steps[last].path, command)
   command
 }
 
@@ -222,7 +258,7 @@ pub fn Walk.complete(self, partial: Word) -> Completions fails Mistake {
     result.is_right_for(@graph.choices(@typed, @purpose), partial)
   }
 
-  if partial.flaw is some(flaw) { fail mistakes.flawed(@steps.size, partial, flaw) }
+  if partial.flaw is some(flaw) { fail mistakes.flawed(@word_count, partial, flaw) }
 
   keywords = @offered(label => {
     label is :keyword(keyword) and not partial.is_quoted and keyword.starts_with(partial.text)
@@ -239,42 +275,42 @@ pub fn Walk.complete(self, partial: Word) -> Completions fails Mistake {
 pub fn Walk.definitions(self) -> List<Definition> {
   claim @graph.is_help_for(@typed, result)
 
-  steps = @steps.last() else return @graph.definitions
-  var indexes = steps.map(step => @graph.nodes[step.node].definition)
+  if @word_count == 0 { return @graph.definitions }
+  var indexes = @steps.map(step => @graph.nodes[step.edge.to].definition)
   indexes.sort()
   indexes.dedup()
   proof @indexes_are_the_paths(indexes)
   indexes.map(index => @graph.definitions[index])
 }
 
-fn Walk.last_steps(self) -> [Step] {
-  if @steps.last() is some(steps) { steps } else { [] }
-}
+fn Walk.can_end(self, step: Step) -> Bool { @graph.nodes[step.edge.to].can_end }
 
-fn Walk.can_end(self, step: Step) -> Bool { @graph.nodes[step.node].can_end }
+// Reads each word along the path of one traced step.
+fn Walk.arguments(self, last: Size, typed: [Word]) -> List<Argument> {
+  proved require typed == @typed and last < @steps.size
+  proved require @graph.nodes[@steps[last].edge.to].definition == @traced
+  spec path = @steps[last].path
+  claim result.size == typed.size
+  claim every index, argument in result { @graph.is_argument(path[index], typed[index], argument) }
 
-// Follows the steps back from one of the last word's.
-fn Walk.arguments(self, last: Size) -> List<Argument> {
-  proved require not @steps.is_empty() and last < @steps[@steps.size - 1].size
-  spec path = @steps[@steps.size - 1][last].path
-  claim result.size == @steps.size
-  claim every index, argument in result { @graph.is_argument(path[index], @typed[index], argument) }
-
-  var arguments = List<Argument>(), at = last
-  for index, steps in reverse @steps {
-    invariant arguments.size == @steps.size - index
-    invariant index == 0
-      or (0 <= at < @steps[index - 1].size and @steps[index - 1][at].path == path[..index])
-    invariant every back, argument in arguments {
-      @graph.is_argument(path[@steps.size - 1 - back], @typed[@steps.size - 1 - back], argument)
+  var arguments = List<Argument>()
+  for index, node in @trail.nodes(@marks[last]) {
+    invariant arguments.size == index
+    invariant every done, argument in arguments {
+      @graph.is_argument(path[done], typed[done], argument)
     }
 
-    step = steps[at]
-    arguments.push(Argument { name: @graph.nodes[step.node].label.name(), value: step.value })
-    at = step.previous
+    proof @graph.reads_each_word(typed, path, index)
+    label = @graph.nodes[node].label
+    value: Value = match label {
+      :keyword(_) => :keyword
+      :value(slot) => slot.value_type.read(typed[index]) else panic("the path took this value")
+    }
+
+    arguments.push(Argument { name: label.name(), value })
   }
 
-  arguments.reversed()
+  arguments
 }
 
 fn Walk.keywords(self, moves: [Move]) -> List<Str> {
@@ -298,7 +334,7 @@ fn Walk.keywords(self, moves: [Move]) -> List<Str> {
 
 fn Walk.keyword_steps(self, keyword: Str) -> List<Step> {
   claim every step in result {
-    step.value is :keyword and any move in @moves {
+    any move in @moves {
       step.makes(move) and not move.is_repeat and @label(move) is :keyword(text) and text == keyword
     }
   }
@@ -311,16 +347,12 @@ fn Walk.keyword_steps(self, keyword: Str) -> List<Step> {
 
   @moves
     .filter(move => not move.is_repeat and @label(move) is :keyword(text) and text == keyword)
-    .map(move => @step(move, :keyword))
+    .map(move => @step(move))
 }
 
 fn Walk.value_steps(self, word: Word) -> List<Step> {
   claim every step in result {
-    step.value is not :keyword and any move in @moves {
-      step.makes(move)
-        and is_value_for(word, @label(move))
-        and has_value(word, @label(move), step.value)
-    }
+    any move in @moves { step.makes(move) and is_value_for(word, @label(move)) }
   }
 
   claim every move in @moves {
@@ -329,23 +361,22 @@ fn Walk.value_steps(self, word: Word) -> List<Step> {
     }
   }
 
-  @moves.filter_map(move => {
-    :value(slot) = @label(move) else return none
-    @step(move, try slot.value_type.read(word))
-  })
+  @moves
+    .filter(move => @label(move) is :value(slot) and slot.value_type.read(word) is not none)
+    .map(move => @step(move))
 }
 
-fn Walk.step(self, move: Move, value: Value) -> Step {
+fn Walk.step(self, move: Move) -> Step {
   proved require @moves.has(move)
-  claim result.makes(move) and result.value == value
+  claim result.makes(move)
 
-  var given: List<Pick> = if @steps.last() is some(steps) { steps[move.previous].given } else { [] }
+  var given: List<Pick> = if @steps.is_empty() { [] } else { @steps[move.previous].given }
   if move.edge.pick is some(pick) {
     if pick.is_first { given.retain(earlier => earlier.group != pick.group) }
     if not pick.is_repeatable { given.push(pick) }
   }
 
-  Step { node: move.edge.to, previous: move.previous, value, given, path: move.path }
+  Step { edge: move.edge, previous: move.previous, given, path: move.path }
 }
 
 fn Step.is_repeated_by(self, edge: Edge) -> Bool {
@@ -354,20 +385,20 @@ fn Step.is_repeated_by(self, edge: Edge) -> Bool {
 }
 
 fn Walk.moves_after(self, steps: [Step]) -> List<Move> {
-  proved require every step in steps { step.node < @graph.nodes.size }
+  proved require every step in steps { step.edge.to < @graph.nodes.size }
   claim every move in result {
     move.previous < steps.size and move.leaves(steps[move.previous], @graph)
   }
 
   claim every step in steps {
-    every edge in @graph.nodes[step.node].edges {
+    every edge in @graph.nodes[step.edge.to].edges {
       any move in result { move.edge == edge and move.leaves(step, @graph) }
     }
   }
 
   var moves = List<Move>()
   for previous, step in steps {
-    for edge in @graph.nodes[step.node].edges {
+    for edge in @graph.nodes[step.edge.to].edges {
       moves.push(Move {
         edge,
         previous,

@@ -14,23 +14,27 @@ spec fn are_moves_of(moves: [Move], paths: [[Edge]]) -> Bool {
   }
 }
 
-// Returns the path that a step or a move for the word at `index` goes on from.
-spec fn path_to(steps: [List<Step>], index: Int, previous: Int) -> [Edge] {
-  before = steps.get(index - 1) else return []
-  step = before.get(previous) else return []
+// Returns the path that a move goes on from.
+spec fn path_to(steps: [Step], previous: Int) -> [Edge] {
+  step = steps.get(previous) else return []
   step.path
 }
 
-// The step is at its path's end, and has the word's value.
-spec fn Step.reads(self, graph: Graph, word: Word) -> Bool {
-  @path.last() is some(last)
-    and last.to == @node
-    and @given == given_options(@path)
-    and has_value(word, graph.label(@path), @value)
+spec fn Step.ends_its_path(self, graph: Graph) -> Bool {
+  @edge.to < graph.nodes.size and @path.last() == @edge and @given == given_options(@path)
+}
+
+// If the step is in the traced definition, the trail has its path at this mark.
+spec fn Step.is_kept_at(self, mark: Int, trail: Trail, graph: Graph, traced: Size?) -> Bool {
+  if graph.nodes.get(@edge.to) is some(node) and node.definition == traced {
+    trail.has(mark) and trail.path(mark) == @path
+  } else {
+    true
+  }
 }
 
 spec fn Step.makes(self, move: Move) -> Bool {
-  @node == move.edge.to
+  @edge == move.edge
     and @previous == move.previous
     and @path == move.path
     and @given == given_options(@path)
@@ -42,8 +46,8 @@ spec fn Move.is_marked(self, graph: Graph) -> Bool {
 }
 
 spec fn Move.leaves(self, step: Step, graph: Graph) -> Bool {
-  step.node < graph.nodes.size
-    and graph.nodes[step.node].edges.has(@edge)
+  step.edge.to < graph.nodes.size
+    and graph.nodes[step.edge.to].edges.has(@edge)
     and @path == step.path + [@edge]
     and @is_repeat == step.is_repeated_by(@edge)
 }
@@ -76,9 +80,9 @@ proof fn Walk.steps_are_the_paths(self, word: Word, steps: [Step]) {
 // The definitions of the last word's steps are those of the paths.
 proof fn Walk.indexes_are_the_paths(self, indexes: [Size]) {
   require not @steps.is_empty()
-  require every step in @last_steps() { indexes.has(@graph.nodes[step.node].definition) }
+  require every step in @steps { indexes.has(@graph.nodes[step.edge.to].definition) }
   require every index in indexes {
-    any step in @last_steps() { @graph.nodes[step.node].definition == index }
+    any step in @steps { @graph.nodes[step.edge.to].definition == index }
   }
 
   claim every index in indexes {
@@ -93,8 +97,8 @@ proof fn Walk.indexes_are_the_paths(self, indexes: [Size]) {
 }
 
 proof fn Walk.is_allowed_is_right(self) {
-  claim every step in @last_steps() {
-    @is_allowed(step.node) == @graph.is_allowed(step.path, @typed, @purpose)
+  claim every step in @steps {
+    @is_allowed(step.edge.to) == @graph.is_allowed(step.path, @typed, @purpose)
   }
 }
 
