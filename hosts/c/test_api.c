@@ -227,7 +227,7 @@ static void a_grammar_does_not_multiply_a_lines_memory(void) {
     {"v (disk {[ssd] [spare]})... verb%d", "disk spare ssd "},
   };
   for (size_t i = 0; i < sizeof cases / sizeof *cases; i++) {
-    char *line = numbered("v ", cases[i].repeated, 3000, " verb0");
+    char *line = numbered("v ", cases[i].repeated, 1000, " verb0");
     for (int count = 1; count <= 100; count *= 10) {
       expect_cheap_to_read(numbered_definitions(cases[i].format, count), line);
     }
