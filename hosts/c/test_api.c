@@ -244,6 +244,12 @@ static void a_grammar_does_not_multiply_a_lines_memory(void) {
   free(line);
 }
 
+static void many_commands_with_one_first_word(void) {
+  acg_Heap heap = {.limit = 16 << 20};
+  EXPECT(acg_TRY(&heap, acg_Grammar_compile(numbered_definitions("volume verb%d <name>", 2000))) == acg_RETURNED);
+  acg_free_heap(&heap);
+}
+
 static void run(const char *name, void (*test)(void)) {
   clock_t start = clock();
   test();
@@ -262,4 +268,5 @@ int main(void) {
   RUN(huge_lines);
   RUN(a_grammar_does_not_multiply_a_lines_memory);
   RUN(a_long_name_that_many_commands_take);
+  RUN(many_commands_with_one_first_word);
 }
