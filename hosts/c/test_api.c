@@ -250,6 +250,32 @@ static void many_commands_with_one_first_word(void) {
   acg_free_heap(&heap);
 }
 
+static void expect_cheap_to_compile(acg_DefinitionSlice definitions, bool is_valid) {
+  acg_Heap heap = {.limit = 200 * usage_bytes(definitions)};
+  static acg_GrammarOrGrammarError compiled;
+  EXPECT(acg_TRY(&heap, compiled = acg_Grammar_compile(definitions)) == acg_RETURNED);
+  EXPECT((compiled.kind == acg_GrammarOrGrammarError_ok) == is_valid);
+  acg_free_heap(&heap);
+}
+
+static void compiling_takes_memory_in_step_with_the_commands(void) {
+  // These are the ways that commands can begin alike.
+  const char *formats[] = {
+    "volume verb%d <name>",
+    "volume snapshot <name> verb%d",
+    "<name> verb%d",
+    "[no] verb%d <name>",
+    "(volume | disk) <name>... verb%d",
+    "{[--json] [--quiet]} verb%d",
+  };
+  for (int count = 30; count <= 480; count *= 4) {
+    for (size_t i = 0; i < sizeof formats / sizeof *formats; i++) {
+      expect_cheap_to_compile(numbered_definitions(formats[i], count), true);
+    }
+    expect_cheap_to_compile(numbered_definitions("volume show <name%d>", count), false);
+  }
+}
+
 static void run(const char *name, void (*test)(void)) {
   clock_t start = clock();
   test();
@@ -268,5 +294,6 @@ int main(void) {
   RUN(huge_lines);
   RUN(a_grammar_does_not_multiply_a_lines_memory);
   RUN(a_long_name_that_many_commands_take);
+  RUN(compiling_takes_memory_in_step_with_the_commands);
   RUN(many_commands_with_one_first_word);
 }
