@@ -7,26 +7,49 @@ pub data Pair { earlier: Size, later: Size }
 
 type Search { nodes: [Node], seen: Set<Pair> = Set(), waiting: List<Pair> = [] }
 
-// Returns the place where two readings of a line meet, or both end. Every node can be reached and
-// can lead to an end, so paths that meet are two readings of a whole line. Each list of edges has
-// to be sorted by its nodes' symbols.
+// Returns the place where two readings of a line meet, or both end, in the first definition that
+// overlaps itself or an earlier one. Every node can be reached and can lead to an end, so paths
+// that meet are two readings of a whole line. The nodes have to be in the order of their
+// definitions, and each list of edges has to be sorted by its nodes' symbols, and then by their
+// indexes.
 pub fn find(nodes: [Node], first: [Edge]) -> Pair? {
-  var search = Search { nodes }
-  search.fork(first)
-  for node in nodes { search.fork(node.edges) }
+  starts = List.filled_by(first.size, at => at).group_by(at => nodes[first[at].to].definition)
 
-  while search.waiting.pop() is some(pair) {
+  // No edge leaves its definition, so the searches have no pairs in common. Keeping them all would
+  // take memory for every two commands that begin alike.
+  for own in nodes.chunks_by(node => node.definition) {
+    var search = Search { nodes }
+    for node in own { search.fork(node.edges) }
+    own_starts = starts.get(own[0].definition) else panic("a command has a first word")
+    for at in own_starts {
+      search.pair_with(first[at], first[search.first_like(first[at], first)..at])
+    }
+
+    if search.finish() is some(pair) { return pair }
+  }
+
+  none
+}
+
+// Follows each waiting pair for as long as the same words fit both of its paths.
+fn Search.finish(edit self) -> Pair? {
+  nodes = @nodes
+  while @waiting.pop() is some(pair) {
     earlier = nodes[pair.earlier]
     later = nodes[pair.later]
     if pair.earlier == pair.later or (earlier.can_end and later.can_end) { return pair }
     for edge in earlier.edges {
-      symbol = search.symbol(edge)
-      start = later.edges.partition_point(other => search.symbol(other) < symbol)
-      search.pair_with(edge, later.edges[start..])
+      @pair_with(edge, later.edges[@first_like(edge, later.edges)..])
     }
   }
 
   none
+}
+
+// Returns where those of `others` that have the edge's symbol begin.
+fn Search.first_like(self, edge: Edge, others: [Edge]) -> Size {
+  symbol = @symbol(edge)
+  others.partition_point(other => @symbol(other) < symbol)
 }
 
 // Adds the pairs at which one path can split in two.

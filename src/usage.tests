@@ -67,3 +67,12 @@ test "two commands that only overlap after several words are refused" {
     ..,
   }
 }
+
+test "of several overlaps, the one in the earliest definition is reported" {
+  usages = ["a <x>", "z <x>", "a <y>", "z <y>", "a <z>"]
+  expect compile(usages.map(usage => Definition { id: 0, usage })) fails GrammarError {
+    definition: 2,
+    message: "a line could fit both this and 'a <x>'",
+    ..,
+  }
+}
