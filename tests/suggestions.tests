@@ -33,3 +33,10 @@ test "a suggestion doesn't change the kind of mistake" {
   expect all.parse("p trim zzz") fails Mistake { problem: :extra_word, suggestion: none, .. }
   expect all.parse("p trim nwo") fails Mistake { problem: :extra_word, suggestion: some("now"), .. }
 }
+
+test "a keyword in quotes isn't said to be a misspelling of itself" {
+  expect grammar(usages).parse(`"pool" list`) fails Mistake {
+    message: `unknown word '"pool"': did you mean 'pool'?`,
+    ..,
+  }
+}
