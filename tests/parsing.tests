@@ -1,4 +1,5 @@
 import /src/mistakes { Mistake }
+import /src/words
 import ./helpers { grammar, outcome }
 
 const usages: List<Str> = [
@@ -71,4 +72,23 @@ test "offsets count the bytes that were typed" {
   expect all.parse(`volume grow "a b"  "1 K"`) fails Mistake { word: 3, start: 19, end: 24, .. }
   expect all.parse("volume\tgrow é\r\n") fails Mistake { word: 3, start: 14, end: 14, .. }
   expect all.parse(" \t") fails Mistake { word: 0, start: 0, end: 0, .. }
+}
+
+test "the word that a message shows is the one that was typed" (text: Text) {
+  word = each(text[..], "volume", "s", "all", "locate", "7", `a "b" \`)
+  typed = each(word, "\"{word.replace(`\`, `\\`).replace(`"`, `\"`)}\"")
+  all = grammar(["volume show all", "volume stop", `!wipe {[all] [slowly]}`])
+  line = each("", "volume ", "volume show all ", "wipe all ") + typed
+  _ = all.parse(line) catch e {
+    if e.problem is :incomplete | :bad_quotes | :bad_character { return }
+
+    // A lone backslash between quotes may be shown doubled, which means the same.
+    shown = e.message.cut('\'').1 else panic("the message names a word")
+    wrong = words.split(line)[e.word]
+    expect List.filled_by(shown.size, end => end).any(end => {
+      shown[end] == '\''
+        and words.split(shown.bytes[..end]) is [same]
+        and (same.text, same.is_quoted, same.flaw) == (wrong.text, wrong.is_quoted, wrong.flaw)
+    })
+  }
 }
