@@ -44,11 +44,11 @@ pub fn flawed(index: Size, word: Word, flaw: Flaw) -> Mistake {
 
 pub fn unexpected(index: Size, word: Word, expected: [Text], suggestion: Str?) -> Mistake {
   message = if suggestion is some(keyword) {
-    "unknown word '{word.text}': did you mean '{keyword}'?"
+    "unknown word '{word.spelling()}': did you mean '{keyword}'?"
   } else if expected.is_empty() {
-    "unexpected '{word.text}' after the command's end"
+    "unexpected '{word.spelling()}' after the command's end"
   } else {
-    "expected {either(expected)}, not '{word.text}'"
+    "expected {either(expected)}, not '{word.spelling()}'"
   }
 
   problem: Problem = if expected.is_empty() { :extra_word } else { :unknown_word }
@@ -59,16 +59,17 @@ pub fn ambiguous(index: Size, word: Word, keywords: [Str]) -> Mistake {
   var fitting = keywords.filter(keyword => keyword.starts_with(word.text)).map(each => Text(each))
   fitting.sort()
   fitting.dedup()
-  new(:ambiguous, index, word, fitting, "'{word.text}' could be {either(fitting)}")
+  new(:ambiguous, index, word, fitting, "'{word.spelling()}' could be {either(fitting)}")
 }
 
 pub fn repeated_option(index: Size, word: Word, expected: [Text]) -> Mistake {
-  message = "'{word.text}' repeats or contradicts an earlier option"
+  message = "'{word.spelling()}' repeats or contradicts an earlier option"
   new(:repeated_option, index, word, expected, message)
 }
 
 pub fn not_spelled_out(index: Size, word: Word, keyword: Str) -> Mistake {
-  message = "this command is destructive, so '{word.text}' has to be spelled out as '{keyword}'"
+  message =
+    "this command is destructive, so '{word.spelling()}' has to be spelled out as '{keyword}'"
   Mistake { ..new(:not_spelled_out, index, word, [keyword], message), suggestion: keyword }
 }
 

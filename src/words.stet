@@ -15,6 +15,13 @@ pub spec fn Word.is_in(self, line: [u8]) -> Bool {
     and (@is_quoted or @flaw is not none or @text.bytes == line[@start..@end])
 }
 
+// Returns the word as it would be typed. Its quotes may be just what's wrong with it.
+pub fn Word.spelling(self) -> Text {
+  if not @is_quoted { return @text }
+  escaped = @text.replace(`\`, `\\`).replace(`"`, `\"`)
+  "\"{escaped}\""
+}
+
 spec fn is_blank(byte: u8) -> Bool { byte == ' ' or byte == '\t' }
 
 const blanks = ascii_set(" \t")
