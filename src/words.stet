@@ -6,13 +6,19 @@ pub type Flaw = open_quote | stray_quote | bad_character
 // first that went wrong. `start` and `end` are byte offsets in the line, and take in any quotes.
 pub data Word { text: Text, is_quoted: Bool, start: Size, end: Size, flaw: Flaw? = none }
 
-// The word's offsets are where it was typed. Without quotes, its text is those very bytes.
+// The word's offsets are where it was typed. Without quotes, its text is those very bytes, and it
+// has a flaw just when they aren't plain text.
 pub spec fn Word.is_in(self, line: [u8]) -> Bool {
   @start < @end <= line.size
     and @is_quoted == (line[@start] == '"')
     and not @text.has_controls()
     and (@is_quoted or every at in @start..@end { not is_blank(line[at]) })
     and (@is_quoted or @flaw is not none or @text.bytes == line[@start..@end])
+    and (@is_quoted or (@flaw is none) == is_plain_text(line[@start..@end]))
+}
+
+spec fn is_plain_text(bytes: [u8]) -> Bool {
+  not bytes.has('"') and bytes.utf8() is some(text) and not text.has_controls()
 }
 
 // Returns the word as it would be typed. Its quotes may be just what's wrong with it.
@@ -66,7 +72,10 @@ pub fn split_partial(line: [u8]) -> (List<Word>, Word) {
       and result.1 == Word { ..last, flaw: result.1.flaw }
       and result.1.flaw == if last.flaw == :open_quote { none } else { last.flaw }
   } else {
-    result.1.text.is_empty() and result.1.start == line.trim_end_chars(line_breaks).size
+    result.1.text.is_empty()
+      and not result.1.is_quoted
+      and result.1.flaw is none
+      and result.1.start == line.trim_end_chars(line_breaks).size
   }
 
   var words = split(line)
