@@ -3,10 +3,18 @@
 ## Open questions about the spec
 - **Is a word a value or an abbreviation, where it could be either?** The spec doesn't say. It's a
   value: with `volume stop (all | <name>)`, `volume stop a` stops the volume `a`, and not all of them.
+  That can do harm too. With `snap delete <name>...` and `snap delete dry-run <name>...`, the line
+  `snap delete dry a` deletes `dry` and `a`. The alternative is to refuse such a word unless it's quoted.
 - **How much of a destructive command has to be spelled out?** Every keyword, including those that it
   shares with harmless commands, and its options. So `vol delete x` is refused, and `delete` isn't
   offered as a completion after `vol`.
-- **What if two usage lines fit the same typed line?** The grammar is refused when it's compiled.
+- **What if two usage lines fit the same typed line?** The grammar is refused when it's compiled. So is
+  one that only its ranges make unambiguous, such as `(<a:0..5> | <b:6..9>)`. That could be allowed.
+- **Can a keyword that's a number be abbreviated?** Yes, like any other: with `raid (5 | 6 | 10)`,
+  `raid 1` means `raid 10`. The alternative is to require such a keyword in full.
+- **Can a text be empty, or have invisible characters?** Yes. Only control characters are refused, so
+  `volume delete ""` reaches the daemon, and a mark that reverses text is passed on, and shown in messages.
+  The alternative is to refuse both.
 
 ## Rules that must always hold
 1. A keyword that I type in full, without quotes, is read as that keyword, whatever else it could be.
@@ -29,3 +37,7 @@
   goes to the first in order. Unlike a completion, it may be a destructive keyword after an abbreviation.
 - Help reads a line as if no command were destructive, so its mistakes expect those commands even after
   an abbreviation.
+- A message shows a quoted word with its quotes, and with each quote and backslash in it escaped.
+- A placeholder isn't offered for a word that only begins such a value, such as `1` for `<n:10..99>`.
+- Of several overlaps, the one that's reported is in the first definition that overlaps itself or an
+  earlier one.

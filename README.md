@@ -71,20 +71,25 @@ acg.h documents each type.
 Free each result with its `acg_drop_` function. Strings have a size, and no zero byte at the end. Several
 threads can use one grammar at once. A typed line may be any bytes, but the daemon's own strings have to
 be UTF-8. If one isn't, or memory runs out, the process aborts, unless the call is inside `acg_TRY` (see
-acg_rt.h). Memory grows with a line's length, so limit that where you read it.
+acg_rt.h). Limit a line's length where you read it. Each word takes about 250 bytes besides its text,
+however many commands it fits, or more if one usage line has many places for it. Its time grows with how
+many keywords and values could come at its position.
 
-Compile once, on a thread that has 1 MiB of stack to spare. Both the time and the memory that compiling
-takes grow with the square of how many commands share a first word. That memory is freed before it
-returns, and a grammar of 5,000 commands keeps about 10 MB. In each range below, the first figure is for
-commands like `group verb <name>`, and the second for ones like `group <name> verb` with two options.
+Compile once, on a thread that has 1 MiB of stack to spare. The memory that compiling takes grows in step
+with the number of commands, but the time grows with the square of how many share a first word. In each
+range below, the first figure is for commands like `group verb <name>`, and the second for ones like
+`group <name> verb` with two options.
 
 | Commands | First words | Time | Peak memory |
 |-:|-:|-:|-:|
-| 200 | 1 | 0.01 s | 3 MB |
-| 2,000 | 4 | 0.06 to 0.25 s | 25 to 45 MB |
-| 2,000 | 1 | 0.3 to 1 s | 100 to 160 MB |
-| 5,000 | 100 | 0.03 to 0.06 s | 12 to 20 MB |
-| 5,000 | 1 | 3 to 8 s | 600 to 1,000 MB |
+| 200 | 1 | 0.01 s | 2 MB |
+| 2,000 | 4 | 0.06 to 0.1 s | 3 to 5 MB |
+| 2,000 | 1 | 0.2 to 0.5 s | 3 to 5 MB |
+| 5,000 | 100 | 0.04 to 0.13 s | 6 to 11 MB |
+| 5,000 | 1 | 1 to 6 s | 6 to 12 MB |
+
+Options cost more. If 200 commands all begin with the same ten, they take 0.4 s, and 1,000 take 20 s. One
+group of options, or one repeated choice, keeps memory by the square of its size: 14 MB for 500 options.
 
 ## Usage lines
 | Write | For |
@@ -99,7 +104,8 @@ commands like `group verb <name>`, and the second for ones like `group <name> ve
 | `{[a \| b] [c <x>] [d <y>]...}` | Options in any order. Each begins with a keyword, and can be given once, or often if `...` follows it. |
 
 Brackets can be nested 64 deep. A grammar is refused if a line could be read in two ways, as with
-`show [<a>] [<b>]` or `show (<id:int> | <name>)`. Tell them apart with a keyword.
+`show [<a>] [<b>]` or `show (<id:int> | <name>)`. Tell them apart with a keyword. The check errs toward
+refusing: it supposes that any two value types overlap, and that any option may be repeated.
 
 ## Typed lines
 Spaces and tabs separate words, and a line break at the end is ignored. A word in double quotes is always
@@ -124,6 +130,7 @@ include any options that were already given.
 - If the definition is marked as destructive, each of its keywords is in the line, byte for byte.
 - A number is the one that was typed, and is in its range. A text has no control characters, and if it had
   no quotes, it's the very bytes that were typed.
+- An unquoted word is unreadable just when it has a quote or a control character, or isn't UTF-8.
 - `complete` gives all that can follow the finished words and fits the last one, and nothing else. After
   any of those keywords, or a quoted value for any of those placeholders, the line is a valid command or
   further words can make it one.
@@ -145,7 +152,8 @@ as they were given. So these are only tested:
 - That the structure means what the usage lines say, with the right names, types and placeholders.
 - That a grammar is refused just when it should be, and so that a line has only one meaning.
 - That no usage line makes `compile` panic.
-- Where a quoted word ends, what its escapes mean, and which words have bad quotes or characters.
+- That each keyword can be typed as one word, so that a completion works once it's put in the line.
+- Where a quoted word ends, what its escapes mean, and whether it has bad quotes or characters.
 - A mistake's `expected` list, suggestion and message, and its kind, unless that's `incomplete` or
   `not_spelled_out`.
 - The order of completions and of help, and that neither has repeats.
@@ -153,5 +161,6 @@ as they were given. So these are only tested:
 On random grammars, `compile`, `parse`, `complete` and `help` are compared with a plain model that has no
 graph. That covers which grammars are refused, lines of up to 13 words, and all of a mistake but its
 message. test/hosts.sh runs the C callers under the address and undefined-behavior sanitizers, with
-threads, 2,000 commands, 500 options and a line of 200,000 words. The times and memory above were
-measured by hand, and no test holds the library to them.
+threads, 2,000 commands, 500 options and a line of 200,000 words. It also caps the library's heap, to
+test how the memory for compiling and for reading a line grows. The figures above were measured by hand,
+and no test holds the library to the times.

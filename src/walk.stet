@@ -16,7 +16,7 @@ import ./words { Word }
 
 // What can be typed in place of the line's last word, which begins at the byte offset `start`. Each
 // list is sorted. `placeholders` are hints such as `<size:size>`, to be shown and not inserted. One
-// is listed if the word hasn't been begun, or is already such a value.
+// is listed if the word's text is still empty, or is already such a value.
 pub data Completions { start: Size, keywords: List<Text>, placeholders: List<Text> }
 
 // One way to have read the last word. `previous` is an index in the steps of the word before.
@@ -31,8 +31,7 @@ type Move { edge: Edge, previous: Size, is_repeat: Bool = false, path: ProofOnly
 type Abbreviation { index: Size, word: Word, keyword: Text }
 
 // A word may fit thousands of definitions, so a walk only remembers how earlier words were read in
-// the one that it traces, if any. Otherwise the grammar would multiply the memory that a line
-// takes.
+// the one that it traces, if any. Otherwise the grammar would multiply a line's memory.
 pub type Walk {
   pub readonly graph: read Graph,
   pub readonly purpose: Purpose,
