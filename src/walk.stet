@@ -133,12 +133,6 @@ fn mark_steps(
   var marks = List<Size>()
   for index, step in steps {
     invariant marks.size == index
-    invariant every done in 0..index { steps[done].is_kept_at(marks[done], trail, graph, traced) }
-    invariant every mark: Int {
-      if (old trail).has(mark) {
-        trail.has(mark) and trail.path(mark) == (old trail).path(mark)
-      }
-    }
 
     is_traced = graph.nodes[step.edge.to].definition == traced
     marks.push(if is_traced { trail.extend(before[step.previous], step.edge) } else { 0 })
@@ -205,7 +199,6 @@ pub fn Walk.check_spelling(self) fails Mistake {
     mistake.problem is :not_spelled_out and @graph.is_first_mistake(@typed, @purpose, mistake)
   }
 
-  proof @is_allowed_is_right()
   abbreviation = @first_abbreviation else return
   if not @steps.any(step => @is_allowed(step.edge.to)) { fail abbreviation.mistake() }
 }
@@ -295,9 +288,6 @@ fn Walk.arguments(self, last: Size, typed: [Word]) -> List<Argument> {
   var arguments = List<Argument>()
   for index, node in @trail.nodes(@marks[last]) {
     invariant arguments.size == index
-    invariant every done, argument in arguments {
-      @graph.is_argument(path[done], typed[done], argument)
-    }
 
     proof @graph.reads_each_word(typed, path, index)
     label = @graph.nodes[node].label

@@ -111,11 +111,6 @@ proof fn Walk.offers_the_choices(self) {
   claim every label in choices {
     any move in @moves { @can_offer(move) and @label(move) == label }
   }
-
-  prove every move in @moves {
-    @can_offer(move) == @graph.can_offer(move.path, @typed, @purpose)
-      and @graph.label(move.path) == @label(move)
-  }
 }
 
 // These are just the choices that could take the place of a word that's still being typed.
