@@ -26,3 +26,24 @@ pub fn outcome(grammar: Grammar, line: [u8]) -> Text {
 
   "{command.id}: {arguments.join(" ")}"
 }
+
+// Describes the completions as in "all <name>", and a mistake as `outcome` does.
+pub fn offers(grammar: Grammar, line: [u8]) -> Text {
+  found = grammar.complete(line) catch e { return "{e.problem.name} at {e.word}" }
+  (found.keywords + found.placeholders).join(" ")
+}
+
+// In these commands, a value or a number is often also the start of a keyword.
+pub fn lookalikes() -> Grammar {
+  grammar([
+    "!snap delete <name>...",
+    "snap delete dry-run <name>...",
+    "!snap purge <s>... [dry-run | drain]",
+    "volume list",
+    "volume <name> show",
+    "!volume <name> delete",
+    "pool create <p> (raid5 | raid6 | raid10)",
+    "raid (5 | 6 | 10 | 15)",
+    "!bay wipe (10 | <n:1..8>)",
+  ])
+}
