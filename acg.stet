@@ -33,6 +33,15 @@ export fn Grammar.parse(self, line: [u8]) -> Command fails Mistake {
     }
   }
 
+  // A word that ends in a digit is never read as a longer keyword.
+  claim if succeeds {
+    every index, argument in result.arguments {
+      if argument.value is :keyword and '0' <= line[typed[index].end - 1] <= '9' {
+        line[typed[index].start..typed[index].end] == argument.name.bytes
+      }
+    }
+  }
+
   // C would cut a value short at a zero byte, and a terminal would obey an escape.
   claim if succeeds {
     every argument in result.arguments {

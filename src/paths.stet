@@ -64,11 +64,9 @@ pub spec fn Graph.means(self, word: Word, label: Label, candidates: [[Edge]]) ->
     return is_value_for(word, label)
   }
 
-  begins(word, label)
-    and (any byte in word.text.bytes { byte != '-' })
-    and every path in candidates {
-      if begins(word, @label(path)) { @label(path) == label }
-    }
+  could_abbreviate(word, label) and every path in candidates {
+    if begins(word, @label(path)) { @label(path) == label }
+  }
 }
 
 pub spec fn is_exactly(word: Word, label: Label) -> Bool {
@@ -77,6 +75,13 @@ pub spec fn is_exactly(word: Word, label: Label) -> Bool {
 
 pub spec fn begins(word: Word, label: Label) -> Bool {
   not word.is_quoted and label is :keyword(keyword) and keyword.starts_with(word.text)
+}
+
+// The word begins the keyword, isn't only dashes, and doesn't end in a digit.
+pub spec fn could_abbreviate(word: Word, label: Label) -> Bool {
+  begins(word, label)
+    and (any byte in word.text.bytes { byte != '-' })
+    and word.text.bytes.last() is not some('0'..='9')
 }
 
 pub spec fn is_value_for(word: Word, label: Label) -> Bool {

@@ -146,11 +146,17 @@ fn Leaf.value(self, word: Str) -> Text? {
   match self {
     :text if not word.starts_with("-") => "t={bare}"
     :range(low, high) if bare.to_int() is some(n) and low <= n <= high => "n=#{n}"
-    :size if bare.trim_suffix("K").to_u64() is some(n) => {
-      "s=#{if bare.ends_with("K") { n * 1024 } else { n }}"
-    }
+    :size if size_in_bytes(bare) is some(n) => "s=#{n}"
     else => none
   }
+}
+
+fn size_in_bytes(word: Str) -> Int? {
+  for power, unit in ["", "K", "M", "G", "T", "P", "E"] {
+    if word.upper_ascii().strip_suffix(unit)?.parse_digits(10) is some(n) { return n << (10 * power) }
+  }
+
+  none
 }
 
 pub fn Model.after(self, word: Str) -> Model {
@@ -191,10 +197,16 @@ pub fn Model.after(self, word: Str) -> Model {
   next
 }
 
+// Returns the keywords that the word could be short for.
+fn longer_keywords(word: Str, leaves: [Leaf]) -> List<Text> {
+  if word.trim_chars("-").is_empty() or "0123456789".contains(word.last_bytes(1)) { return [] }
+  usages(leaves.filter(leaf => leaf is :keyword(full) and full.starts_with(word)))
+}
+
 // Returns the one keyword that the word is short for.
 fn Model.lengthened(self, word: Str, leaves: [Leaf]) -> Text {
-  fitting = usages(leaves.filter(leaf => leaf is :keyword(full) and full.starts_with(word)))
-  if fitting.is_empty() or word.trim_chars("-").is_empty() {
+  fitting = longer_keywords(word, leaves)
+  if fitting.is_empty() {
     expected = @expected()
     refusal = @refusal(if expected.is_empty() { "extra_word" } else { "unknown_word" }, word)
     fail Refusal { ..refusal, expected, suggestion: @suggestion(unquoted(word)) }

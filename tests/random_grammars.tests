@@ -8,11 +8,11 @@ import ./model { Leaf, Model, Option, Refusal, Rule, Shape }
 import ./model_readings { has_two_readings }
 
 // Some of these begin others, so that abbreviations often collide.
-const keywords: List<Text> = ["st", "stop", "start", "add", "all", "--force"]
-const others: List<Text> = ["s", "sta", "a", "ad", "--f", "7", "zz", `"add"`]
+const keywords: List<Text> = ["st", "stop", "start", "add", "all", "--force", "10", "10gb"]
+const others: List<Text> = ["s", "sta", "a", "ad", "--f", "1", "7", "zz", `"add"`]
 
 // These are only tried on the long lines, to save time.
-const numbers: List<Text> = ["-8", "-7", "-2", "-1", "0", "3", "10", "2K", "-2K", `"-3"`]
+const numbers: List<Text> = ["-8", "-7", "-2", "-1", "0", "3", "10g", "2K", "-2K", `"-3"`]
 const typos: List<Text> = ["--", "STOP", "sotp", "strt", "al", "--froce", "adl", "é"]
 const odd_words: List<Text> = numbers + typos + [`""`, `"a \"b\""`, `a"d`, `"add"x`, "a\u{1b}"]
 
