@@ -10,8 +10,6 @@
   offered as a completion after `vol`.
 - **What if two usage lines fit the same typed line?** The grammar is refused when it's compiled. So is
   one that only its ranges make unambiguous, such as `(<a:0..5> | <b:6..9>)`. That could be allowed.
-- **Can a keyword that's a number be abbreviated?** Yes, like any other: with `raid (5 | 6 | 10)`,
-  `raid 1` means `raid 10`. The alternative is to require such a keyword in full.
 - **Can a text be empty, or have invisible characters?** Yes. Only control characters are refused, so
   `volume delete ""` reaches the daemon, and a mark that reverses text is passed on, and shown in messages.
   The alternative is to refuse both.
@@ -25,6 +23,7 @@
    values that I typed.
 6. When my line is refused, I'm shown the first word that went wrong.
 7. Nothing that I type can crash or hang the daemon.
+8. A word that ends in a digit is never read as a longer keyword.
 
 ## Other rules
 - An option that was already given still counts as a keyword at its position. So typing it again is a

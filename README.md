@@ -113,7 +113,8 @@ a value, and in it `\"` is a quote and `\\` a backslash. Control characters are 
 the first of these that applies at its position:
 1. A keyword in full.
 2. A value, if it fits the type.
-3. An abbreviation, if it begins just one keyword and isn't only dashes.
+3. An abbreviation, if it begins just one keyword, isn't only dashes and doesn't end in an ASCII digit.
+   So `raid1` is never `raid10`, though that's offered as a completion while it's being typed.
 
 So a keyword can't be abbreviated where text could come too, unless it begins with a dash. Each keyword of
 a destructive command has to be typed in full, and such a command isn't offered as a completion once an
@@ -127,6 +128,7 @@ include any options that were already given.
   the definition that they fit, even if others share that id, and an argument for each word.
 - An unquoted word that's a keyword at its position is never read as anything else. Any other word is only
   read as a keyword if that's the one keyword there that it begins. A quoted word never is.
+- A word that ends in a digit is never read as a longer keyword.
 - If the definition is marked as destructive, each of its keywords is in the line, byte for byte.
 - A number is the one that was typed, and is in its range. A text has no control characters, and if it had
   no quotes, it's the very bytes that were typed.

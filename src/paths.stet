@@ -245,9 +245,9 @@ pub spec fn Graph.respects_keywords(self, before: [Word], word: Word, argument: 
     return argument.value is :keyword and argument.name == word.text
   }
 
-  // Any other word is only read as a keyword if that's the one keyword here that it begins.
+  // Any other word is only read as a keyword if it can abbreviate that one, and begins no other.
   if argument.value is :keyword {
-    argument.name.starts_with(word.text) and every path in here {
+    could_abbreviate(word, :keyword(argument.name)) and every path in here {
       if begins(word, @label(path)) { @label(path).name() == argument.name }
     }
   } else {

@@ -45,9 +45,15 @@ pub fn read(word: Word, keywords: [Str], fits_value: Bool) -> Reading {
   :short_for(keyword)
 }
 
-// Dashes alone don't count, or a stray `-` could turn on `--force`.
+// Dashes alone don't count, or a stray `-` could turn on `--force`. Nor does a word that ends in a
+// digit, since `raid1` is another thing than `raid10`.
 fn can_abbreviate(word: Word) -> Bool {
-  claim result == (not word.is_quoted and any byte in word.text.bytes { byte != '-' })
+  claim result
+    == (not word.is_quoted
+      and (any byte in word.text.bytes { byte != '-' })
+      and word.text.bytes.last() is not some('0'..='9'))
 
-  not word.is_quoted and word.text.bytes.any(byte => byte != '-')
+  not word.is_quoted
+    and word.text.bytes.any(byte => byte != '-')
+    and word.text.bytes.last() is not some('0'..='9')
 }

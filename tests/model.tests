@@ -153,7 +153,9 @@ fn Leaf.value(self, word: Str) -> Text? {
 
 fn size_in_bytes(word: Str) -> Int? {
   for power, unit in ["", "K", "M", "G", "T", "P", "E"] {
-    if word.upper_ascii().strip_suffix(unit)?.parse_digits(10) is some(n) { return n << (10 * power) }
+    if word.upper_ascii().strip_suffix(unit)?.parse_digits(10) is some(n) {
+      return n << (10 * power)
+    }
   }
 
   none
