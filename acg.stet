@@ -33,6 +33,11 @@ export fn Grammar.parse(self, line: [u8]) -> Command fails Mistake {
     }
   }
 
+  // Nor is it returned if any word could have been short for a keyword, however that word was read.
+  claim if succeeds and result.is_destructive {
+    every index, word in typed { not @graph.could_be_short(typed[..index], word) }
+  }
+
   // A word that ends in a digit is never read as a longer keyword.
   claim if succeeds {
     every index, argument in result.arguments {

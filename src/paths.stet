@@ -115,6 +115,13 @@ pub spec fn given_options(path: [Edge]) -> [Pick] {
   if pick.is_repeatable { kept } else { kept + [pick] }
 }
 
+// The word that follows `before` is no keyword in full, and could abbreviate one at its position.
+pub spec fn Graph.could_be_short(self, before: [Word], word: Word) -> Bool {
+  here = @onward(@paths(before))
+  (every path in here { not is_exactly(word, @label(path)) })
+    and any path in here { could_abbreviate(word, @label(path)) }
+}
+
 // Returns the index of the first word that's read as a keyword, and isn't that keyword in full.
 pub spec fn Graph.first_abbreviation(self, path: [Edge], typed: [Word]) -> Int? {
   claim if result is some(index) { 0 <= index < min(path.size, typed.size) }

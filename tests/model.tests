@@ -105,7 +105,7 @@ pub data Model {
   ways: List<Way>,
   line: Text = "",  // It stops at the last word's end.
   word_count: Int = 0,
-  first_abbreviation: Refusal? = none,  // How a destructive command would be refused.
+  first_short_word: Refusal? = none,  // How a destructive command would be refused.
 }
 
 pub fn Model.new(rules: [Rule]) -> Model {
@@ -169,11 +169,15 @@ pub fn Model.after(self, word: Str) -> Model {
   var keyword: Leaf? = none
   if leaves.has(:keyword(word)) {
     keyword = :keyword(word)
-  } else if leaves.all(leaf => leaf.value(word) is none) {
-    full = @lengthened(word, leaves)
-    keyword = :keyword(full)
-    next.first_abbreviation = @first_abbreviation
-      else Refusal { ..@refusal("not_spelled_out", word), expected: [full], suggestion: full }
+  } else {
+    if leaves.all(leaf => leaf.value(word) is none) { keyword = :keyword(@lengthened(word, leaves)) }
+
+    // It's abbreviated or doubtful if it could be short for anything.
+    expected = longer_keywords(word, leaves)
+    if @first_short_word is none and not expected.is_empty() {
+      suggestion = if expected is [only] { only } else { none }
+      next.first_short_word = Refusal { ..@refusal("not_spelled_out", word), expected, suggestion }
+    }
   }
 
   for way in @ways {
@@ -192,7 +196,7 @@ pub fn Model.after(self, word: Str) -> Model {
     fail Refusal { ..@refusal("repeated_option", word), expected: @expected() }
   }
 
-  if next.first_abbreviation is some(refusal) and next.ways.all(way => way.is_destructive) {
+  if next.first_short_word is some(refusal) and next.ways.all(way => way.is_destructive) {
     fail refusal
   }
 
@@ -240,7 +244,7 @@ pub fn Model.commands(self) -> List<Text> {
     }
   }
 
-  if @first_abbreviation is some(refusal) and endings.any(way => way.is_destructive) {
+  if @first_short_word is some(refusal) and endings.any(way => way.is_destructive) {
     fail refusal
   }
 
@@ -256,7 +260,7 @@ fn usages(leaves: [Leaf]) -> List<Text> { Set.of(leaves.map(leaf => leaf.usage()
 
 // Returns the keywords and then the placeholders that could replace a word that's being typed.
 pub fn Model.completions(self, partial: Str) -> List<Text> {
-  leaves = next_leaves(@ways.filter(way => not way.is_destructive or @first_abbreviation is none))
+  leaves = next_leaves(@ways.filter(way => not way.is_destructive or @first_short_word is none))
   keywords = leaves.filter(leaf => leaf is :keyword(full) and full.starts_with(partial))
   slots = leaves.filter(leaf => leaf is not :keyword(_))
   usages(keywords) + usages(slots.filter(leaf => partial == "" or leaf.value(partial) is not none))

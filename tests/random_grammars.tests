@@ -65,11 +65,20 @@ fn compile(rules: [Rule]) -> Grammar {
   grammar(usages.map(usage => usage[..]))
 }
 
+// Returns a destructive and a harmless command that can both take a text where a keyword can come.
+fn random_rivals(edit rng: random.Rng) -> List<Rule> {
+  start = if rng.below(2) == 0 { random_keyword(edit rng) } else { random_options(edit rng, 0) }
+  [true, false].map(is_destructive => {
+    either: Shape = :choice([random_keyword(edit rng), :leaf(:text)])
+    Rule { shape: :sequence([start, either, random_shape(edit rng, 1)]), is_destructive }
+  })
+}
+
 // Draws grammars until one compiles.
-fn random_grammar(seed: Int) -> (Grammar, Model) {
+fn random_grammar(seed: Int, has_rivals: Bool = false) -> (Grammar, Model) {
   var rng = random.new(seed)
   for _ in 0..100 {
-    rules = random_rules(edit rng, 3)
+    rules = if has_rivals { random_rivals(edit rng) } else { random_rules(edit rng, 3) }
     compiled = compile(rules) catch _ { continue }
     return (compiled, Model.new(rules))
   }
@@ -192,6 +201,15 @@ test "the completions are the model's, and each leads to a valid command" (seed:
   set_time_limit(120s)
   (compiled, start) = random_grammar(seed)
   for state in short_lines(start) { compare_completions(compiled, state, ["", "st"]) }
+}
+
+test "a doubtful word rules out what it does in the model, in parsing and completion" (seed: Int) {
+  set_time_limit(120s)
+  (compiled, start) = random_grammar(seed, has_rivals: true)
+  for state in short_lines(start) {
+    compare_completions(compiled, state, [""])
+    compare_parsing(compiled, state, keywords + others)
+  }
 }
 
 test "long lines and odd words agree with the model too" (seed: Int) {
