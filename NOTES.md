@@ -1,10 +1,6 @@
 # Notes
 
 ## Open questions about the spec
-- **Is a word a value or an abbreviation, where it could be either?** The spec doesn't say. It's a
-  value: with `volume stop (all | <name>)`, `volume stop a` stops the volume `a`, and not all of them.
-  That can do harm too. With `snap delete <name>...` and `snap delete dry-run <name>...`, the line
-  `snap delete dry a` deletes `dry` and `a`. The alternative is to refuse such a word unless it's quoted.
 - **How much of a destructive command has to be spelled out?** Every keyword, including those that it
   shares with harmless commands, and its options. So `vol delete x` is refused, and `delete` isn't
   offered as a completion after `vol`.
@@ -24,18 +20,23 @@
 6. When my line is refused, I'm shown the first word that went wrong.
 7. Nothing that I type can crash or hang the daemon.
 8. A word that ends in a digit is never read as a longer keyword.
+9. A destructive command is never returned if a word that I left unquoted could have been short for a
+   keyword at its position. A keyword in full isn't short for a longer one, by rule 1.
 
 ## Other rules
 - An option that was already given still counts as a keyword at its position. So typing it again is a
-  mistake and never a value, and an abbreviation means the same whatever the order of the options.
+  mistake and never a value, and a word is an abbreviation, or doubtful, whatever the order of the options.
 - The search for lines with two readings supposes that any option may be repeated, and that any two
   value types overlap. So `{[verbose...]}` is refused, and has to be written `{[verbose]...}`.
 - A destructive command's keywords still make an abbreviation ambiguous, even where an earlier
-  abbreviation has ruled that command out.
+  abbreviated or doubtful word has ruled that command out.
+- `not_spelled_out` is at the line's first abbreviated or doubtful word. It expects the keywords that the
+  word begins, sorted and without repeats, and has a suggestion only if that's one keyword. The message
+  names them, and for a doubtful word says to put it in quotes.
 - A keyword is suggested if the word is within (its length + 1) / 3 edits of it, ignoring case. A tie
-  goes to the first in order. Unlike a completion, it may be a destructive keyword after an abbreviation.
+  goes to the first in order. Unlike a completion, it may be a destructive keyword that's been ruled out.
 - Help reads a line as if no command were destructive, so its mistakes expect those commands even after
-  an abbreviation.
+  an abbreviated or doubtful word.
 - A message shows a quoted word with its quotes, and with each quote and backslash in it escaped.
 - A placeholder isn't offered for a word that only begins such a value, such as `1` for `<n:10..99>`.
 - Of several overlaps, the one that's reported is in the first definition that overlaps itself or an

@@ -116,9 +116,14 @@ the first of these that applies at its position:
 3. An abbreviation, if it begins just one keyword, isn't only dashes and doesn't end in an ASCII digit.
    So `raid1` is never `raid10`, though that's offered as a completion while it's being typed.
 
-So a keyword can't be abbreviated where text could come too, unless it begins with a dash. Each keyword of
-a destructive command has to be typed in full, and such a command isn't offered as a completion once an
-earlier word has been abbreviated.
+So a keyword can't be abbreviated where text could come too, unless it begins with a dash. An unquoted
+value is *doubtful* if it could abbreviate one or more keywords at its position: it begins them, isn't only
+dashes and doesn't end in a digit. A harmless command takes it like any other value.
+
+A destructive command is refused if any word is abbreviated or doubtful, and isn't offered as a completion
+after one. So with `snap delete <name>...` and `snap delete dry-run <name>...`, the line
+`snap delete dry a` deletes nothing. To delete a snapshot named `dry`, put it in quotes. Help accepts both
+kinds of word.
 
 ## What's proved
 These are proved of the functions that C calls, in [acg.stet](acg.stet), for every line and every compiled
@@ -129,7 +134,8 @@ include any options that were already given.
 - An unquoted word that's a keyword at its position is never read as anything else. Any other word is only
   read as a keyword if that's the one keyword there that it begins. A quoted word never is.
 - A word that ends in a digit is never read as a longer keyword.
-- If the definition is marked as destructive, each of its keywords is in the line, byte for byte.
+- If the definition is marked as destructive, each of its keywords is in the line, byte for byte, and none
+  of its values is doubtful.
 - A number is the one that was typed, and is in its range. A text has no control characters, and if it had
   no quotes, it's the very bytes that were typed.
 - An unquoted word is unreadable just when it has a quote or a control character, or isn't UTF-8.
@@ -138,8 +144,8 @@ include any options that were already given.
   further words can make it one.
 - `help` lists just the definitions that the words can begin.
 - A mistake has the index and the offsets of the first word that can't follow those before it. If only a
-  destructive command is left, it has those of the first abbreviation, and if the line is incomplete, it
-  points just past the last word.
+  destructive command is left, it has those of the first abbreviated or doubtful word, and if the line is
+  incomplete, it points just past the last word.
 - Looking up an argument finds the first one of that name and kind.
 - No line makes `parse`, `complete` or `help` panic or loop forever, though memory can run out.
 

@@ -14,7 +14,7 @@ pub data Definition {
   id: Int,
   usage: Text,
   summary: Text = "",            // What it does, for help.
-  is_destructive: Bool = false,  // If so, each of its keywords has to be typed in full.
+  is_destructive: Bool = false,  // If so, no word may be, or look like, an abbreviation.
 }
 
 // Why a line is being read. Reading about a destructive command does no harm, so it may be

@@ -6,7 +6,7 @@ pub type Problem =
   | unknown_word     // It's none of the keywords or values that can come there.
   | ambiguous        // It's short for several keywords, which are in `expected`.
   | repeated_option  // That option was already given, perhaps as another of its choices.
-  | not_spelled_out  // It's an abbreviation, and the command is destructive.
+  | not_spelled_out  // It is, or could be, an abbreviation, and the command is destructive.
   | extra_word       // The command was already over.
   | incomplete       // The line ended too soon, or was blank.
   | bad_quotes       // A quote isn't closed, or doesn't surround a whole word.
@@ -56,9 +56,7 @@ pub fn unexpected(index: Size, word: Word, expected: [Text], suggestion: Str?) -
 }
 
 pub fn ambiguous(index: Size, word: Word, keywords: [Str]) -> Mistake {
-  var fitting = keywords.filter(keyword => keyword.starts_with(word.text)).map(each => Text(each))
-  fitting.sort()
-  fitting.dedup()
+  fitting = begun_by(word, keywords)
   new(:ambiguous, index, word, fitting, "'{word.spelling()}' could be {either(fitting)}")
 }
 
@@ -67,10 +65,16 @@ pub fn repeated_option(index: Size, word: Word, expected: [Text]) -> Mistake {
   new(:repeated_option, index, word, expected, message)
 }
 
-pub fn not_spelled_out(index: Size, word: Word, keyword: Str) -> Mistake {
-  message =
-    "this command is destructive, so '{word.spelling()}' has to be spelled out as '{keyword}'"
-  Mistake { ..new(:not_spelled_out, index, word, [keyword], message), suggestion: keyword }
+// `keywords` are all of those at the word's position.
+pub fn not_spelled_out(index: Size, word: Word, keywords: [Str], is_doubtful: Bool) -> Mistake {
+  fitting = begun_by(word, keywords)
+  in_full = either(fitting.map(keyword => "'{keyword}'"))
+  var message =
+    "this command is destructive, so '{word.spelling()}' has to be spelled out as {in_full}"
+  if is_doubtful { message += ", or put in quotes" }
+
+  suggestion = if fitting is [only] { only } else { none }
+  Mistake { ..new(:not_spelled_out, index, word, fitting, message), suggestion }
 }
 
 pub fn incomplete(index: Size, at: Size, expected: [Text]) -> Mistake {
@@ -80,6 +84,14 @@ pub fn incomplete(index: Size, at: Size, expected: [Text]) -> Mistake {
 
 fn new(problem: Problem, index: Size, word: Word, expected: [Text], message: Str) -> Mistake {
   Mistake { problem, word: index, start: word.start, end: word.end, expected, message }
+}
+
+// Returns the keywords that the word begins, in order and once each.
+fn begun_by(word: Word, keywords: [Str]) -> List<Text> {
+  var fitting = keywords.filter(keyword => keyword.starts_with(word.text)).map(each => Text(each))
+  fitting.sort()
+  fitting.dedup()
+  fitting
 }
 
 // Returns "a", "a or b", "a, b or c" and so on.

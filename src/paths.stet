@@ -122,29 +122,22 @@ pub spec fn Graph.could_be_short(self, before: [Word], word: Word) -> Bool {
     and any path in here { could_abbreviate(word, @label(path)) }
 }
 
-// Returns the index of the first word that's read as a keyword, and isn't that keyword in full.
-pub spec fn Graph.first_abbreviation(self, path: [Edge], typed: [Word]) -> Int? {
-  claim if result is some(index) { 0 <= index < min(path.size, typed.size) }
-  claim if path.size == typed.size {
-    every index in 0..(result else path.size) {
-      not is_short_for(typed[index], @label_at(path[index]))
-    }
+// Returns the index of the first short word, which is one that's abbreviated or doubtful.
+pub spec fn Graph.first_short_word(self, typed: [Word]) -> Int? {
+  claim if result is some(index) { 0 <= index < typed.size }
+  claim every index in 0..(result else typed.size) {
+    not @could_be_short(typed[..index], typed[index])
   }
 
   word = typed.last() else return none
-  if path.size != typed.size { return none }
-  last = path.size - 1
-  if @first_abbreviation(path[..last], typed[..last]) is some(index) { return index }
-  if is_short_for(word, @label(path)) { last } else { none }
+  before = typed[..typed.size - 1]
+  if @first_short_word(before) is some(index) { return index }
+  if @could_be_short(before, word) { before.size } else { none }
 }
 
-pub spec fn is_short_for(word: Word, label: Label) -> Bool {
-  label is :keyword(keyword) and keyword != word.text
-}
-
-// No abbreviation has ruled out the path's command.
+// No short word has ruled out the path's command.
 pub spec fn Graph.is_allowed(self, path: [Edge], typed: [Word], purpose: Purpose) -> Bool {
-  purpose is :help or @first_abbreviation(path, typed) is none or not @is_destructive(path)
+  purpose is :help or @first_short_word(typed) is none or not @is_destructive(path)
 }
 
 pub spec fn Graph.is_destructive(self, path: [Edge]) -> Bool {
@@ -183,14 +176,10 @@ pub spec fn Graph.choices(self, typed: [Word], purpose: Purpose) -> [Label] {
   @onward(@paths(typed)).filter(path => @can_offer(path, typed, purpose)).map(path => @label(path))
 }
 
-// The path goes one edge past the words, and neither an earlier option nor an abbreviation rules
+// The path goes one edge past the words, and neither an earlier option nor a short word rules
 // that edge out.
 pub spec fn Graph.can_offer(self, path: [Edge], typed: [Word], purpose: Purpose) -> Bool {
-  path.size == typed.size + 1
-    and not ends_in_repeat(path)
-    and (purpose is :help
-      or @first_abbreviation(path[..typed.size], typed) is none
-      or not @is_destructive(path))
+  path.size == typed.size + 1 and not ends_in_repeat(path) and @is_allowed(path, typed, purpose)
 }
 
 // However this label is spelled out after the words, there are more words, or none, that then make
@@ -275,7 +264,7 @@ pub spec fn Graph.is_help_for(self, typed: [Word], listed: [Definition]) -> Bool
 }
 
 // The mistake is at the first word that went wrong: the words before it are fine, and it can't
-// follow them. Or it's at the first abbreviation of a destructive command, once no other command is
+// follow them. Or it's at the first short word of a destructive command, once no other command is
 // left.
 pub spec fn Graph.is_first_mistake(
   self,
@@ -288,7 +277,7 @@ pub spec fn Graph.is_first_mistake(
   if mistake.problem is :not_spelled_out {
     return mistake.points_to(at, word) and any count in 0..=typed.size {
       not @is_open(typed[..count], purpose) and any path in @paths(typed[..count]) {
-        @is_destructive(path) and @first_abbreviation(path, typed[..count]) == at
+        @is_destructive(path) and @first_short_word(typed[..count]) == at
       }
     }
   }
@@ -298,16 +287,14 @@ pub spec fn Graph.is_first_mistake(
     and @paths(typed[..at + 1]).is_empty()
 }
 
-// The mistake is why these words aren't a command, though none has gone wrong yet. They're an
-// abbreviation of a destructive one, or else the line ends too soon.
+// The mistake is why these words aren't a command, though none has gone wrong yet. They're a
+// destructive one with a short word, or else the line ends too soon.
 pub spec fn Graph.is_mistake_at_end(self, typed: [Word], mistake: Mistake) -> Bool {
   if mistake.problem is :not_spelled_out {
     return typed.get(mistake.word) is some(word)
       and mistake.points_to(mistake.word, word)
       and any path in @paths(typed) {
-        @can_end(path)
-          and @is_destructive(path)
-          and @first_abbreviation(path, typed) == mistake.word
+        @can_end(path) and @is_destructive(path) and @first_short_word(typed) == mistake.word
       }
   }
 

@@ -41,6 +41,7 @@ pub proof fn Graph.reads_each_word(self, typed: [Word], path: [Edge], index: Int
   require @paths(typed).has(path), 0 <= index < typed.size
   claim @means(typed[index], @label_at(path[index]), @onward(@paths(typed[..index])))
   claim @edges_after(path[..index]).has(path[index])
+  claim @onward(@paths(typed[..index])).has(path[..index + 1])
   claim @definition(path[..index + 1]) == @definition(path)
   decreases typed.size
 
@@ -59,6 +60,14 @@ pub proof fn Graph.commands_respect_keywords(self, typed: [Word], path: [Edge], 
   require @paths(typed).has(path), @gives(path, typed, command)
   claim every index, word in typed {
     @respects_keywords(typed[..index], word, command.arguments[index])
+  } by {
+    @reads_each_word(typed, path, index)
+  }
+
+  claim every index, argument in command.arguments {
+    if argument.value is :keyword and argument.name != typed[index].text {
+      @could_be_short(typed[..index], typed[index])
+    }
   } by {
     @reads_each_word(typed, path, index)
   }

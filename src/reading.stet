@@ -2,7 +2,8 @@
 
 import ./words { Word }
 
-pub type Reading = exact | value | short_for(Str) | ambiguous | unknown
+// A doubtful word is a value too, but it could have been meant as an abbreviation.
+pub type Reading = exact | value | doubtful | short_for(Str) | ambiguous | unknown
 
 // A value wins over an abbreviation, so that a volume named `a` is never taken for `all`.
 // `keywords` may have the same keyword more than once.
@@ -11,7 +12,12 @@ pub fn read(word: Word, keywords: [Str], fits_value: Bool) -> Reading {
 
   // A keyword in full always wins.
   claim (result is :exact) == (not word.is_quoted and keywords.has(word.text))
-  claim (result is :value) == (fits_value and result is not :exact)
+  claim (result is :value | :doubtful) == (fits_value and result is not :exact)
+
+  claim if result is :value | :doubtful {
+    (result is :doubtful)
+      == (can_abbreviate(word) and any keyword in keywords { keyword.starts_with(word.text) })
+  }
 
   // An abbreviation fits its keyword, and no other.
   claim if result is :short_for(keyword) {
@@ -37,10 +43,18 @@ pub fn read(word: Word, keywords: [Str], fits_value: Bool) -> Reading {
   }
 
   if not word.is_quoted and keywords.has(word.text) { return :exact }
-  if fits_value { return :value }
-  if not can_abbreviate(word) { return :unknown }
 
-  keyword = keywords.first_where(each => each.starts_with(word.text)) else return :unknown
+  begun = if can_abbreviate(word) {
+    keywords.first_where(each => each.starts_with(word.text))
+  } else {
+    none
+  }
+
+  if fits_value {
+    return if begun is none { :value } else { :doubtful }
+  }
+
+  keyword = begun else return :unknown
   if keywords.any(other => other != keyword and other.starts_with(word.text)) { return :ambiguous }
   :short_for(keyword)
 }

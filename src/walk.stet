@@ -5,10 +5,10 @@ part walk_proof
 import ./command { Argument, Command }
 import ./graph {
   Definition, Edge, Graph, Label, Pick, Purpose, begins, end_of, ends_in_repeat, given_options,
-  is_exactly, is_short_for, is_value_for,
+  is_exactly, is_value_for,
 }
 import ./mistakes { Mistake }
-import ./reading
+import ./reading { Reading }
 import ./spelling
 import ./trail { Trail }
 import ./values { Value }
@@ -28,7 +28,8 @@ type Step { edge: Edge, previous: Size, given: List<Pick>, path: ProofOnly<List<
 // mistaken for a value, and an abbreviation means the same whatever the order of the options.
 type Move { edge: Edge, previous: Size, is_repeat: Bool = false, path: ProofOnly<List<Edge>> }
 
-type Abbreviation { index: Size, word: Word, keyword: Text }
+// A word that's abbreviated or doubtful, and the moves that there were at its position.
+type ShortWord { index: Size, word: Word, is_doubtful: Bool, moves: List<Move> }
 
 // A word may fit thousands of definitions, so a walk only remembers how earlier words were read in
 // the one that it traces, if any. Otherwise the grammar would multiply a line's memory.
@@ -42,7 +43,7 @@ pub type Walk {
   moves: List<Move>,
   trail: Trail = Trail.new(),
   marks: List<Size> = [0],  // Each traced step's mark in the trail, or at first the empty path's.
-  first_abbreviation: Abbreviation? = none,
+  first_short_word: ShortWord? = none,
   end: Size = 0,  // Where the last word ended.
 }
   claim every move in @moves {
@@ -65,14 +66,13 @@ pub type Walk {
     move.path == path_to(@steps, move.previous) + [move.edge] and move.is_marked(@graph)
   }
 
-  // No abbreviation goes unnoticed.
-  claim every path in @graph.paths(@typed) {
-    @graph.first_abbreviation(path, @typed) == @first_abbreviation?.index
+  // No abbreviated or doubtful word goes unnoticed.
+  claim @graph.first_short_word(@typed) == @first_short_word?.index
+  claim if @first_short_word is some(short) {
+    @typed.get(short.index) == short.word
+      and every move in short.moves { move.edge.to < @graph.nodes.size }
   }
 
-  claim if @first_abbreviation is some(abbreviation) {
-    @typed.get(abbreviation.index) == abbreviation.word
-  }
   claim @end == end_of(@typed)
 
 pub fn Walk.new(graph: Graph, purpose: Purpose, traced: Size?) -> Walk {
@@ -84,7 +84,7 @@ pub fn Walk.new(graph: Graph, purpose: Purpose, traced: Size?) -> Walk {
 
 fn first_move(edge: Edge) -> Move { Move { edge, previous: 0, path: proof_only([edge]) } }
 
-// Reads one more word. It doesn't refuse an abbreviated destructive command: `check_spelling` does.
+// Reads one more word. It leaves `check_spelling` to refuse a destructive command for a short word.
 pub fn Walk.advance(edit self, word: Word) fails Mistake {
   proved require @typed.size < Size.largest()
   claim identical(@graph, old @graph) and @purpose == old @purpose and @traced == old @traced
@@ -92,18 +92,20 @@ pub fn Walk.advance(edit self, word: Word) fails Mistake {
   claim fails == (old @graph).paths(old @typed + [word]).is_empty()
   claim if fails mistake { mistake.refuses(old @typed.size, word) }
 
-  (steps, short_for) = @steps_for(word)
+  (steps, meaning) = @steps_for(word)
   moves = @moves_after(steps)
   proof @graph.one_more_word(@typed, word)
   prove are_moves_of(moves, @graph.onward(@graph.paths(@typed + [word])))
   prove every move in moves { move.is_marked(@graph) }
 
-  if short_for is some(keyword) and @first_abbreviation is none {
-    @first_abbreviation = Abbreviation { index: @word_count, word, keyword }
+  is_doubtful = meaning is :doubtful
+  is_short = is_doubtful or meaning is :short_for(_)
+  before = replace(edit @moves, moves)
+  if is_short and @first_short_word is none {
+    @first_short_word = ShortWord { index: @word_count, word, is_doubtful, moves: before }
   }
 
   @marks = mark_steps(edit @trail, steps, @marks, @graph, @traced)
-  @moves = moves
   @steps = steps
   @typed = proof_only(@typed + [word])
   @word_count += 1
@@ -141,8 +143,8 @@ fn mark_steps(
   marks
 }
 
-// Returns each way to read the word, and its keyword in full if it's an abbreviation.
-fn Walk.steps_for(self, word: Word) -> (List<Step>, Str?) fails Mistake {
+// Returns each way to go on with the word, and what it's read as.
+fn Walk.steps_for(self, word: Word) -> (List<Step>, Reading) fails Mistake {
   from self
   spec paths = @graph.paths(@typed + [word])
   claim fails == paths.is_empty()
@@ -150,10 +152,12 @@ fn Walk.steps_for(self, word: Word) -> (List<Step>, Str?) fails Mistake {
   claim if succeeds { are_steps_of(result.0, paths) }
   claim if succeeds {
     every step in result.0 {
-      (any move in @moves { step.makes(move) })
-        and step.ends_its_path(@graph)
-        and is_short_for(word, @graph.label(step.path)) == (result.1 is not none)
+      (any move in @moves { step.makes(move) }) and step.ends_its_path(@graph)
     }
+  }
+
+  claim if succeeds {
+    (result.1 is :short_for(_) | :doubtful) == @graph.could_be_short(@typed, word)
   }
 
   proof @graph.one_more_word(@typed, word)
@@ -172,7 +176,7 @@ fn Walk.steps_for(self, word: Word) -> (List<Step>, Str?) fails Mistake {
   prove every move in @moves {
     @graph.means(word, @label(move), candidates) == match meaning {
       :exact => is_exactly(word, @label(move))
-      :value => is_value_for(word, @label(move))
+      :value | :doubtful => is_value_for(word, @label(move))
       :short_for(keyword) => @label(move) is :keyword(text) and text == keyword
       :ambiguous | :unknown => false
     }
@@ -180,7 +184,7 @@ fn Walk.steps_for(self, word: Word) -> (List<Step>, Str?) fails Mistake {
 
   steps = match meaning {
     :exact => @keyword_steps(word.text)
-    :value => value_steps
+    :value | :doubtful => value_steps
     :short_for(keyword) => @keyword_steps(keyword)
     :ambiguous => fail mistakes.ambiguous(index, word, keywords)
     :unknown => fail mistakes.unexpected(index, word, @expected(), @suggestion(word))
@@ -188,10 +192,10 @@ fn Walk.steps_for(self, word: Word) -> (List<Step>, Str?) fails Mistake {
 
   proof @steps_are_the_paths(word, steps)
   if steps.is_empty() { fail mistakes.repeated_option(index, word, @expected()) }
-  (steps, if meaning is :short_for(keyword) { keyword } else { none })
+  (steps, meaning)
 }
 
-// Fails once an abbreviation has left only destructive commands. Until then, those still take part
+// Fails once a short word has left only destructive commands. Until then, those still take part
 // in reading each word, so that `delete` can't turn into an abbreviation of `deleted`.
 pub fn Walk.check_spelling(self) fails Mistake {
   claim succeeds == @graph.is_open(@typed, @purpose)
@@ -199,11 +203,15 @@ pub fn Walk.check_spelling(self) fails Mistake {
     mistake.problem is :not_spelled_out and @graph.is_first_mistake(@typed, @purpose, mistake)
   }
 
-  abbreviation = @first_abbreviation else return
-  if not @steps.any(step => @is_allowed(step.edge.to)) { fail abbreviation.mistake() }
+  short = @first_short_word else return
+  if not @steps.any(step => @is_allowed(step.edge.to)) { fail @not_spelled_out(short) }
 }
 
-fn Abbreviation.mistake(self) -> Mistake { mistakes.not_spelled_out(@index, @word, @keyword) }
+fn Walk.not_spelled_out(self, short: ShortWord) -> Mistake {
+  proved require @first_short_word == short
+
+  mistakes.not_spelled_out(short.index, short.word, @keywords(short.moves), short.is_doubtful)
+}
 
 // Returns the index of the definition whose command the words so far make.
 pub fn Walk.finish(self) -> Size fails Mistake {
@@ -213,8 +221,8 @@ pub fn Walk.finish(self) -> Size fails Mistake {
 
   proof @is_allowed_is_right()
   last = @steps.first_where(step => @can_end(step) and @is_allowed(step.edge.to)) else {
-    if @first_abbreviation is some(abbreviation) and @steps.any(step => @can_end(step)) {
-      fail abbreviation.mistake()
+    if @first_short_word is some(short) and @steps.any(step => @can_end(step)) {
+      fail @not_spelled_out(short)
     }
 
     fail mistakes.incomplete(@word_count, @end, @expected())
@@ -400,7 +408,7 @@ fn Walk.moves_after(self, steps: [Step]) -> List<Move> {
   moves
 }
 
-// Unlike a completion, this may be a destructive keyword after an abbreviation. Leaving those out
+// Unlike a completion, this may be a destructive keyword after a short word. Leaving those out
 // could steer `vol delte` toward some other command.
 fn Walk.suggestion(self, word: Word) -> Str? {
   from self
@@ -444,9 +452,9 @@ fn Walk.offered(self, is_wanted: fn(Label) -> Bool) -> List<Text> {
 // Returns true if some valid command goes on by this move.
 fn Walk.can_offer(self, move: Move) -> Bool { not move.is_repeat and @is_allowed(move.edge.to) }
 
-// Returns false if an abbreviation has ruled out the node's command.
+// Returns false if a short word has ruled out the node's command.
 fn Walk.is_allowed(self, node: Size) -> Bool {
-  @purpose is :help or @first_abbreviation is none or not @definition(node).is_destructive
+  @purpose is :help or @first_short_word is none or not @definition(node).is_destructive
 }
 
 fn Walk.definition(self, node: Size) -> read Definition {

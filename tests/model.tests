@@ -170,7 +170,9 @@ pub fn Model.after(self, word: Str) -> Model {
   if leaves.has(:keyword(word)) {
     keyword = :keyword(word)
   } else {
-    if leaves.all(leaf => leaf.value(word) is none) { keyword = :keyword(@lengthened(word, leaves)) }
+    if leaves.all(leaf => leaf.value(word) is none) {
+      keyword = :keyword(@lengthened(word, leaves))
+    }
 
     // It's abbreviated or doubtful if it could be short for anything.
     expected = longer_keywords(word, leaves)
@@ -244,9 +246,7 @@ pub fn Model.commands(self) -> List<Text> {
     }
   }
 
-  if @first_short_word is some(refusal) and endings.any(way => way.is_destructive) {
-    fail refusal
-  }
+  if @first_short_word is some(refusal) and endings.any(way => way.is_destructive) { fail refusal }
 
   Set.of(endings.map(way => "{way.id}:{way.arguments}")).keys()
 }

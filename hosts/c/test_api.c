@@ -223,6 +223,7 @@ static void a_grammar_does_not_multiply_a_lines_memory(void) {
     {"v <name%1$d>... verb%1$d", "\"x %d\" "},
     {"v <bay:int>... verb%d", "%d "},
     {"v (on | off)... verb%d", "on of "},
+    {"v (<name> | all)... verb%d", "al "},
     {"v {[tag <tag>]...} verb%d", "tag x "},
     {"v (disk {[ssd] [spare]})... verb%d", "disk spare ssd "},
   };
