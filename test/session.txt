@@ -49,6 +49,12 @@
 > help vol del
 | volume delete <name> [--force]
 |     Deletes a volume and its data. It has to be typed in full.
+> help volume delete x --force
+| volume delete <name> [--force]
+|     Deletes a volume and its data. It has to be typed in full.
+> he vol del x --f
+| volume delete <name> [--force]
+|     Deletes a volume and its data. It has to be typed in full.
 > h dsik
 | unknown word 'dsik': did you mean 'disk'?
 > quit
