@@ -22,5 +22,38 @@ done
 printf 'volume delete logs?\r\n' | dist/console > dist/printed.txt
 echo 'next: <name>' | diff - dist/printed.txt
 
+# Each beginning of these words gets this usage line, and nothing but help, however `help` is typed.
+echo help | dist/console > dist/all_help.txt
+expect_help() {
+  usage=$1
+  shift
+  topic=
+  for word in "$@"; do
+    topic="$topic $word"
+    for help in help hel he h ' help '; do
+      echo "$help$topic" | dist/console > dist/printed.txt
+      if ! grep -qF "$usage" dist/printed.txt || grep -vxFf dist/all_help.txt dist/printed.txt; then
+        echo "FAILED: no help for '$help$topic'"
+        exit 1
+      fi
+    done
+  done
+}
+
+# Each command is asked about with each kind of word that it takes, and so is a request for its help.
+while IFS=: read -r usage words; do
+  expect_help "$usage" $words
+  expect_help 'help [<word>...]' help $words
+done <<'END'
+volume create <name>:volume create logs 1G replicas 3 thin
+volume create <name>:v c "-x" "1K" thick r 8
+volume describe <name>:vol des café
+locate [on | off]:disk 7 -0 l off
+volume delete <name>:volume delete x --force
+volume delete <name>:v del "--force" --f
+help [<word>...]:h he v del x --f
+quit:q
+END
+
 build test_api
 dist/test_api
