@@ -37,6 +37,9 @@
   goes to the first in order. Unlike a completion, it may be a destructive keyword that's been ruled out.
 - Help reads a line as if no command were destructive, so its mistakes expect those commands even after
   an abbreviated or doubtful word.
+- In the sample console, `help` or an abbreviation of it takes any words that can begin a command, even
+  those with dashes. If they can't begin one, it prints help's mistake for them. A line that ends in `?` is
+  still completed by `help [<word>...]`, whose finished words take no unquoted dash.
 - A message shows a quoted word with its quotes, and with each quote and backslash in it escaped.
 - A placeholder isn't offered for a word that only begins such a value, such as `1` for `<n:10..99>`.
 - Of several overlaps, the one that's reported is in the first definition that overlaps itself or an

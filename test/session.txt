@@ -55,6 +55,11 @@
 > he vol del x --f
 | volume delete <name> [--force]
 |     Deletes a volume and its data. It has to be typed in full.
+> help volume delete x --froce
+| unknown word '--froce': did you mean '--force'?
+> help "volume
+|      ^^^^^^^
+| the quote isn't closed
 > h dsik
 | unknown word 'dsik': did you mean 'disk'?
 > quit

@@ -50,14 +50,35 @@ static void locate_disks(const acg_Command *command) {
   }
 }
 
-// Prints the same usage lines that the parser was compiled from, so the two can't drift apart.
-static void help(const acg_Grammar *grammar, acg_Bytes line) {
-  // The topic is what follows the line's first word.
+// Returns the line up to the end of its first word.
+static acg_Bytes first_word(acg_Bytes line) {
   size_t at = 0;
   while (at < line.size && isblank(line.data[at])) at++;
   while (at < line.size && !isblank(line.data[at])) at++;
+  return (acg_Bytes){line.data, at};
+}
 
-  acg_DefinitionListOrMistake found = acg_Grammar_help(grammar, (acg_Bytes){line.data + at, line.size - at});
+// The grammar decides, since `help` may be abbreviated.
+static bool begins_with_help(const acg_Grammar *grammar, acg_Bytes line) {
+  acg_CommandOrMistake parsed = acg_Grammar_parse(grammar, first_word(line));
+  if (parsed.kind == acg_CommandOrMistake_failed) {
+    acg_drop_Mistake(&parsed.failed);
+    return false;
+  }
+
+  bool is_help = parsed.ok.id == HELP;
+  acg_drop_Command(&parsed.ok);
+  return is_help;
+}
+
+// Prints the same usage lines that the parser was compiled from, so the two can't drift apart.
+static void help(const acg_Grammar *grammar, acg_Bytes line) {
+  // The topic is what follows the line's first word. If that's `help` again, any words may follow it.
+  size_t at = first_word(line).size;
+  acg_Bytes topic = {line.data + at, line.size - at};
+  if (begins_with_help(grammar, topic)) topic = first_word(topic);
+
+  acg_DefinitionListOrMistake found = acg_Grammar_help(grammar, topic);
   if (found.kind == acg_DefinitionListOrMistake_failed) {
     printf("%.*s\n", PRINTED(found.failed.message));
     acg_drop_Mistake(&found.failed);
@@ -130,7 +151,12 @@ static bool run(const acg_Grammar *grammar, acg_Bytes line) {
   acg_CommandOrMistake parsed = acg_Grammar_parse(grammar, line);
   if (parsed.kind == acg_CommandOrMistake_failed) {
     bool is_blank = parsed.failed.problem == acg_Problem_incomplete && parsed.failed.word == 0;
-    if (!is_blank) show_mistake(line, &parsed.failed);
+    if (parsed.failed.problem == acg_Problem_unknown_word && begins_with_help(grammar, line)) {
+      // <word> takes no unquoted dash, but the command that's asked about may.
+      help(grammar, line);
+    } else if (!is_blank) {
+      show_mistake(line, &parsed.failed);
+    }
     acg_drop_Mistake(&parsed.failed);
     return true;
   }
