@@ -1,15 +1,5 @@
 # Notes
 
-## Open questions about the spec
-- **How much of a destructive command has to be spelled out?** Every keyword, including those that it
-  shares with harmless commands, and its options. So `vol delete x` is refused, and `delete` isn't
-  offered as a completion after `vol`.
-- **What if two usage lines fit the same typed line?** The grammar is refused when it's compiled. So is
-  one that only its ranges make unambiguous, such as `(<a:0..5> | <b:6..9>)`. That could be allowed.
-- **Can a text be empty, or have invisible characters?** Yes. Only control characters are refused, so
-  `volume delete ""` reaches the daemon, and a mark that reverses text is passed on, and shown in messages.
-  The alternative is to refuse both.
-
 ## Rules that must always hold
 1. A keyword that I type in full, without quotes, is read as that keyword, whatever else it could be.
 2. My abbreviation is accepted only if it fits just one keyword at that position.
@@ -24,6 +14,14 @@
    keyword at its position. A keyword in full isn't short for a longer one, by rule 1.
 
 ## Other rules
+- Every keyword of a destructive command is typed in full, including its options and the keywords that it
+  shares with harmless commands. So `vol delete x` is refused, and `delete` isn't offered after `vol`.
+- A grammar with two readings of a line is refused when it's compiled, even if only its ranges tell them
+  apart, as in `(<a:0..5> | <b:6..9>)`.
+- A text may be empty, or have any character but a control character. So `volume delete ""` reaches the
+  daemon, and a mark that reverses text is passed on, and shown in messages.
+- The times for compiling that README.md gives are acceptable, though they grow with the square of how
+  many commands share a first word.
 - An option that was already given still counts as a keyword at its position. So typing it again is a
   mistake and never a value, and a word is an abbreviation, or doubtful, whatever the order of the options.
 - The search for lines with two readings supposes that any option may be repeated, and that any two
