@@ -4,14 +4,17 @@
 1. A keyword that I type in full, without quotes, is read as that keyword, whatever else it could be.
 2. My abbreviation is accepted only if it fits just one keyword at that position.
 3. A destructive command is never returned unless I spelled out all of its keywords.
-4. Every completion that I'm offered can lead to a valid command.
-5. A line is accepted just when a usage line allows it, has one meaning, and gives the daemon the
-   values that I typed.
+4. Every completion that I'm offered can lead to a command that's valid with the same lists.
+5. A line is accepted just when a usage line and the lists allow it, has one meaning, and gives the
+   daemon the values that I typed.
 6. When my line is refused, I'm shown the first word that went wrong.
 7. Nothing that I type can crash or hang the daemon.
 8. A word that ends in a digit is never read as a longer keyword.
 9. A destructive command is never returned if a word that I left unquoted could have been short for a
    keyword at its position. A keyword in full isn't short for a longer one, by rule 1.
+10. A value from a list reaches the daemon only if it's in that list, byte for byte, at that call.
+11. The lists decide whether my line is accepted, and never what it means.
+12. A name that I'm offered, put in the line, is read as that very name.
 
 ## Other rules
 - Every keyword of a destructive command is typed in full, including its options and the keywords that it
@@ -26,19 +29,31 @@
   mistake and never a value, and a word is an abbreviation, or doubtful, whatever the order of the options.
 - The search for lines with two readings supposes that any option may be repeated, and that any two
   value types overlap. So `{[verbose...]}` is refused, and has to be written `{[verbose]...}`.
-- A destructive command's keywords still make an abbreviation ambiguous, even where an earlier
-  abbreviated or doubtful word has ruled that command out.
+- A reading's keywords still count at later positions, and so make an abbreviation ambiguous, even where an
+  earlier word has ruled it out by being abbreviated, doubtful or missing from its list.
+- If only ruled-out readings are left, or only those can end the line, the mistake is about those that
+  lasted longest, at the word that first ruled them out. It's `not_spelled_out` if that word is why one of
+  them is refused as destructive, and otherwise `unknown_name`.
+- `unknown_name` expects those readings' placeholders at that word, and its message names their lists. Both
+  are sorted and without repeats. No other mistake suggests a name, so `-x` without quotes gets none.
+- A mistake expects nothing of a ruled-out reading, but doesn't look ahead as a completion does. So it may
+  expect a keyword or a placeholder that needs an empty list.
 - `not_spelled_out` is at the line's first abbreviated or doubtful word. It expects the keywords that the
   word begins, sorted and without repeats, and has a suggestion only if that's one keyword. The message
   names them, and for a doubtful word says to put it in quotes.
-- A keyword is suggested if the word is within (its length + 1) / 3 edits of it, ignoring case. A tie
-  goes to the first in order. Unlike a completion, it may be a destructive keyword that's been ruled out.
+- A keyword or a name is suggested if the word is within (its length + 1) / 3 edits of it, counting bytes and
+  ignoring ASCII case. A tie goes to a keyword, and then to the first in byte order. Unlike a completion, it
+  may be a keyword that's been ruled out. It's never an option that was already given.
+- An offered or suggested name is in quotes just when it's empty, has a space or a quote, begins with a
+  dash, is a keyword at its position, or would be doubtful there.
 - Help reads a line as if no command were destructive, so its mistakes expect those commands even after
   an abbreviated or doubtful word.
 - In the sample console, `help` or an abbreviation of it takes any words that can begin a command, even
   those with dashes. If they can't begin one, it prints help's mistake for them. A line that ends in `?` is
   still completed by `help [<word>...]`, whose finished words take no unquoted dash.
+- The sample console starts with no volumes. Creating adds one, unless it exists, and deleting removes it.
 - A message shows a quoted word with its quotes, and with each quote and backslash in it escaped.
-- A placeholder isn't offered for a word that only begins such a value, such as `1` for `<n:10..99>`.
+- A placeholder isn't offered for a word that only begins such a value, such as `1` for `<n:10..99>`, or
+  `lo` for a list that has `logs`.
 - Of several overlaps, the one that's reported is in the first definition that overlaps itself or an
   earlier one.
