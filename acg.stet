@@ -2,6 +2,7 @@
 
 import ./src/command { Command }
 import ./src/graph { Definition, Graph, Purpose }
+import ./src/lists { Lists }
 import ./src/mistakes { Mistake }
 import ./src/usage { GrammarError }
 import ./src/walk { Completions, Walk }
