@@ -18,8 +18,16 @@ export fn Grammar.compile(definitions: [Definition]) -> Grammar fails GrammarErr
   Grammar { graph: usage.compile(definitions) }
 }
 
-// Parses a whole line, which may be any bytes.
+// Parses a whole line, which may be any bytes. Every list is empty.
 export fn Grammar.parse(self, line: [u8]) -> Command fails Mistake {
+  claim never panics
+  claim terminates
+
+  @parse_with(line, Lists.new())
+}
+
+// Parses a whole line, and checks its names against the lists as they are now.
+export fn Grammar.parse_with(self, line: [u8], lists: Lists) -> Command fails Mistake {
   claim never panics
   claim terminates
 
@@ -56,14 +64,14 @@ export fn Grammar.parse(self, line: [u8]) -> Command fails Mistake {
   }
 
   // A line is accepted just when its words are a valid command.
-  claim succeeds == @graph.accepts(typed, :run)
+  claim succeeds == @graph.accepts(typed, :run(lists))
 
   // A mistake points to the first word that went wrong, or just past the last if none did.
   claim if fails mistake {
-    if @graph.is_open(typed, :run) {
-      @graph.is_mistake_at_end(typed, mistake)
+    if @graph.is_open(typed, :run(lists)) {
+      @graph.is_mistake_at_end(typed, :run(lists), mistake)
     } else {
-      @graph.is_first_mistake(typed, :run, mistake)
+      @graph.is_first_mistake(typed, :run(lists), mistake)
     }
   }
 
@@ -81,45 +89,56 @@ export fn Grammar.parse(self, line: [u8]) -> Command fails Mistake {
 
   // One walk finds the definition, and a second finds what each word is in it.
   all = words.split(line)
-  definition = @follow(all, :run).finish()
-  @follow(all, :run, traced: definition).command(all)
+  definition = @follow(all, :run(lists)).finish(all)
+  @follow(all, :run(lists), traced: definition).command(all)
 }
 
 // Says what can come at the end of a partial line. Pass the line up to the cursor. It fails if a
-// word before the last has already gone wrong.
+// word before the last has already gone wrong. Every list is empty.
 export fn Grammar.complete(self, line: [u8]) -> Completions fails Mistake {
+  claim never panics
+  claim terminates
+
+  @complete_with(line, Lists.new())
+}
+
+// Says what can come at the end of a partial line, with the lists as they are now.
+export fn Grammar.complete_with(self, line: [u8], lists: Lists) -> Completions fails Mistake {
   claim never panics
   claim terminates
 
   // It gives all that can follow the finished words and fits the last one, and nothing else.
   spec typed = words.split_partial(line).0
   spec last = words.split_partial(line).1
-  claim succeeds == (@graph.is_open(typed, :run) and last.flaw is none)
-  claim if succeeds { result.is_right_for(@graph.choices(typed, :run), last) }
+  claim succeeds == (@graph.is_open(typed, :run(lists)) and last.flaw is none)
+  claim if succeeds {
+    result.is_right_for(@graph.choices(typed, :run(lists)), last)
+  }
+
   claim if fails mistake {
-    if @graph.is_open(typed, :run) {
+    if @graph.is_open(typed, :run(lists)) {
       mistake.refuses(typed.size, last)
     } else {
-      @graph.is_first_mistake(typed, :run, mistake)
+      @graph.is_first_mistake(typed, :run(lists), mistake)
     }
   }
 
   // Every completion can lead to a command that `parse` accepts.
   claim if succeeds {
-    every keyword in result.keywords { @graph.leads_to_command(typed, :keyword(keyword)) }
+    every keyword in result.keywords { @graph.leads_to_command(typed, :keyword(keyword), lists) }
   }
 
   claim if succeeds {
     every placeholder in result.placeholders {
-      any label in @graph.choices(typed, :run) {
-        label.usage() == placeholder and @graph.leads_to_command(typed, label)
+      any label in @graph.choices(typed, :run(lists)) {
+        label.usage() == placeholder and @graph.leads_to_command(typed, label, lists)
       }
     }
   }
 
   (finished, partial) = words.split_partial(line)
-  proof @graph.choices_lead_to_commands(finished)
-  @follow(finished, :run).complete(partial)
+  proof @graph.choices_lead_to_commands(finished, lists)
+  @follow(finished, :run(lists)).complete(partial)
 }
 
 // Returns the definitions of the commands that can begin with these words, or all of them for a
@@ -137,11 +156,13 @@ export fn Grammar.help(self, line: [u8]) -> List<Definition> fails Mistake {
 }
 
 fn Grammar.follow(self, typed: [Word], purpose: Purpose, traced: Size? = none) -> Walk {
-  from self
+  from self, purpose
   claim succeeds == @graph.is_open(typed, purpose)
   claim if fails mistake { @graph.is_first_mistake(typed, purpose, mistake) }
   claim if succeeds { result.typed == typed and identical(result.graph, @graph) }
-  claim if succeeds { result.purpose == purpose and result.traced == traced }
+  claim if succeeds {
+    identical(result.purpose, purpose) and result.traced == traced
+  }
 
   var cursor = Walk.new(@graph, purpose, traced)
   for index, word in typed {
@@ -150,7 +171,7 @@ fn Grammar.follow(self, typed: [Word], purpose: Purpose, traced: Size? = none) -
     proof @graph.stays_wrong(typed, index + 1, purpose)
 
     cursor.advance(word)
-    cursor.check_spelling()
+    cursor.check_readings(typed[..index + 1])
   }
 
   cursor

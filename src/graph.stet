@@ -4,6 +4,7 @@
 part paths, paths_proof
 
 import ./command { Argument, Command }
+import ./lists { Lists }
 import ./mistakes { Mistake }
 import ./values { Value, ValueType }
 import ./words { Word }
@@ -18,8 +19,8 @@ pub data Definition {
 }
 
 // Why a line is being read. Reading about a destructive command does no harm, so it may be
-// abbreviated for help.
-pub type Purpose = run | help
+// abbreviated for help, which needs no lists either.
+pub type Purpose = run(read Lists) | help
 
 // A place for a value. `placeholder` is how the usage line wrote it, such as `<count:1..8>`.
 pub data Slot { name: Text, value_type: ValueType, placeholder: Text }
@@ -79,6 +80,11 @@ pub fn Label.usage(self) -> Str {
     :keyword(text) => text
     :value(slot) => slot.placeholder
   }
+}
+
+// Returns the label of the list that a value has to be in, if any.
+pub fn Label.list(self) -> Str? {
+  if self is :value(slot) and slot.value_type is :listed(list) { list } else { none }
 }
 
 // One word can match two labels only if they have the same symbol, since a word is either one

@@ -1,5 +1,6 @@
 // Says which word of a line went wrong, and why.
 
+import ./graph { Label }
 import ./words { Flaw, Word }
 
 pub type Problem =
@@ -11,6 +12,7 @@ pub type Problem =
   | incomplete       // The line ended too soon, or was blank.
   | bad_quotes       // A quote isn't closed, or doesn't surround a whole word.
   | bad_character    // The word has a control character, or isn't UTF-8.
+  | unknown_name     // It isn't in the list that it has to come from.
 
 // Why a line was refused. `word` counts from 0, and `start` and `end` are that word's byte offsets
 // in the line. If the line is incomplete, they're of an empty word just after its last one.
@@ -31,7 +33,7 @@ pub spec fn Mistake.points_to(self, index: Int, word: Word) -> Bool {
 
 // The word can't be read at all at its position.
 pub spec fn Mistake.refuses(self, index: Int, word: Word) -> Bool {
-  @points_to(index, word) and @problem is not :not_spelled_out and @problem is not :incomplete
+  @points_to(index, word) and @problem is not :not_spelled_out | :unknown_name | :incomplete
 }
 
 pub fn flawed(index: Size, word: Word, flaw: Flaw) -> Mistake {
@@ -77,6 +79,16 @@ pub fn not_spelled_out(index: Size, word: Word, keywords: [Str], is_doubtful: Bo
   Mistake { ..new(:not_spelled_out, index, word, fitting, message), suggestion }
 }
 
+// `labels` are the values that the word was read as, whose lists don't have it.
+pub fn unknown_name(index: Size, word: Word, labels: [Label], suggestion: Text?) -> Mistake {
+  lists = once_each(labels.filter_map(label => label.list()))
+  var message = "'{word.spelling()}' is not in {either(lists)}"
+  if suggestion is some(meant) { message += ": did you mean '{meant}'?" }
+
+  expected = once_each(labels.map(label => label.usage()))
+  Mistake { ..new(:unknown_name, index, word, expected, message), suggestion }
+}
+
 pub fn incomplete(index: Size, at: Size, expected: [Text]) -> Mistake {
   message = "expected {either(expected)}"
   Mistake { problem: :incomplete, word: index, start: at, end: at, expected, message }
@@ -88,10 +100,15 @@ fn new(problem: Problem, index: Size, word: Word, expected: [Text], message: Str
 
 // Returns the keywords that the word begins, in order and once each.
 fn begun_by(word: Word, keywords: [Str]) -> List<Text> {
-  var fitting = keywords.filter(keyword => keyword.starts_with(word.text)).map(each => Text(each))
-  fitting.sort()
-  fitting.dedup()
-  fitting
+  once_each(keywords.filter(keyword => keyword.starts_with(word.text)))
+}
+
+// Returns the texts in order, without repeats.
+fn once_each(texts: [Str]) -> List<Text> {
+  var sorted = texts.map(text => Text(text))
+  sorted.sort()
+  sorted.dedup()
+  sorted
 }
 
 // Returns "a", "a or b", "a, b or c" and so on.

@@ -135,9 +135,39 @@ pub spec fn Graph.first_short_word(self, typed: [Word]) -> Int? {
   if @could_be_short(before, word) { before.size } else { none }
 }
 
-// No short word has ruled out the path's command.
+// Returns the index of the short word that rules out the path's command, if one does.
+pub spec fn Graph.short_word_against(self, path: [Edge], typed: [Word], purpose: Purpose) -> Int? {
+  if purpose is :run(_) and @is_destructive(path) { @first_short_word(typed) } else { none }
+}
+
+// The label takes a name from a list, which doesn't have this one.
+pub spec fn is_missing(name: Str, label: Label, purpose: Purpose) -> Bool {
+  purpose is :run(lists)
+    and label is :value(slot)
+    and slot.value_type is :listed(list)
+    and not lists.has(list, name)
+}
+
+// Returns the index of the first word that isn't in the list that the path takes it from.
+pub spec fn Graph.first_missing_name(self, path: [Edge], typed: [Word], purpose: Purpose) -> Int? {
+  claim if result is some(index) { 0 <= index < typed.size }
+
+  word = typed.last() else return none
+  at = typed.size - 1
+  edge = path.get(at) else return none
+  if @first_missing_name(path[..at], typed[..at], purpose) is some(index) { return index }
+  if is_missing(word.text, @label_at(edge), purpose) { at } else { none }
+}
+
+// Returns the index of the word that first ruled the path out, if one did.
+pub spec fn Graph.ruled_out_at(self, path: [Edge], typed: [Word], purpose: Purpose) -> Int? {
+  short = @short_word_against(path, typed, purpose)
+  missing = @first_missing_name(path, typed, purpose) else return short
+  min(missing, short else missing)
+}
+
 pub spec fn Graph.is_allowed(self, path: [Edge], typed: [Word], purpose: Purpose) -> Bool {
-  purpose is :help or @first_short_word(typed) is none or not @is_destructive(path)
+  @ruled_out_at(path, typed, purpose) is none
 }
 
 pub spec fn Graph.is_destructive(self, path: [Edge]) -> Bool {
@@ -176,24 +206,24 @@ pub spec fn Graph.choices(self, typed: [Word], purpose: Purpose) -> [Label] {
   @onward(@paths(typed)).filter(path => @can_offer(path, typed, purpose)).map(path => @label(path))
 }
 
-// The path goes one edge past the words, and neither an earlier option nor a short word rules
-// that edge out.
+// The path goes one edge past the words, which isn't an option that was already given, and
+// none of the words has ruled it out.
 pub spec fn Graph.can_offer(self, path: [Edge], typed: [Word], purpose: Purpose) -> Bool {
   path.size == typed.size + 1 and not ends_in_repeat(path) and @is_allowed(path, typed, purpose)
 }
 
 // However this label is spelled out after the words, there are more words, or none, that then make
 // a valid command.
-pub spec fn Graph.leads_to_command(self, typed: [Word], label: Label) -> Bool {
+pub spec fn Graph.leads_to_command(self, typed: [Word], label: Label, lists: Lists) -> Bool {
   every word: Word {
-    if spells(word, label) { @can_be_finished(typed + [word]) }
+    if spells(word, label) { @can_be_finished(typed + [word], lists) }
   }
 }
 
 pub spec data Words { list: List<Word> }
 
-pub spec fn Graph.can_be_finished(self, typed: [Word]) -> Bool {
-  any more: Words { @accepts(typed + more.list, :run) }
+pub spec fn Graph.can_be_finished(self, typed: [Word], lists: Lists) -> Bool {
+  any more: Words { @accepts(typed + more.list, :run(lists)) }
 }
 
 // The word is the label's keyword in full, or such a value in quotes.
@@ -264,8 +294,7 @@ pub spec fn Graph.is_help_for(self, typed: [Word], listed: [Definition]) -> Bool
 }
 
 // The mistake is at the first word that went wrong: the words before it are fine, and it can't
-// follow them. Or it's at the first short word of a destructive command, once no other command is
-// left.
+// follow them. Or it reports the readings that are left once all of them are ruled out.
 pub spec fn Graph.is_first_mistake(
   self,
   typed: [Word],
@@ -274,11 +303,10 @@ pub spec fn Graph.is_first_mistake(
 ) -> Bool {
   at = mistake.word
   word = typed.get(at) else return false
-  if mistake.problem is :not_spelled_out {
-    return mistake.points_to(at, word) and any count in 0..=typed.size {
-      not @is_open(typed[..count], purpose) and any path in @paths(typed[..count]) {
-        @is_destructive(path) and @first_short_word(typed[..count]) == at
-      }
+  if mistake.problem is :not_spelled_out | :unknown_name {
+    return any count in 1..=typed.size {
+      @is_open(typed[..count - 1], purpose)
+        and @reports(@paths(typed[..count]), typed[..count], purpose, mistake)
     }
   }
 
@@ -287,21 +315,46 @@ pub spec fn Graph.is_first_mistake(
     and @paths(typed[..at + 1]).is_empty()
 }
 
-// The mistake is why these words aren't a command, though none has gone wrong yet. They're a
-// destructive one with a short word, or else the line ends too soon.
-pub spec fn Graph.is_mistake_at_end(self, typed: [Word], mistake: Mistake) -> Bool {
-  if mistake.problem is :not_spelled_out {
-    return typed.get(mistake.word) is some(word)
-      and mistake.points_to(mistake.word, word)
-      and any path in @paths(typed) {
-        @can_end(path) and @is_destructive(path) and @first_short_word(typed) == mistake.word
-      }
+// The mistake is why these words aren't a command, though none has gone wrong yet. Only
+// ruled-out readings can end there, or else the line ends too soon.
+pub spec fn Graph.is_mistake_at_end(
+  self,
+  typed: [Word],
+  purpose: Purpose,
+  mistake: Mistake,
+) -> Bool {
+  if mistake.problem is :not_spelled_out | :unknown_name {
+    return @reports(@paths(typed).filter(path => @can_end(path)), typed, purpose, mistake)
   }
 
   mistake.problem is :incomplete
     and mistake.word == typed.size
     and mistake.start == mistake.end == end_of(typed)
     and every path in @paths(typed) { not @can_end(path) }
+}
+
+// All of these paths are ruled out, and the mistake is at the word that ruled out those which
+// lasted longest. It's for a missing name, unless one of those is destructive and that word is
+// short.
+pub spec fn Graph.reports(
+  self,
+  paths: [[Edge]],
+  typed: [Word],
+  purpose: Purpose,
+  mistake: Mistake,
+) -> Bool {
+  at = mistake.word
+  word = typed.get(at) else return false
+  is_short = any path in paths {
+    @ruled_out_at(path, typed, purpose) == at and @short_word_against(path, typed, purpose) == at
+  }
+
+  mistake.points_to(at, word)
+    and (every path in paths {
+      @ruled_out_at(path, typed, purpose) is some(index) and index <= at
+    })
+    and (any path in paths { @ruled_out_at(path, typed, purpose) == at })
+    and mistake.problem == if is_short { :not_spelled_out } else { :unknown_name }
 }
 
 pub spec fn end_of(typed: [Word]) -> Int { typed.last()?.end else 0 }

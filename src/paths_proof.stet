@@ -74,60 +74,60 @@ pub proof fn Graph.commands_respect_keywords(self, typed: [Word], path: [Edge], 
 }
 
 // Every completion can lead to a valid command.
-pub proof fn Graph.choices_lead_to_commands(self, typed: [Word]) {
-  claim every label in @choices(typed, :run) { @leads_to_command(typed, label) }
+pub proof fn Graph.choices_lead_to_commands(self, typed: [Word], lists: Lists) {
+  claim every label in @choices(typed, :run(lists)) { @leads_to_command(typed, label, lists) }
 
   prove every path in @onward(@paths(typed)) {
-    if @can_offer(path, typed, :run) { @leads_to_command(typed, @label(path)) }
+    if @can_offer(path, typed, :run(lists)) { @leads_to_command(typed, @label(path), lists) }
   } by {
     prove every word: Word {
-      if spells(word, @label(path)) { @can_be_finished(typed + [word]) }
+      if spells(word, @label(path)) { @can_be_finished(typed + [word], lists) }
     } by {
       // The word is read along this path, which can then be finished.
-      @spelling_out_follows(typed, path, word)
-      @finishes(typed + [word], path)
+      @spelling_out_follows(typed, path, word, lists)
+      @finishes(typed + [word], path, lists)
     }
   }
 }
 
-proof fn Graph.spelling_out_follows(self, typed: [Word], path: [Edge], word: Word) {
+proof fn Graph.spelling_out_follows(self, typed: [Word], path: [Edge], word: Word, lists: Lists) {
   require @onward(@paths(typed)).has(path),
-    @can_offer(path, typed, :run),
+    @can_offer(path, typed, :run(lists)),
     spells(word, @label(path))
-  claim @paths(typed + [word]).has(path) and @is_allowed(path, typed + [word], :run)
+  claim @paths(typed + [word]).has(path) and @is_allowed(path, typed + [word], :run(lists))
 }
 
 // It types on, along edges that go forward and aren't options, until the command can end.
-proof fn Graph.finishes(self, typed: [Word], path: [Edge]) {
+proof fn Graph.finishes(self, typed: [Word], path: [Edge], lists: Lists) {
   require not path.is_empty(),
     @paths(typed).has(path),
-    @is_allowed(path, typed, :run),
+    @is_allowed(path, typed, :run(lists)),
     path[path.size - 1].to < @nodes.size
-  claim @can_be_finished(typed)
+  claim @can_be_finished(typed, lists)
   decreases @nodes.size - path[path.size - 1].to
 
   at = path[path.size - 1].to
   node = @nodes[at]
   if node.can_end {
-    @is_finished_by(typed, Words { list: [] })
+    @is_finished_by(typed, Words { list: [] }, lists)
   } else if node.edges.first_where(edge => edge.to > at and edge.pick is none) is some(edge) {
     word = typed_in_full(@label_at(edge))
     prove @onward(@paths(typed)).has(path + [edge])
-    prove @can_offer(path + [edge], typed, :run)
-    @spelling_out_follows(typed, path + [edge], word)
-    @finishes(typed + [word], path + [edge])
+    prove @can_offer(path + [edge], typed, :run(lists))
+    @spelling_out_follows(typed, path + [edge], word, lists)
+    @finishes(typed + [word], path + [edge], lists)
     prove every more: Words {
-      if @accepts(typed + [word] + more.list, :run) { @can_be_finished(typed) }
+      if @accepts(typed + [word] + more.list, :run(lists)) { @can_be_finished(typed, lists) }
     } by {
       prove typed + [word] + more.list == typed + ([word] + more.list)
-      @is_finished_by(typed, Words { list: [word] + more.list })
+      @is_finished_by(typed, Words { list: [word] + more.list }, lists)
     }
   }
 }
 
-proof fn Graph.is_finished_by(self, typed: [Word], more: Words) {
-  require @accepts(typed + more.list, :run)
-  claim @can_be_finished(typed)
+proof fn Graph.is_finished_by(self, typed: [Word], more: Words, lists: Lists) {
+  require @accepts(typed + more.list, :run(lists))
+  claim @can_be_finished(typed, lists)
 }
 
 fn typed_in_full(label: Label) -> Word {

@@ -154,7 +154,7 @@ fn Builder.word(edit self) -> Fragment {
   Fragment { first: [Edge { to: node }], last: [node] }
 }
 
-// Reads `<name>` or `<name:type>`.
+// Reads `<name>`, `<name:type>` or `<name:@list>`.
 fn Builder.slot(edit self) -> Slot {
   start = @input.offset()
   @expect_token("<")
@@ -165,6 +165,8 @@ fn Builder.slot(edit self) -> Slot {
 }
 
 fn Builder.value_type(edit self) -> ValueType {
+  if @input.eat("@") { return :listed(@name("the list's label")) }
+
   start = @input.offset()
   ValueType.from_usage(@input.eat_until('>'))
     else fail @error_at(start, "expected text, int, size or a range such as 1..8")

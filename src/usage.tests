@@ -51,6 +51,12 @@ test refusal {
   "show <>"                 => "6: expected the value's name"
   "show <name"              => "10: expected '>'"
   "show <n:float>"          => "8: expected text, int, size or a range such as 1..8"
+  "show <v:@Hot_spares-2>"  => "accepted"
+  "show <v:@>"              => "9: expected the list's label"
+  "show <v:@ a>"            => "9: expected the list's label"
+  "show <v:@a.b>"           => "10: expected '>'"
+  "a (<v:@b> | <w:@c>)"     => "12: a line could be read in two ways"
+  "a (<v:@b> | <n:int>)"    => "12: a line could be read in two ways"
   "show <n:8..1>"           => "8: expected text, int, size or a range such as 1..8"
 }
 

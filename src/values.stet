@@ -3,7 +3,10 @@
 import ./words { Word }
 
 pub data Range { low: Int, high: Int } where low <= high
-pub type ValueType = text | int(Range) | size
+
+// `listed` has a list's label. It's read as any text is, so that no list can change what a word
+// means.
+pub type ValueType = text | listed(Text) | int(Range) | size
 
 // What a word was read as. A size is a number of bytes.
 pub type Value = keyword | text(Text) | number(Int)
@@ -29,7 +32,7 @@ fn parse_range(text: Str) -> Range? {
 pub fn ValueType.read(self, word: Word) -> Value? {
   // The daemon gets the value that was typed, and a number is never outside its range.
   claim match self {
-    :text => result
+    :text | :listed(_) => result
       == if word.is_quoted or not word.text.starts_with("-") { :text(word.text) } else { none }
     :int(range) => match result {
       some(:number(number)) => parsed_int(word.text) == number and range.low <= number <= range.high
@@ -45,8 +48,8 @@ pub fn ValueType.read(self, word: Word) -> Value? {
 
   match self {
     // Otherwise a mistyped option, such as --froce, would be taken for a name.
-    :text if word.text.starts_with("-") and not word.is_quoted => none
-    :text => :text(word.text)
+    :text | :listed(_) if word.text.starts_with("-") and not word.is_quoted => none
+    :text | :listed(_) => :text(word.text)
     :int(range) => {
       number = try word.text.to_int()
       if range.low <= number <= range.high { :number(number) } else { none }

@@ -1,6 +1,6 @@
 // Follows a line through the graph, a word at a time, along every path that it could be on.
 
-part walk_proof
+part ruling_out, walk_proof
 
 import ./command { Argument, Command }
 import ./graph {
@@ -21,7 +21,16 @@ pub data Completions { start: Size, keywords: List<Text>, placeholders: List<Tex
 
 // One way to have read the last word. `previous` is an index in the steps of the word before.
 // `given` has the options that this path can't take again.
-type Step { edge: Edge, previous: Size, given: List<Pick>, path: ProofOnly<List<Edge>> }
+type Step {
+  edge: Edge,
+  previous: Size,
+  given: List<Pick>,
+  first_missing_name: MissingName?,
+  path: ProofOnly<List<Edge>>,
+}
+
+// The index of a word that isn't in its list, and the node that a path read it at.
+type MissingName { index: Size, node: Size }
 
 // One way to go on. `previous` is an index in the steps of the last word.
 // A repeat of an option can't be taken, but still counts as a keyword at its position. So it isn't
@@ -76,18 +85,20 @@ pub type Walk {
   claim @end == end_of(@typed)
 
 pub fn Walk.new(graph: Graph, purpose: Purpose, traced: Size?) -> Walk {
-  claim identical(result.graph, graph) and result.purpose == purpose and result.traced == traced
-  claim result.typed.is_empty()
+  claim identical(result.graph, graph) and identical(result.purpose, purpose)
+  claim result.traced == traced and result.typed.is_empty()
 
   Walk { graph, purpose, traced, moves: graph.first.map(first_move) }
 }
 
 fn first_move(edge: Edge) -> Move { Move { edge, previous: 0, path: proof_only([edge]) } }
 
-// Reads one more word. It leaves `check_spelling` to refuse a destructive command for a short word.
+// Reads one more word. It leaves `check_readings` to refuse a short word or a missing name.
 pub fn Walk.advance(edit self, word: Word) fails Mistake {
   proved require @typed.size < Size.largest()
-  claim identical(@graph, old @graph) and @purpose == old @purpose and @traced == old @traced
+  claim identical(@graph, old @graph)
+    and identical(@purpose, old @purpose)
+    and @traced == old @traced
   claim if succeeds { @typed == old @typed + [word] }
   claim fails == (old @graph).paths(old @typed + [word]).is_empty()
   claim if fails mistake { mistake.refuses(old @typed.size, word) }
@@ -183,9 +194,9 @@ fn Walk.steps_for(self, word: Word) -> (List<Step>, Reading) fails Mistake {
   }
 
   steps = match meaning {
-    :exact => @keyword_steps(word.text)
+    :exact => @keyword_steps(word, word.text)
     :value | :doubtful => value_steps
-    :short_for(keyword) => @keyword_steps(keyword)
+    :short_for(keyword) => @keyword_steps(word, keyword)
     :ambiguous => fail mistakes.ambiguous(index, word, keywords)
     :unknown => fail mistakes.unexpected(index, word, @expected(), @suggestion(word))
   }
@@ -195,36 +206,17 @@ fn Walk.steps_for(self, word: Word) -> (List<Step>, Reading) fails Mistake {
   (steps, meaning)
 }
 
-// Fails once a short word has left only destructive commands. Until then, those still take part
-// in reading each word, so that `delete` can't turn into an abbreviation of `deleted`.
-pub fn Walk.check_spelling(self) fails Mistake {
-  claim succeeds == @graph.is_open(@typed, @purpose)
-  claim if fails mistake {
-    mistake.problem is :not_spelled_out and @graph.is_first_mistake(@typed, @purpose, mistake)
-  }
-
-  short = @first_short_word else return
-  if not @steps.any(step => @is_allowed(step.edge.to)) { fail @not_spelled_out(short) }
-}
-
-fn Walk.not_spelled_out(self, short: ShortWord) -> Mistake {
-  proved require @first_short_word == short
-
-  mistakes.not_spelled_out(short.index, short.word, @keywords(short.moves), short.is_doubtful)
-}
-
 // Returns the index of the definition whose command the words so far make.
-pub fn Walk.finish(self) -> Size fails Mistake {
+pub fn Walk.finish(self, typed: [Word]) -> Size fails Mistake {
+  proved require typed == @typed
   claim succeeds == @graph.accepts(@typed, @purpose)
-  claim if fails mistake { @graph.is_mistake_at_end(@typed, mistake) }
+  claim if fails mistake { @graph.is_mistake_at_end(@typed, @purpose, mistake) }
   claim if succeeds { @graph.accepts_as(result, @typed, @purpose) }
 
   proof @is_allowed_is_right()
-  last = @steps.first_where(step => @can_end(step) and @is_allowed(step.edge.to)) else {
-    if @first_short_word is some(short) and @steps.any(step => @can_end(step)) {
-      fail @not_spelled_out(short)
-    }
-
+  last = @steps.first_where(step => @can_end(step) and @ruled_out_at(step) is none) else {
+    endings = @steps.filter(step => @can_end(step))
+    if not endings.is_empty() { fail @ruled_out(endings, typed) }
     fail mistakes.incomplete(@word_count, @end, @expected())
   }
 
@@ -235,7 +227,7 @@ pub fn Walk.finish(self) -> Size fails Mistake {
 pub fn Walk.command(self, typed: [Word]) -> Command {
   proved require typed == @typed
   proved require @traced is some(traced) and @graph.accepts_as(traced, typed, @purpose)
-  claim if result.is_destructive and @purpose is :run { result.is_spelled_out_in(typed) }
+  claim if result.is_destructive and @purpose is :run(_) { result.is_spelled_out_in(typed) }
   claim any path in @graph.paths(typed) { @graph.gives(path, typed, result) }
   claim every index, word in typed {
     @graph.respects_keywords(typed[..index], word, result.arguments[index])
@@ -329,7 +321,7 @@ fn Walk.keywords(self, moves: [Move]) -> List<Str> {
   keywords
 }
 
-fn Walk.keyword_steps(self, keyword: Str) -> List<Step> {
+fn Walk.keyword_steps(self, word: Word, keyword: Str) -> List<Step> {
   claim every step in result {
     any move in @moves {
       step.makes(move) and not move.is_repeat and @label(move) is :keyword(text) and text == keyword
@@ -344,7 +336,7 @@ fn Walk.keyword_steps(self, keyword: Str) -> List<Step> {
 
   @moves
     .filter(move => not move.is_repeat and @label(move) is :keyword(text) and text == keyword)
-    .map(move => @step(move))
+    .map(move => @step(move, word))
 }
 
 fn Walk.value_steps(self, word: Word) -> List<Step> {
@@ -360,10 +352,10 @@ fn Walk.value_steps(self, word: Word) -> List<Step> {
 
   @moves
     .filter(move => @label(move) is :value(slot) and slot.value_type.read(word) is not none)
-    .map(move => @step(move))
+    .map(move => @step(move, word))
 }
 
-fn Walk.step(self, move: Move) -> Step {
+fn Walk.step(self, move: Move, word: Word) -> Step {
   proved require @moves.has(move)
   claim result.makes(move)
 
@@ -373,7 +365,12 @@ fn Walk.step(self, move: Move) -> Step {
     if not pick.is_repeatable { given.push(pick) }
   }
 
-  Step { edge: move.edge, previous: move.previous, given, path: move.path }
+  var first_missing_name = @missing_name_before(move)
+  if first_missing_name is none and @is_missing(word, @label(move)) {
+    first_missing_name = MissingName { index: @word_count, node: move.edge.to }
+  }
+
+  Step { edge: move.edge, previous: move.previous, given, first_missing_name, path: move.path }
 }
 
 fn Step.is_repeated_by(self, edge: Edge) -> Bool {
@@ -449,12 +446,11 @@ fn Walk.offered(self, is_wanted: fn(Label) -> Bool) -> List<Text> {
   texts
 }
 
-// Returns true if some valid command goes on by this move.
-fn Walk.can_offer(self, move: Move) -> Bool { not move.is_repeat and @is_allowed(move.edge.to) }
-
-// Returns false if a short word has ruled out the node's command.
-fn Walk.is_allowed(self, node: Size) -> Bool {
-  @purpose is :help or @first_short_word is none or not @definition(node).is_destructive
+// Returns true if a reading that isn't ruled out goes on by this move.
+fn Walk.can_offer(self, move: Move) -> Bool {
+  not move.is_repeat
+    and @short_word_against(move.edge.to) is none
+    and @missing_name_before(move) is none
 }
 
 fn Walk.definition(self, node: Size) -> read Definition {

@@ -98,7 +98,7 @@ proof fn Walk.indexes_are_the_paths(self, indexes: [Size]) {
 
 proof fn Walk.is_allowed_is_right(self) {
   claim every step in @steps {
-    @is_allowed(step.edge.to) == @graph.is_allowed(step.path, @typed, @purpose)
+    @ruled_out_at(step) == @graph.ruled_out_at(step.path, @typed, @purpose)
   }
 }
 

@@ -1,0 +1,64 @@
+// A short word rules out the readings of destructive commands, and a missing name rules out those
+// that need it. They still take part in reading each later word, so that `delete` can't turn into
+// an abbreviation of `deleted`, and no list can change what a line means.
+
+part of walk
+
+// Fails once only ruled-out readings are left. `typed` are the words so far.
+pub fn Walk.check_readings(self, typed: [Word]) fails Mistake {
+  proved require typed == @typed and not typed.is_empty()
+  claim succeeds == @graph.is_open(@typed, @purpose)
+  claim if fails mistake {
+    @graph.reports(@graph.paths(@typed), @typed, @purpose, mistake)
+  }
+
+  if @steps.all(step => @ruled_out_at(step) is not none) { fail @ruled_out(@steps, typed) }
+}
+
+// Returns the index of the word that first ruled out the step's reading, if one has.
+fn Walk.ruled_out_at(self, step: Step) -> Size? {
+  short = @short_word_against(step.edge.to)
+  missing = step.first_missing_name else return short
+  min(missing.index, short else missing.index)
+}
+
+// Returns the index of the short word that has ruled out the node's command, if one has.
+fn Walk.short_word_against(self, node: Size) -> Size? {
+  index = try @first_short_word?.index
+  if @purpose is :run(_) and @definition(node).is_destructive { index } else { none }
+}
+
+fn Walk.missing_name_before(self, move: Move) -> MissingName? {
+  if @steps.is_empty() { none } else { @steps[move.previous].first_missing_name }
+}
+
+fn Walk.is_missing(self, word: Word, label: Label) -> Bool {
+  label.list() is some(list) and @purpose is :run(lists) and not lists.has(list, word.text)
+}
+
+// Returns the mistake for those of these ruled-out readings that lasted longest.
+fn Walk.ruled_out(self, steps: [Step], typed: [Word]) -> Mistake {
+  at = steps.filter_map(step => @ruled_out_at(step)).max() else panic("there's a ruled-out step")
+  longest = steps.filter(step => @ruled_out_at(step) == at)
+  if @first_short_word is some(short)
+      and longest.any(step => @short_word_against(step.edge.to) == at) {
+    return mistakes.not_spelled_out(at, short.word, @keywords(short.moves), short.is_doubtful)
+  }
+
+  labels = longest.filter_map(step => @graph.nodes[(try step.first_missing_name).node].label)
+  before = walk_through(@graph, typed[..at])
+  mistakes.unknown_name(at, typed[at], labels, before.suggestion(typed[at]))
+}
+
+// Reads these words again, to find what could follow them. Remembering that for each missing name
+// would let the grammar multiply a line's memory.
+fn walk_through(graph: Graph, typed: [Word]) -> Walk {
+  from graph
+
+  var cursor = Walk.new(graph, :help, none)
+  for word in typed {
+    cursor.advance(word) catch _ { panic("these words were read before") }
+  }
+
+  cursor
+}
