@@ -34,6 +34,23 @@ pub fn Lists.has(self, label: Str, name: Str) -> Bool {
   @names.get(label) is some(list) and list.has(name)
 }
 
+// Returns the names in any of these lists that begin with the prefix, in no order.
+pub fn Lists.names_in(self, labels: [Str], prefix: Str = "") -> List<Str> {
+  from self
+
+  // Thousands of commands may take names from one list.
+  var distinct = labels.sorted(), found = List<Str>()
+  distinct.dedup()
+  for label in distinct {
+    list = @names.get(label) else continue
+    for name in list {
+      if name.starts_with(prefix) { found.push(name) }
+    }
+  }
+
+  found
+}
+
 pub fn Lists.is_empty(self, label: Str) -> Bool {
   list = @names.get(label) else return true
   list.is_empty()

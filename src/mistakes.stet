@@ -23,7 +23,7 @@ pub data Mistake {
   start: Size,
   end: Size,
   expected: List<Text>,
-  suggestion: Text? = none,  // The keyword that the word was probably meant to be.
+  suggestion: Text? = none,  // The keyword or name that was probably meant, ready to type.
   message: Text,
 }
 

@@ -46,8 +46,9 @@ fn Walk.ruled_out(self, steps: [Step], typed: [Word]) -> Mistake {
   }
 
   labels = longest.filter_map(step => @graph.nodes[(try step.first_missing_name).node].label)
-  before = walk_through(@graph, typed[..at])
-  mistakes.unknown_name(at, typed[at], labels, before.suggestion(typed[at]))
+  :run(lists) = @purpose else panic("help rules nothing out")
+  suggestion = walk_through(@graph, typed[..at]).closest_word(typed[at], labels, lists)
+  mistakes.unknown_name(at, typed[at], labels, suggestion)
 }
 
 // Reads these words again, to find what could follow them. Remembering that for each missing name

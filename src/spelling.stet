@@ -1,21 +1,28 @@
-// Finds the keyword that a mistyped word was probably meant to be.
+// Finds the keyword or name that a mistyped word was probably meant to be.
 
-// Returns the keyword that the fewest edits would make of the word, or the first in order of those.
-// Case is ignored. A keyword is only close enough if about two thirds of it is right.
-pub fn closest(word: Str, keywords: [Str]) -> Str? {
-  from keywords
+pub data Match { edits: Int, text: Str }
+
+// Returns the candidate that the fewest edits would make of the word, or the first in order of
+// those. Case is ignored. A candidate is only close enough if about two thirds of it is right.
+pub fn closest(word: Str, candidates: [Str]) -> Match? {
+  from candidates
 
   typed = word.lower_ascii()
-  candidates = keywords.filter_map(keyword => {
-    limit = (keyword.size + 1) / 3
+  var best: Match? = none
+  for text in candidates {
+    limit = min((text.size + 1) / 3, best?.edits else text.size)
 
     // This also keeps a huge word from costing much time.
-    if (typed.size - keyword.size).abs() > limit { return none }
-    edits = distance(typed, keyword.lower_ascii())
-    if edits <= limit { (edits, keyword) } else { none }
-  })
+    if (typed.size - text.size).abs() > limit { continue }
+    edits = distance(typed, text.lower_ascii())
+    if edits > limit or (best is some(other) and edits == other.edits and other.text < text) {
+      continue
+    }
 
-  (try candidates.min()).1
+    best = Match { edits, text }
+  }
+
+  best
 }
 
 // Counts the insertions, deletions, replacements and swaps of neighbors that turn `a` into `b`,

@@ -1,5 +1,5 @@
 fn suggested(word: Str) -> Text {
-  closest(word, ["volume", "stop", "step", "on", "Raid"]) else "-"
+  closest(word, ["volume", "stop", "step", "on", "Raid"])?.text else "-"
 }
 
 test suggested {

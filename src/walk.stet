@@ -8,8 +8,10 @@ import ./graph {
   is_exactly, is_value_for,
 }
 import ./mistakes { Mistake }
+import ./lists { Lists }
+import ./quoting { Quoter }
 import ./reading { Reading }
-import ./spelling
+import ./spelling { Match }
 import ./trail { Trail }
 import ./values { Value }
 import ./words { Word }
@@ -198,7 +200,7 @@ fn Walk.steps_for(self, word: Word) -> (List<Step>, Reading) fails Mistake {
     :value | :doubtful => value_steps
     :short_for(keyword) => @keyword_steps(word, keyword)
     :ambiguous => fail mistakes.ambiguous(index, word, keywords)
-    :unknown => fail mistakes.unexpected(index, word, @expected(), @suggestion(word))
+    :unknown => fail mistakes.unexpected(index, word, @expected(), @closest_keyword(word)?.text)
   }
 
   proof @steps_are_the_paths(word, steps)
@@ -407,10 +409,19 @@ fn Walk.moves_after(self, steps: [Step]) -> List<Move> {
 
 // Unlike a completion, this may be a destructive keyword after a short word. Leaving those out
 // could steer `vol delte` toward some other command.
-fn Walk.suggestion(self, word: Word) -> Str? {
+fn Walk.closest_keyword(self, word: Word) -> Match? {
   from self
 
   spelling.closest(word.text, @keywords(@moves.filter(move => not move.is_repeat)))
+}
+
+// Returns the closest keyword, or name in these labels' lists, as it would be typed here.
+fn Walk.closest_word(self, word: Word, labels: [Label], lists: Lists) -> Text? {
+  keyword = @closest_keyword(word)
+  names = lists.names_in(labels.filter_map(label => label.list()))
+  name = spelling.closest(word.text, names) else return keyword?.text
+  if keyword is some(rival) and rival.edits <= name.edits { return rival.text }
+  Quoter.new(@keywords(@moves)).word(name.text).spelling()
 }
 
 // Returns all the keywords that can come next, and then the placeholders.

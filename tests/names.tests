@@ -99,3 +99,48 @@ test "a word that's missing for one reading and doubtful for another isn't spell
   all = grammar(["!wipe (all | <disk>) now", "wipe <vol:@volumes> later"])
   expect outcome(all, "wipe a later") == "not_spelled_out at 1"
 }
+
+fn suggested(line: [u8], more: [Str] = []) -> Text {
+  all = storage()
+  _ = all.parse_with(line, storage_lists(more)) catch e { return e.suggestion else "nothing" }
+  "accepted"
+}
+
+test "a missing name gets the nearest name in its list, or keyword at its position" {
+  expect storage().parse_with("volume delete logs lgos", storage_lists()) fails Mistake {
+    problem: :unknown_name,
+    word: 3,
+    start: 19,
+    end: 23,
+    expected: ["<vol:@volumes>"],
+    suggestion: some("logs"),
+    message: "'lgos' is not in volumes: did you mean 'logs'?",
+  }
+
+  expect suggested(each("volume delete log", "volume delete LOGS")) == "logs"
+  expect suggested("volume delete logs dryrun") == "dry-run"
+  expect suggested("volume stop fats") == "nothing"
+}
+
+test "edits count bytes" {
+  expect suggested("volume stop cafe", ["café"]) == "café"
+  expect suggested("volume stop ee", ["éé"]) == "nothing"
+}
+
+test "in a tie a keyword wins, and then the first name in its own bytes' order" {
+  expect suggested("volume stop alx", ["ala"]) == "all"
+  expect suggested("volume stop aall", ["aalL"]) == "aalL"
+  expect suggested("volume stop bq", ["by", "b ", "Bz"]) == "Bz"
+}
+
+test "a suggested name is ready to type at the word's own position" {
+  expect suggested("volume stop mydisk") == `"my disk"`
+  expect suggested("volume delete dyr") == "dry"
+  expect suggested("volume delete logs dyr") == `"dry"`
+
+  // The mistake is only found two words later.
+  all = grammar(["s <vol:@volumes> now x", "s <id:int> now y", "s 7-day"])
+  var lists = Lists.new()
+  lists.set("volumes", ["7-"])
+  expect all.parse_with("s 7 now x", lists) fails Mistake { word: 1, suggestion: some(`"7-"`), .. }
+}
