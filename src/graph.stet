@@ -48,10 +48,16 @@ pub data Node {
 }
 
 // `first` leads to the nodes that a line can begin with. From any node, a command can be ended by
-// going forward without taking an option, so no completion is a dead end. No edge leaves its
-// definition, and an option begins with a keyword.
-pub data Graph { definitions: List<Definition>, nodes: List<Node>, first: List<Edge> }
+// going forward without taking an option, so only an empty list makes a dead end. No edge leaves
+// its definition, and an option begins with a keyword.
+pub data Graph {
+  definitions: List<Definition>,
+  nodes: List<Node>,
+  first: List<Edge>,
+  has_lists: Bool,
+}
   where every edge in first { edge.to < nodes.size },
+    has_lists or every node in nodes { node.label.list() is none },
     every node in nodes {
       node.definition < definitions.size and every edge in node.edges { edge.to < nodes.size }
     },
@@ -66,6 +72,23 @@ pub data Graph { definitions: List<Definition>, nodes: List<Node>, first: List<E
           and (edge.pick is none or nodes[edge.to].label is :keyword(_))
       }
     }
+
+// Returns the nodes through which no command can be ended, since it would need a name from an empty
+// list. An option or a repeat can always be left out, so neither is a way around one.
+pub fn Graph.dead_ends(self, lists: Lists) -> Set<Size> {
+  var dead = Set<Size>()
+  if not @has_lists { return dead }
+
+  for index, node in reverse @nodes {
+    has_way_out = node.can_end
+      or node.edges.any(edge => edge.to > index and edge.pick is none and not dead.has(edge.to))
+    if not has_way_out or (node.label.list() is some(list) and lists.is_empty(list)) {
+      dead.add(index)
+    }
+  }
+
+  dead
+}
 
 pub fn Label.name(self) -> Str {
   match self {

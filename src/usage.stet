@@ -37,7 +37,8 @@ pub fn compile(definitions: [Definition]) -> Graph fails GrammarError {
     fail overlap_error(definitions, nodes[pair.earlier], nodes[pair.later])
   }
 
-  Graph { definitions, nodes, first }
+  has_lists = nodes.any(node => node.label.list() is not none)
+  Graph { definitions, nodes, first, has_lists }
 }
 
 // A repeat can add an edge that's already there, as in `([a] [b])...`, and that's only kept once.

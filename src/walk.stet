@@ -18,7 +18,8 @@ import ./words { Word }
 
 // What can be typed in place of the line's last word, which begins at the byte offset `start`. Each
 // list is sorted. `placeholders` are hints such as `<size:size>`, to be shown and not inserted. One
-// is listed if the word's text is still empty, or is already such a value.
+// is listed if the word's text is still empty, or is already such a value. Nothing is listed unless
+// the line can then be finished with the present lists.
 pub data Completions { start: Size, keywords: List<Text>, placeholders: List<Text> }
 
 // One way to have read the last word. `previous` is an index in the steps of the word before.
@@ -246,6 +247,7 @@ pub fn Walk.command(self, typed: [Word]) -> Command {
 
 // Returns what could take the place of a word that's still being typed.
 pub fn Walk.complete(self, partial: Word) -> Completions fails Mistake {
+  proved require @purpose is :run(_)
   claim succeeds == (partial.flaw is none)
   claim if fails mistake { mistake.refuses(@typed.size, partial) }
   claim if succeeds {
@@ -254,12 +256,16 @@ pub fn Walk.complete(self, partial: Word) -> Completions fails Mistake {
 
   if partial.flaw is some(flaw) { fail mistakes.flawed(@word_count, partial, flaw) }
 
-  keywords = @offered(label => {
+  :run(lists) = @purpose else panic("help has no completions")
+  dead_ends = @graph.dead_ends(lists)
+  keywords = @offered(dead_ends, label => {
     label is :keyword(keyword) and not partial.is_quoted and keyword.starts_with(partial.text)
   })
 
-  placeholders = @offered(label => {
-    label is :value(slot) and (partial.text.is_empty() or slot.value_type.read(partial) is not none)
+  placeholders = @offered(dead_ends, label => {
+    label is :value(slot)
+      and (partial.text.is_empty()
+        or (slot.value_type.read(partial) is not none and not @is_missing(partial, label)))
   })
 
   Completions { start: partial.start, keywords, placeholders }
@@ -424,13 +430,14 @@ fn Walk.closest_word(self, word: Word, labels: [Label], lists: Lists) -> Text? {
   Quoter.new(@keywords(@moves)).word(name.text).spelling()
 }
 
-// Returns all the keywords that can come next, and then the placeholders.
+// Returns all the keywords that can come next, and then the placeholders. Unlike completions, they
+// may lead to an empty list.
 fn Walk.expected(self) -> List<Text> {
-  @offered(label => label is :keyword(_)) + @offered(label => label is :value(_))
+  @offered(Set(), label => label is :keyword(_)) + @offered(Set(), label => label is :value(_))
 }
 
 // Returns the wanted labels that can come next, in order and once each.
-fn Walk.offered(self, is_wanted: fn(Label) -> Bool) -> List<Text> {
+fn Walk.offered(self, dead_ends: Set<Size>, is_wanted: fn(Label) -> Bool) -> List<Text> {
   spec choices = @graph.choices(@typed, @purpose)
   claim every text in result {
     any label in choices { is_wanted(label) and label.usage() == text }
@@ -442,14 +449,14 @@ fn Walk.offered(self, is_wanted: fn(Label) -> Bool) -> List<Text> {
 
   claim every index in 1..result.size { result[index - 1] < result[index] }
 
-  proof @offers_the_choices()
+  proof @offers_the_choices(dead_ends)
   var texts = List<Text>()
   for index, move in @moves {
     invariant every done in @moves[..index] {
-      if @can_offer(done) and is_wanted(@label(done)) { texts.has(@label(done).usage()) }
+      if @can_offer(done, dead_ends) and is_wanted(@label(done)) { texts.has(@label(done).usage()) }
     }
 
-    if @can_offer(move) and is_wanted(@label(move)) { texts.push(@label(move).usage()) }
+    if @can_offer(move, dead_ends) and is_wanted(@label(move)) { texts.push(@label(move).usage()) }
   }
 
   texts.sort()
@@ -457,11 +464,12 @@ fn Walk.offered(self, is_wanted: fn(Label) -> Bool) -> List<Text> {
   texts
 }
 
-// Returns true if a reading that isn't ruled out goes on by this move.
-fn Walk.can_offer(self, move: Move) -> Bool {
+// Returns true if a reading that isn't ruled out goes on by this move, and not to a dead end.
+fn Walk.can_offer(self, move: Move, dead_ends: Set<Size>) -> Bool {
   not move.is_repeat
     and @short_word_against(move.edge.to) is none
     and @missing_name_before(move) is none
+    and not dead_ends.has(move.edge.to)
 }
 
 fn Walk.definition(self, node: Size) -> read Definition {

@@ -102,14 +102,14 @@ proof fn Walk.is_allowed_is_right(self) {
   }
 }
 
-proof fn Walk.offers_the_choices(self) {
+proof fn Walk.offers_the_choices(self, dead_ends: Set<Size>) {
   spec choices = @graph.choices(@typed, @purpose)
   claim every move in @moves {
-    if @can_offer(move) { choices.has(@label(move)) }
+    if @can_offer(move, dead_ends) { choices.has(@label(move)) }
   }
 
   claim every label in choices {
-    any move in @moves { @can_offer(move) and @label(move) == label }
+    any move in @moves { @can_offer(move, dead_ends) and @label(move) == label }
   }
 }
 
