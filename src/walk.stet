@@ -20,7 +20,12 @@ import ./words { Word }
 // list is sorted. `placeholders` are hints such as `<size:size>`, to be shown and not inserted. One
 // is listed if the word's text is still empty, or is already such a value. Nothing is listed unless
 // the line can then be finished with the present lists.
-pub data Completions { start: Size, keywords: List<Text>, placeholders: List<Text> }
+pub data Completions {
+  start: Size,
+  keywords: List<Text>,
+  placeholders: List<Text>,
+  names: List<Text>,  // Each has any quotes that it needs, and they're sorted as if they had none.
+}
 
 // One way to have read the last word. `previous` is an index in the steps of the word before.
 // `given` has the options that this path can't take again.
@@ -268,7 +273,21 @@ pub fn Walk.complete(self, partial: Word) -> Completions fails Mistake {
         or (slot.value_type.read(partial) is not none and not @is_missing(partial, label)))
   })
 
-  Completions { start: partial.start, keywords, placeholders }
+  names = @offered_names(partial.text, lists, dead_ends)
+  Completions { start: partial.start, keywords, placeholders, names }
+}
+
+// Returns the names that can come next and begin with the prefix, as they would be typed here.
+fn Walk.offered_names(self, prefix: Str, lists: Lists, dead_ends: Set<Size>) -> List<Text> {
+  if not @graph.has_lists { return [] }
+
+  labels =
+    @moves.filter_map(move => if @can_offer(move, dead_ends) { @label(move).list() } else { none })
+  var names = lists.names_in(labels, prefix)
+  names.sort()
+  names.dedup()
+  quoter = Quoter.new(@keywords(@moves))
+  names.map(name => quoter.word(name).spelling())
 }
 
 // Returns the definitions that the words so far fit, in the order that they were declared.

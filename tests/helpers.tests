@@ -28,10 +28,10 @@ pub fn outcome(grammar: Grammar, line: [u8], lists: Lists = Lists.new()) -> Text
   "{command.id}: {arguments.join(" ")}"
 }
 
-// Describes the completions as in "all <name>", and a mistake as `outcome` does.
+// Describes the completions as in "all <vol:@volumes> logs", and a mistake as `outcome` does.
 pub fn offers(grammar: Grammar, line: [u8], lists: Lists = Lists.new()) -> Text {
   found = grammar.complete_with(line, lists) catch e { return "{e.problem.name} at {e.word}" }
-  (found.keywords + found.placeholders).join(" ")
+  (found.keywords + found.placeholders + found.names).join(" ")
 }
 
 // In these commands, a value or a number is often also the start of a keyword.

@@ -4,6 +4,47 @@ import /src/lists { Lists }
 import /src/mistakes { Mistake }
 import ./helpers { grammar, offers, storage, storage_lists }
 
+test "names are given apart from keywords and placeholders, in the order of their own bytes" {
+  found = storage().complete_with("volume stop ", storage_lists())
+  expect found.keywords == ["all"] and found.placeholders == ["<vol:@volumes>"]
+  expect found.names == [`"-x"`, `"all"`, "db1", "db10", "dry", "logs", `"my disk"`]
+}
+
+test "a name takes the place of the whole last word, with its quote" {
+  expect storage().complete_with(`volume stop "my`, storage_lists()).start == 12
+}
+
+fn completed(line: [u8]) -> Text { offers(storage(), line, storage_lists()) }
+
+test completed {
+  `volume stop "my`      => `"my disk"`
+  "volume stop my"       => `"my disk"`
+  `volume stop "lo`      => "logs"
+  "volume stop -"        => `"-x"`
+  "volume stop a"        => `all "all"`
+  "volume stop L"        => ""
+  "volume delete d"      => "db1 db10 dry"
+  "volume delete logs d" => `dry-run db1 db10 "dry"`
+  "volume move logs to " => "<pool:@pools> fast"
+  "volume delete lgos "  => "unknown_name at 2"
+}
+
+test "a name that's in several lists is offered once, and a ruled-out reading's isn't" {
+  all = grammar(["show <v:@volumes> a", "show <p:@pools> b", "!show <d:@disks> c"])
+  var lists = Lists.new()
+  lists.set("volumes", ["x", "z"])
+  lists.set("pools", ["y", "x"])
+  lists.set("disks", ["w"])
+  expect all.complete_with("show ", lists).names == ["w", "x", "y", "z"]
+  expect all.complete_with("sh ", lists).names == ["x", "y", "z"]
+}
+
+test "a keyword that isn't offered still puts a name in quotes" {
+  all = grammar([`a {[logs] [dry-run <p:@none>]} <v:@volumes>`])
+  expect offers(all, "a logs l", storage_lists()) == `"logs"`
+  expect offers(all, "a dr", storage_lists()) == `"dry"`
+}
+
 fn without_pools(line: [u8]) -> Text {
   var lists = storage_lists()
   lists.set("pools", [])
