@@ -2,7 +2,7 @@
 // library's code, and has no graph. It keeps a tree of what's left to type, and rewrites it by
 // word.
 
-pub type Leaf = keyword(Text) | text | range(Int, Int) | size
+pub type Leaf = keyword(Text) | text | listed(Text) | range(Int, Int) | size
 pub data Option { shape: Shape, is_repeatable: Bool, is_given: Bool = false }
 
 pub type Shape =
@@ -19,6 +19,7 @@ pub fn Leaf.usage(self) -> Text {
   match self {
     :keyword(keyword) => keyword
     :text => "<t>"
+    :listed(list) => "<t:@{list}>"
     :range(low, high) => "<n:{low}..{high}>"
     :size => "<s:size>"
   }
@@ -50,8 +51,34 @@ pub fn Shape.shortest(self) -> List<Text> {
   }
 }
 
+pub data Name { list: Text, text: Text }
+
+fn names_in(list: Str, names: [Name]) -> List<Text> {
+  names.filter(name => name.list == list).map(name => name.text)
+}
+
+// Returns some words that fit the shape with these names, if any do.
+pub fn Shape.ending(self, names: [Name]) -> List<Text>? {
+  match self {
+    :leaf(:listed(list)) => [in_quotes(try names_in(list, names).first())]
+    :leaf(_) | :optional(_) | :options(_) => @shortest()
+    :choice(parts) => parts.filter_map(part => part.ending(names)).first()
+    :repeat(inner) => inner.ending(names)
+    :sequence(parts) => {
+      var words = List<Text>()
+      for part in parts { words += try part.ending(names) }
+      words
+    }
+  }
+}
+
 // Returns a word that fits a keyword or a placeholder.
-pub fn example(usage: Str) -> Text {
+pub fn example(usage: Str, names: [Name] = []) -> Text {
+  if usage.strip_prefix("<t:@") is some(list)
+      and names_in(list.trim_suffix(">"), names).first() is some(name) {
+    return in_quotes(name)
+  }
+
   if usage.strip_prefix("<n:") is some(range) { return range.cut('.').0 }
   if usage.starts_with("<") { "7" } else { usage }
 }
@@ -89,7 +116,16 @@ pub fn Shape.openings(self) -> List<Opening> {
 }
 
 // One way to have read the words so far.
-pub data Way { id: Int, is_destructive: Bool, arguments: Text, rest: Shape }
+pub data Way {
+  id: Int,
+  is_destructive: Bool,
+  arguments: Text,
+  rest: Shape,
+  first_missing: Missing? = none,
+}
+
+// A word that wasn't in its list, and what else could have come there.
+pub data Missing { list: Text, word: Text, refusal: Refusal, openings: List<Opening> }
 
 // What the library's Mistake should have, apart from its message.
 pub data Refusal {
@@ -103,23 +139,24 @@ pub data Refusal {
 
 pub data Model {
   ways: List<Way>,
-  line: Text = "",  // It stops at the last word's end.
+  names: List<Name>?,  // Help has none, and takes any.
+  line: Text = "",     // It stops at the last word's end.
   word_count: Int = 0,
   first_short_word: Refusal? = none,  // How a destructive command would be refused.
 }
 
-pub fn Model.new(rules: [Rule]) -> Model {
+pub fn Model.new(rules: [Rule], names: [Name] = []) -> Model {
   var ways = List<Way>()
   for id, rule in rules {
     ways.push(Way { id, is_destructive: rule.is_destructive, arguments: "", rest: rule.shape })
   }
 
-  Model { ways }
+  Model { ways, names: copy names }
 }
 
-// Help reads a line as if no command were destructive.
+// Help reads a line as if no command were destructive, and a name were plain text.
 pub fn Model.for_help(self) -> Model {
-  Model { ..self, ways: @ways.map(way => Way { ..way, is_destructive: false }) }
+  Model { ..self, ways: @ways.map(way => Way { ..way, is_destructive: false }), names: none }
 }
 
 // Returns the blanks that go before the next word. They vary, so that offsets do.
@@ -135,6 +172,16 @@ fn unquoted(word: Str) -> Text {
   if is_quoted(word) { word[1..word.size - 1].replace(`\"`, `"`) } else { word }
 }
 
+fn in_quotes(name: Str) -> Text { `"` + name.replace(`"`, `\"`) + `"` }
+
+// Returns the name as it has to be typed where these can come.
+fn ready_to_type(name: Str, openings: [Opening]) -> Text {
+  leaves = openings.map(opening => opening.leaf)
+  is_odd = name == "" or name.has(' ') or name.has('"') or name.starts_with("-")
+  is_like_keyword = leaves.has(:keyword(name)) or not longer_keywords(name, leaves).is_empty()
+  if is_odd or is_like_keyword { in_quotes(name) } else { name }
+}
+
 fn flaw(word: Str) -> Text? {
   if word.bytes.any(byte => byte < ' ') { return "bad_character" }
   if word.has('"') and not is_quoted(word) { "bad_quotes" } else { none }
@@ -144,7 +191,7 @@ fn flaw(word: Str) -> Text? {
 fn Leaf.value(self, word: Str) -> Text? {
   bare = unquoted(word)
   match self {
-    :text if not word.starts_with("-") => "t={bare}"
+    :text | :listed(_) if not word.starts_with("-") => "t={bare}"
     :range(low, high) if bare.to_int() is some(n) and low <= n <= high => "n=#{n}"
     :size if size_in_bytes(bare) is some(n) => "s=#{n}"
     else => none
@@ -164,7 +211,8 @@ fn size_in_bytes(word: Str) -> Int? {
 pub fn Model.after(self, word: Str) -> Model {
   if flaw(word) is some(problem) { fail @refusal(problem, word) }
 
-  leaves = @ways.flat_map(way => way.rest.openings()).map(opening => opening.leaf)
+  openings = @openings()
+  leaves = openings.map(opening => opening.leaf)
   var next = Model { ..self, ways: [], line: @line + @gap() + word, word_count: @word_count + 1 }
   var keyword: Leaf? = none
   if leaves.has(:keyword(word)) {
@@ -186,10 +234,16 @@ pub fn Model.after(self, word: Str) -> Model {
     for opening in way.rest.openings() {
       if opening.is_repeat or (keyword is some(wanted) and opening.leaf != wanted) { continue }
       argument = (keyword.map(leaf => leaf.usage()) else opening.leaf.value(word)) else continue
+      var first_missing = copy way.first_missing
+      if first_missing is none and opening.leaf is :listed(list) and @lacks(list, unquoted(word)) {
+        first_missing = Missing { list, word, refusal: @refusal("unknown_name", word), openings }
+      }
+
       next.ways.push_unique(Way {
         ..way,
         arguments: "{way.arguments} {argument}",
         rest: :sequence(opening.rest),
+        first_missing,
       })
     }
   }
@@ -198,11 +252,50 @@ pub fn Model.after(self, word: Str) -> Model {
     fail Refusal { ..@refusal("repeated_option", word), expected: @expected() }
   }
 
-  if next.first_short_word is some(refusal) and next.ways.all(way => way.is_destructive) {
-    fail refusal
-  }
-
+  next.refuse_if_ruled_out(next.ways)
   next
+}
+
+fn Model.openings(self) -> List<Opening> { @ways.flat_map(way => way.rest.openings()) }
+
+fn Model.lacks(self, list: Str, text: Str) -> Bool {
+  @names is some(names) and not names.has(Name { list, text })
+}
+
+// Returns the first refusal that has ruled the way out. Of two at one word, that's the spelling's.
+fn Model.ruling(self, way: Way) -> Refusal? {
+  short = if way.is_destructive { @first_short_word } else { none }
+  missing = way.first_missing else return short
+  if short is some(refusal) and refusal.word <= missing.refusal.word {
+    refusal
+  } else {
+    missing.refusal
+  }
+}
+
+fn Model.refuse_if_ruled_out(self, ways: [Way]) {
+  if ways.any(way => @ruling(way) is none) { return }
+
+  for at in reverse 0..@word_count {
+    reported = ways.filter(way => @ruling(way)?.word == at)
+    for way in reported {
+      if @ruling(way) is some(refusal) and refusal.problem == "not_spelled_out" { fail refusal }
+    }
+
+    missing = reported.filter_map(way => way.first_missing)
+    first = missing.first() else continue
+    keywords = usable_keywords(first.openings)
+    names = missing.flat_map(each => names_in(each.list, @names else [])).sorted()
+    suggestion = nearest(unquoted(first.word), keywords + names).map(text => {
+      if keywords.has(text) { text } else { ready_to_type(text, first.openings) }
+    })
+
+    fail Refusal {
+      ..first.refusal,
+      expected: usages(missing.map(each => :listed(each.list))),
+      suggestion,
+    }
+  }
 }
 
 // Returns the keywords that the word could be short for.
@@ -217,7 +310,8 @@ fn Model.lengthened(self, word: Str, leaves: [Leaf]) -> Text {
   if fitting.is_empty() {
     expected = @expected()
     refusal = @refusal(if expected.is_empty() { "extra_word" } else { "unknown_word" }, word)
-    fail Refusal { ..refusal, expected, suggestion: @suggestion(unquoted(word)) }
+    suggestion = nearest(unquoted(word), usable_keywords(@openings()))
+    fail Refusal { ..refusal, expected, suggestion }
   }
 
   if fitting.size > 1 {
@@ -246,34 +340,68 @@ pub fn Model.commands(self) -> List<Text> {
     }
   }
 
-  if @first_short_word is some(refusal) and endings.any(way => way.is_destructive) { fail refusal }
+  @refuse_if_ruled_out(endings)
 
   Set.of(endings.map(way => "{way.id}:{way.arguments}")).keys()
 }
 
-fn next_leaves(ways: [Way]) -> List<Leaf> {
-  openings = ways.flat_map(way => way.rest.openings())
-  openings.filter(opening => not opening.is_repeat).map(opening => opening.leaf)
+// Returns the openings of the ways that aren't ruled out.
+fn Model.live_openings(self) -> List<Opening> {
+  ways = @ways.filter(way => @ruling(way) is none)
+  ways.flat_map(way => way.rest.openings()).filter(opening => not opening.is_repeat)
+}
+
+fn usable_keywords(openings: [Opening]) -> List<Text> {
+  usages(
+    openings.filter(each => not each.is_repeat and each.leaf is :keyword(_)).map(each => each.leaf)
+  )
 }
 
 fn usages(leaves: [Leaf]) -> List<Text> { Set.of(leaves.map(leaf => leaf.usage())).keys().sorted() }
 
 // Returns the keywords and then the placeholders that could replace a word that's being typed.
 pub fn Model.completions(self, partial: Str) -> List<Text> {
-  leaves = next_leaves(@ways.filter(way => not way.is_destructive or @first_short_word is none))
+  leaves = @finishable_leaves()
   keywords = leaves.filter(leaf => leaf is :keyword(full) and full.starts_with(partial))
-  slots = leaves.filter(leaf => leaf is not :keyword(_))
-  usages(keywords) + usages(slots.filter(leaf => partial == "" or leaf.value(partial) is not none))
+  slots = leaves.filter(leaf => match leaf {
+    :keyword(_) => false
+    _ if partial == "" => true
+    :listed(list) if @lacks(list, unquoted(partial)) => false
+    else => leaf.value(partial) is not none
+  })
+
+  usages(keywords) + usages(slots)
 }
 
-fn Model.expected(self) -> List<Text> { @completions("") }
+// Returns the names that could replace it.
+pub fn Model.name_completions(self, partial: Str) -> List<Text> {
+  leaves = @finishable_leaves()
+  names = (@names else []).filter(name => {
+    leaves.has(:listed(name.list)) and name.text.starts_with(unquoted(partial))
+  })
 
-fn Model.suggestion(self, word: Str) -> Text? {
-  keywords = usages(next_leaves(@ways).filter(leaf => leaf is :keyword(_)))
+  Set.of(names.map(name => name.text)).keys().sorted().map(name => ready_to_type(name, @openings()))
+}
+
+fn Model.finishable_leaves(self) -> List<Leaf> {
+  @live_openings().filter_map(each => {
+    _ = try Shape.sequence([Shape.leaf(each.leaf)] + each.rest).ending(@names else [])
+    each.leaf
+  })
+}
+
+fn Model.expected(self) -> List<Text> {
+  leaves = @live_openings().map(opening => opening.leaf)
+  usages(leaves.filter(leaf => leaf is :keyword(_)))
+    + usages(leaves.filter(leaf => leaf is not :keyword(_)))
+}
+
+// A tie goes to the first of the candidates.
+fn nearest(word: Str, candidates: [Text]) -> Text? {
   for edits in 0..=3 {
-    for keyword in keywords {
-      if edits <= (keyword.size + 1) / 3 and is_within(word.lower_ascii(), keyword, edits) {
-        return keyword
+    for text in candidates {
+      if edits <= (text.size + 1) / 3 and is_within(word.lower_ascii(), text.lower_ascii(), edits) {
+        return text
       }
     }
   }

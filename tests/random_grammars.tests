@@ -2,9 +2,10 @@
 
 import random
 import /acg { Grammar }
+import /src/lists { Lists }
 import /src/mistakes { Mistake }
 import ./helpers { grammar, outcome }
-import ./model { Leaf, Model, Option, Refusal, Rule, Shape }
+import ./model { Leaf, Model, Name, Option, Refusal, Rule, Shape }
 import ./model_readings { has_two_readings }
 
 // Some of these begin others, so that abbreviations often collide.
@@ -86,6 +87,77 @@ fn random_grammar(seed: Int, has_rivals: Bool = false) -> (Grammar, Model) {
   panic("a hundred grammars in a row were refused")
 }
 
+// Among these are keywords, their beginnings, numbers, and names that need quotes anywhere.
+const possible_names: List<Text> = [
+  "add",
+  "st",
+  "sta",
+  "a",
+  "ad",
+  "7",
+  "1",
+  "zz",
+  "Zz",
+  "z z",
+  "--f",
+  "",
+  `a "b"`,
+  "é",
+  "al",
+  "stp",
+]
+
+// Has about half of the values come from one of three lists.
+fn with_lists(shape: Shape, edit rng: random.Rng) -> Shape {
+  match shape {
+    :leaf(:keyword(_)) => shape
+    :leaf(_) => if rng.below(5) < 2 { shape } else { :leaf(:listed(["p", "q", "r"][rng.below(3)])) }
+    :sequence(parts) => :sequence(parts.map(part => with_lists(part, edit rng)))
+    :choice(parts) => :choice(parts.map(part => with_lists(part, edit rng)))
+    :optional(inner) => :optional(with_lists(inner, edit rng))
+    :repeat(inner) => :repeat(with_lists(inner, edit rng))
+    :options(all) =>
+      :options(all.map(each => Option { ..each, shape: with_lists(each.shape, edit rng) }))
+  }
+}
+
+// Returns three commands that stay rivals for two values, so that they're ruled out at different
+// words.
+fn random_long_rivals(edit rng: random.Rng) -> List<Rule> {
+  List.filled_by(3, _ => {
+    either: Shape = :choice([random_keyword(edit rng), :leaf(:text)])
+    shape: Shape = :sequence([either, :leaf(:text), random_shape(edit rng, 2)])
+    Rule { shape, is_destructive: rng.below(3) == 0 }
+  })
+}
+
+// Draws grammars until one that has a list compiles. One list in three is empty.
+fn random_grammar_with_lists(seed: Int) -> (Grammar, Model) {
+  var rng = random.new(seed), names = List<Name>()
+  for list in ["p", "q", "r"] {
+    if rng.below(3) == 0 { continue }
+    for text in possible_names {
+      if rng.below(2) == 0 { names.push(Name { list, text }) }
+    }
+  }
+
+  has_rivals = rng.below(2) == 0
+  for _ in 0..1000 {
+    drawn = if has_rivals { random_long_rivals(edit rng) } else { random_rules(edit rng, 3) }
+    rules = drawn.map(rule => Rule { ..rule, shape: with_lists(rule.shape, edit rng) })
+    compiled = compile(rules) catch _ { continue }
+    if rules.any(rule => rule.shape.usage().has('@')) { return (compiled, Model.new(rules, names)) }
+  }
+
+  panic("a thousand grammars in a row were refused, or had no lists")
+}
+
+fn lists_of(state: Model) -> Lists {
+  var lists = Lists.new()
+  for name in state.names else [] { _ = lists.add(name.list, name.text) }
+  lists
+}
+
 fn compare_compiling(rules: [Rule]) {
   wordless = rules.find_where(rule => rule.shape.shortest().is_empty())
   _ = compile(rules) catch e {
@@ -145,13 +217,13 @@ fn as_refusal(mistake: Mistake) -> Refusal {
   Refusal { problem: problem.name, word, start, end, expected, suggestion }
 }
 
-fn parse_refusal(compiled: Grammar, line: Str) -> Refusal? {
-  _ = compiled.parse(line) catch e { return as_refusal(e) }
+fn parse_refusal(compiled: Grammar, line: Str, lists: Lists) -> Refusal? {
+  _ = compiled.parse_with(line, lists) catch e { return as_refusal(e) }
   none
 }
 
-fn complete_refusal(compiled: Grammar, line: Str) -> Refusal? {
-  _ = compiled.complete(line) catch e { return as_refusal(e) }
+fn complete_refusal(compiled: Grammar, line: Str, lists: Lists) -> Refusal? {
+  _ = compiled.complete_with(line, lists) catch e { return as_refusal(e) }
   none
 }
 
@@ -162,32 +234,38 @@ fn help_refusal(compiled: Grammar, line: Str) -> Refusal? {
 
 // Compares the line as it is, and with each of these words that would be wrong after it.
 fn compare_parsing(compiled: Grammar, state: Model, words: [Text]) {
+  lists = lists_of(state)
   for word in words {
     _ = state.after(word) catch refusal {
-      expect parse_refusal(compiled, "{state.line}{state.gap()}{word} zz") == refusal
+      expect parse_refusal(compiled, "{state.line}{state.gap()}{word} zz", lists) == refusal
     }
   }
 
   commands = state.commands() catch refusal {
-    expect parse_refusal(compiled, "{state.line} ") == refusal
+    expect parse_refusal(compiled, "{state.line} ", lists) == refusal
     return
   }
 
-  expect [outcome(compiled, "{state.line} ")] == commands
+  expect [outcome(compiled, "{state.line} ", lists)] == commands
 }
 
 fn compare_completions(compiled: Grammar, state: Model, partials: [Text]) {
   line = state.line + state.gap()
+  lists = lists_of(state)
   for partial in partials {
-    found = compiled.complete(line + partial)
+    found = compiled.complete_with(line + partial, lists)
     expect found.keywords + found.placeholders == state.completions(partial)
+    expect found.names == state.name_completions(partial)
     expect found.start == line.size
   }
 
-  for offer in state.completions("") {
-    word = model.example(offer)
-    endings = state.after(word).ways.map(way => way.rest.shortest().join(" "))
-    expect endings.any(ending => not outcome(compiled, "{line}{word} {ending}").contains(" at "))
+  names = state.names else []
+  examples = state.completions("").map(offer => model.example(offer, names))
+  for word in examples + state.name_completions("") {
+    endings = state.after(word).ways.filter_map(way => way.rest.ending(names)?.join(" "))
+    expect endings.any(
+      ending => not outcome(compiled, "{line}{word} {ending}", lists).contains(" at ")
+    )
   }
 }
 
@@ -212,9 +290,37 @@ test "a doubtful word rules out what it does in the model, in parsing and comple
   }
 }
 
+test "with lists, lines and completions are the model's" (seed: Int) {
+  set_time_limit(120s)
+  (compiled, start) = random_grammar_with_lists(seed)
+  var rng = random.new(seed)
+  for state in short_lines(start) {
+    // Lines with two values are so many that only some are compared.
+    if state.word_count > 1 and rng.below(4) > 0 { continue }
+    compare_completions(compiled, state, ["", "a", "--f", `"z z"`])
+    compare_parsing(compiled, state, keywords + others + typos)
+  }
+}
+
+test "other lists never give an accepted line another meaning" (seed: Int) {
+  set_time_limit(120s)
+  (compiled, start) = random_grammar_with_lists(seed)
+  var rng = random.new(seed), full = Lists.new()
+  for list in ["p", "q", "r"] {
+    for name in possible_names + keywords + others { _ = full.add(list, name) }
+  }
+
+  for state in short_lines(start) + long_line(start, edit rng) {
+    meaning = outcome(compiled, state.line, lists_of(state))
+    with_none = outcome(compiled, state.line)
+    expect meaning.contains(" at ") or outcome(compiled, state.line, full) == meaning
+    expect with_none.contains(" at ") or with_none == meaning
+  }
+}
+
 test "long lines and odd words agree with the model too" (seed: Int) {
   set_time_limit(120s)
-  (compiled, start) = random_grammar(seed)
+  (compiled, start) = each(random_grammar(seed), random_grammar_with_lists(seed))
   var rng = random.new(seed)
   for state in long_line(start, edit rng) {
     words = (keywords + others + odd_words).filter(_ => rng.below(3) == 0)
@@ -222,7 +328,8 @@ test "long lines and odd words agree with the model too" (seed: Int) {
     compare_completions(compiled, state, ["", "a", "add", "-", "-2", "2K", `"add"`])
     for word in words {
       next = state.after(word) catch refusal {
-        expect complete_refusal(compiled, "{state.line}{state.gap()}{word} z") == refusal
+        line = "{state.line}{state.gap()}{word} z"
+        expect complete_refusal(compiled, line, lists_of(state)) == refusal
         continue
       }
 
@@ -233,7 +340,7 @@ test "long lines and odd words agree with the model too" (seed: Int) {
 
 test "help lists the model's commands, or has its first mistake" (seed: Int) {
   set_time_limit(120s)
-  (compiled, start) = random_grammar(seed)
+  (compiled, start) = each(random_grammar(seed), random_grammar_with_lists(seed))
   var rng = random.new(seed)
   for state in long_line(start.for_help(), edit rng) {
     ids = Set.of(state.ways.map(way => way.id)).keys().sorted()
