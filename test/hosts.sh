@@ -19,8 +19,8 @@ for ending in '\n' '\r\n' '\r\r\n' ' \n' '\t\n' ' \t \r\n'; do
 done
 
 # Asking what comes next deletes nothing, though telnet ends the line with CR LF.
-printf 'volume delete logs?\r\n' | dist/console > dist/printed.txt
-echo 'next: <name>' | diff - dist/printed.txt
+printf 'volume create logs 1G\r\nvolume delete logs?\r\n' | dist/console | sed 1d > dist/printed.txt
+echo 'next: <name:@volumes> logs' | diff - dist/printed.txt
 
 # Each beginning of these words gets this usage line, and nothing but help, however `help` is typed.
 echo help | dist/console > dist/all_help.txt
@@ -41,18 +41,18 @@ expect_help() {
 }
 
 # Each command is asked about with each kind of word that it takes, and so is a request for its help.
-while IFS=: read -r usage words; do
+while IFS== read -r usage words; do
   expect_help "$usage" $words
   expect_help 'help [<word>...]' help $words
 done <<'END'
-volume create <name>:volume create logs 1G replicas 3 thin
-volume create <name>:v c "-x" "1K" thick r 8
-volume describe <name>:vol des café
-locate [on | off]:disk 7 -0 l off
-volume delete <name>:volume delete x --force
-volume delete <name>:v del "--force" --f
-help [<word>...]:h he v del x --f
-quit:q
+volume create <name>=volume create logs 1G replicas 3 thin
+volume create <name>=v c "-x" "1K" thick r 8
+volume describe <name:@volumes>=vol des café
+locate [on | off]=disk 7 -0 l off
+volume delete <name:@volumes>=volume delete x --force
+volume delete <name:@volumes>=v del "--force" --f
+help [<word>...]=h he v del x --f
+quit=q
 END
 
 build test_api

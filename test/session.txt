@@ -1,12 +1,30 @@
+> volume ?
+| next: create
+> volume create logs 1G
+| creating logs: 1073741824 bytes, thick, replicas: 1
+> volume delete l?
+| next: logs
+> volume create logs 1G
+| logs already exists
+> volume delete lgos
+|               ^^^^
+| 'lgos' is not in volumes: did you mean 'logs'?
+> volume delete logs
+| deleting logs
+> volume describe logs
+|                 ^^^^
+| 'logs' is not in volumes
 > volume create logs 10G
 | creating logs: 10737418240 bytes, thick, replicas: 1
-> vol cr logs 1M rep 3 thin
-| creating logs: 1048576 bytes, thin, replicas: 3
+> vol cr "old logs" 1M rep 3 thin
+| creating old logs: 1048576 bytes, thin, replicas: 3
 > vol cr logs 1M thin thick
 |                     ^^^^^
 | 'thick' repeats or contradicts an earlier option
 > volume describe "old logs"
 | describing old logs
+> volume describe ?
+| next: <name:@volumes> logs "old logs"
 >
 > disk 7 locate
 | bay 7's light is on
@@ -47,13 +65,13 @@
 |        ^^^^^^
 | unknown word 'craete': did you mean 'create'?
 > help vol del
-| volume delete <name> [--force]
+| volume delete <name:@volumes> [--force]
 |     Deletes a volume and its data. It has to be typed in full.
 > help volume delete x --force
-| volume delete <name> [--force]
+| volume delete <name:@volumes> [--force]
 |     Deletes a volume and its data. It has to be typed in full.
 > he vol del x --f
-| volume delete <name> [--force]
+| volume delete <name:@volumes> [--force]
 |     Deletes a volume and its data. It has to be typed in full.
 > help volume delete x --froce
 | unknown word '--froce': did you mean '--force'?

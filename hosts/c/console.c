@@ -1,5 +1,5 @@
 // The admin console of a pretend storage daemon. It reads lines from standard input, and prints what
-// each would do. A line that ends in ? gets its completions instead.
+// each would do. A line that ends in ? gets its completions instead. It only keeps its volumes' names.
 #define _POSIX_C_SOURCE 200809L
 #include <ctype.h>
 #include <inttypes.h>
@@ -20,9 +20,11 @@ static const acg_Definition definitions[] = {
   {.id = VOLUME_CREATE,
    .usage = TEXT("volume create <name> <size:size> {[thin | thick] [replicas <count:1..8>]}"),
    .summary = TEXT("Makes a volume.")},
-  {.id = VOLUME_DESCRIBE, .usage = TEXT("volume describe <name>"), .summary = TEXT("Shows a volume's state.")},
+  {.id = VOLUME_DESCRIBE,
+   .usage = TEXT("volume describe <name:@volumes>"),
+   .summary = TEXT("Shows a volume's state.")},
   {.id = VOLUME_DELETE,
-   .usage = TEXT("volume delete <name> [--force]"),
+   .usage = TEXT("volume delete <name:@volumes> [--force]"),
    .summary = TEXT("Deletes a volume and its data."),
    .is_destructive = true},
   {.id = DISK_LOCATE,
@@ -32,8 +34,15 @@ static const acg_Definition definitions[] = {
   {.id = QUIT, .usage = TEXT("quit"), .summary = TEXT("Closes the console.")},
 };
 
-static void create_volume(const acg_Command *command) {
+static acg_Bytes as_bytes(acg_Str text) { return (acg_Bytes){(const uint8_t *)text.data, text.size}; }
+
+static void create_volume(acg_Lists *lists, const acg_Command *command) {
   acg_Str name = acg_Command_text(command, STR("name")).value;
+  if (!acg_Lists_add(lists, STR("volumes"), as_bytes(name))) {
+    printf("%.*s already exists\n", PRINTED(name));
+    return;
+  }
+
   int64_t size = acg_Command_number(command, STR("size")).value;
   acg_IntOrNone count = acg_Command_number(command, STR("count"));
   const char *kind = acg_Command_has_keyword(command, STR("thin")) ? "thin" : "thick";
@@ -94,10 +103,10 @@ static void help(const acg_Grammar *grammar, acg_Bytes line) {
 }
 
 // Returns false if the console should close.
-static bool carry_out(const acg_Grammar *grammar, acg_Bytes line, const acg_Command *command) {
+static bool carry_out(const acg_Grammar *grammar, acg_Lists *lists, acg_Bytes line, const acg_Command *command) {
   switch (command->id) {
   case VOLUME_CREATE:
-    create_volume(command);
+    create_volume(lists, command);
     break;
   case VOLUME_DESCRIBE: {
     acg_Str name = acg_Command_text(command, STR("name")).value;
@@ -107,6 +116,7 @@ static bool carry_out(const acg_Grammar *grammar, acg_Bytes line, const acg_Comm
   case VOLUME_DELETE: {
     acg_Str name = acg_Command_text(command, STR("name")).value;
     bool is_forced = acg_Command_has_keyword(command, STR("--force"));
+    acg_Lists_remove(lists, STR("volumes"), as_bytes(name));
     printf("deleting %.*s%s\n", PRINTED(name), is_forced ? ", by force" : "");
     break;
   }
@@ -132,8 +142,8 @@ static void show_mistake(acg_Bytes line, const acg_Mistake *mistake) {
   printf("\n%.*s\n", PRINTED(mistake->message));
 }
 
-static void complete(const acg_Grammar *grammar, acg_Bytes line) {
-  acg_CompletionsOrMistake found = acg_Grammar_complete(grammar, line);
+static void complete(const acg_Grammar *grammar, const acg_Lists *lists, acg_Bytes line) {
+  acg_CompletionsOrMistake found = acg_Grammar_complete_with(grammar, line, lists);
   if (found.kind == acg_CompletionsOrMistake_failed) {
     show_mistake(line, &found.failed);
     acg_drop_Mistake(&found.failed);
@@ -143,12 +153,13 @@ static void complete(const acg_Grammar *grammar, acg_Bytes line) {
   printf("next:");
   for (size_t i = 0; i < found.ok.keywords.size; i++) printf(" %.*s", PRINTED(found.ok.keywords.data[i]));
   for (size_t i = 0; i < found.ok.placeholders.size; i++) printf(" %.*s", PRINTED(found.ok.placeholders.data[i]));
+  for (size_t i = 0; i < found.ok.names.size; i++) printf(" %.*s", PRINTED(found.ok.names.data[i]));
   printf("\n");
   acg_drop_Completions(&found.ok);
 }
 
-static bool run(const acg_Grammar *grammar, acg_Bytes line) {
-  acg_CommandOrMistake parsed = acg_Grammar_parse(grammar, line);
+static bool run(const acg_Grammar *grammar, acg_Lists *lists, acg_Bytes line) {
+  acg_CommandOrMistake parsed = acg_Grammar_parse_with(grammar, line, lists);
   if (parsed.kind == acg_CommandOrMistake_failed) {
     bool is_blank = parsed.failed.problem == acg_Problem_incomplete && parsed.failed.word == 0;
     if (parsed.failed.problem == acg_Problem_unknown_word && begins_with_help(grammar, line)) {
@@ -161,7 +172,7 @@ static bool run(const acg_Grammar *grammar, acg_Bytes line) {
     return true;
   }
 
-  bool goes_on = carry_out(grammar, line, &parsed.ok);
+  bool goes_on = carry_out(grammar, lists, line, &parsed.ok);
   acg_drop_Command(&parsed.ok);
   return goes_on;
 }
@@ -176,6 +187,9 @@ int main(void) {
     return 1;
   }
 
+  acg_Lists lists;
+  acg_Lists_new(&lists);
+
   char *buffer = NULL;
   size_t capacity = 0;
   ssize_t size;
@@ -184,13 +198,14 @@ int main(void) {
     acg_Bytes line = {(const uint8_t *)buffer, (size_t)size};
     while (line.size > 0 && memchr(" \t\r\n", line.data[line.size - 1], 4)) line.size--;
     if (line.size > 0 && line.data[line.size - 1] == '?') {
-      complete(&compiled.ok, (acg_Bytes){line.data, line.size - 1});
-    } else if (!run(&compiled.ok, line)) {
+      complete(&compiled.ok, &lists, (acg_Bytes){line.data, line.size - 1});
+    } else if (!run(&compiled.ok, &lists, line)) {
       break;
     }
     fflush(stdout);
   }
 
   free(buffer);
+  acg_drop_Lists(&lists);
   acg_drop_Grammar(&compiled.ok);
 }
