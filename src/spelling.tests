@@ -1,3 +1,5 @@
+import random
+
 fn suggested(word: Str) -> Text {
   closest(word, ["volume", "stop", "step", "on", "Raid"])?.text else "-"
 }
@@ -37,5 +39,62 @@ type Short = List<Letter> where it.size <= 6
 test "the distance agrees with its definition" (a: Short, b: Short) {
   x = a.map(letter => u8(letter))
   y = b.map(letter => u8(letter))
-  expect distance(x, y) == plain_distance(x, y)
+  edits = plain_distance(x, y)
+  limit = each(0..=6)
+  expect distance(x, y, limit) == if edits <= limit { edits } else { none }
+  expect distance_by_rows(x, y) == edits
+}
+
+// Each row has the distances from a prefix of `a` to each prefix of `b`.
+fn distance_by_rows(a: [u8], b: [u8]) -> Int {
+  var two_above = List.filled(b.size + 1, 0), above = List.filled_by(b.size + 1, j => Int(j))
+  for i, byte in a {
+    var row = List.filled(b.size + 1, i + 1)
+    for j, other in b {
+      var best = min(above[j + 1], row[j]) + 1
+      best = min(best, above[j] + if byte == other { 0 } else { 1 })
+      if i > 0 and j > 0 and byte == b[j - 1] and a[i - 1] == other {
+        best = min(best, two_above[j - 1] + 1)
+      }
+
+      row[j + 1] = best
+    }
+
+    two_above = replace(edit above, row)
+  }
+
+  above[b.size]
+}
+
+test "so it does for words of several times 64 bytes, at limits near the answer" (seed: Int) {
+  var rng = random.new(seed)
+  letters = "aAbBcdef".bytes[..3 + rng.below(6)]
+  a = List.filled_by(rng.below(200), _ => letters[rng.below(letters.size)])
+  var b = copy a
+  for _ in 0..rng.below(each(4, 20, 150)) {
+    at = rng.below(b.size + 1)
+    match rng.below(3) {
+      0 if at < b.size => _ = b.remove(at)
+      1 if at + 1 < b.size => b.swap(at, at + 1)
+      else => b.insert(at, letters[rng.below(letters.size)])
+    }
+  }
+
+  edits = distance_by_rows(a.lower_ascii(), b.lower_ascii())
+  for limit in max(edits - 2, 0)..=edits + 2 {
+    expect distance(a, b, limit) == if edits <= limit { edits } else { none }
+  }
+}
+
+test "a swap is one edit on either edge of the band, wherever 64 bytes end" {
+  a = List.filled_by(140, at => u8(100 + at))
+  var b = copy a
+  at = each(58..70)
+  b.swap(at, at + 1)
+
+  // Bytes that are added at one end and dropped at the other put the swap on the band's edge.
+  shift = each(1..4)
+  moved = List.filled(shift, u8(0)) + b[..b.size - shift]
+  expect distance(a, moved, 2 * shift + 1) == 2 * shift + 1
+  expect distance(moved, a, 2 * shift + 1) == 2 * shift + 1
 }
