@@ -32,6 +32,12 @@ fn Walk.missing_name_before(self, move: Move) -> MissingName? {
   if @steps.is_empty() { none } else { @steps[move.previous].first_missing_name }
 }
 
+fn Walk.missing_name_after(self, move: Move, word: Word) -> MissingName? {
+  if @missing_name_before(move) is some(earlier) { return earlier }
+  if not @is_missing(word, @label(move)) { return none }
+  MissingName { index: @word_count, node: move.edge.to }
+}
+
 fn Walk.is_missing(self, word: Word, label: Label) -> Bool {
   label.list() is some(list) and @purpose is :run(lists) and not lists.has(list, word.text)
 }

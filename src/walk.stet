@@ -392,11 +392,7 @@ fn Walk.step(self, move: Move, word: Word) -> Step {
     if not pick.is_repeatable { given.push(pick) }
   }
 
-  var first_missing_name = @missing_name_before(move)
-  if first_missing_name is none and @is_missing(word, @label(move)) {
-    first_missing_name = MissingName { index: @word_count, node: move.edge.to }
-  }
-
+  first_missing_name = if @graph.has_lists { @missing_name_after(move, word) } else { none }
   Step { edge: move.edge, previous: move.previous, given, first_missing_name, path: move.path }
 }
 
