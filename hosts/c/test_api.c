@@ -18,6 +18,7 @@
 
 #define EQUALS(text, literal) ((text).size == sizeof literal - 1 && !memcmp((text).data, literal, (text).size))
 #define BYTES(literal) ((acg_Bytes){(const uint8_t *)literal, sizeof literal - 1})
+#define VOLUMES ((acg_Str){"volumes", 7})
 
 static acg_Bytes bytes(const char *string) { return (acg_Bytes){(const uint8_t *)string, strlen(string)}; }
 
@@ -222,6 +223,7 @@ static void a_grammar_does_not_multiply_a_lines_memory(void) {
     {"v <name>... verb%d", "x%d "},
     {"v <name%1$d>... verb%1$d", "\"x %d\" "},
     {"v <bay:int>... verb%d", "%d "},
+    {"v <name>... [<vol:@volumes> now] verb%d", "x%d "},
     {"v (on | off)... verb%d", "on of "},
     {"v (<name> | all)... verb%d", "al "},
     {"v {[tag <tag>]...} verb%d", "tag x "},
@@ -277,6 +279,117 @@ static void compiling_takes_memory_in_step_with_the_commands(void) {
   }
 }
 
+static bool is_accepted_with(const acg_Grammar *grammar, const acg_Lists *lists, const char *line) {
+  acg_CommandOrMistake parsed = acg_Grammar_parse_with(grammar, bytes(line), lists);
+  if (parsed.kind == acg_CommandOrMistake_ok) {
+    acg_drop_Command(&parsed.ok);
+    return true;
+  }
+
+  EXPECT(parsed.failed.problem == acg_Problem_unknown_name);
+  acg_drop_Mistake(&parsed.failed);
+  return false;
+}
+
+static void names_are_any_bytes_and_are_copied(void) {
+  acg_Grammar grammar = grammar_of("show <vol:@volumes>");
+  char *name = strdup("my disk");
+  acg_Bytes names[] = {bytes(name), BYTES("a\0b"), BYTES("\xff"), BYTES("a\x1b"), {NULL, 0}, bytes(name)};
+  acg_Lists lists;
+  acg_Lists_new(&lists);
+  acg_Lists_set(&lists, VOLUMES, (acg_BytesSlice){names, sizeof names / sizeof *names});
+  free(name);
+  EXPECT(is_accepted_with(&grammar, &lists, "show \"\"") && !is_accepted_with(&grammar, &lists, "show a"));
+
+  acg_CompletionsOrMistake found = acg_Grammar_complete_with(&grammar, BYTES("show "), &lists);
+  acg_drop_Lists(&lists);
+  acg_drop_Grammar(&grammar);
+  EXPECT(found.kind == acg_CompletionsOrMistake_ok && found.ok.names.size == 2);
+  EXPECT(EQUALS(found.ok.names.data[0], "\"\"") && EQUALS(found.ok.names.data[1], "\"my disk\""));
+  acg_drop_Completions(&found.ok);
+}
+
+typedef struct {
+  const acg_Grammar *grammar;
+  const acg_Lists *shared;
+  const char *name, *line, *others_line;
+} Administrator;
+
+static void *change_lists_often(void *argument) {
+  const Administrator *self = argument;
+  acg_Lists own;
+  acg_Lists_new(&own);
+  for (int i = 0; i < 2000; i++) {
+    EXPECT(acg_Lists_add(&own, VOLUMES, bytes(self->name)));
+    EXPECT(is_accepted_with(self->grammar, &own, self->line));
+    EXPECT(!is_accepted_with(self->grammar, &own, self->others_line));
+    EXPECT(acg_Lists_remove(&own, VOLUMES, bytes(self->name)));
+    EXPECT(!is_accepted_with(self->grammar, &own, self->line));
+    EXPECT(is_accepted_with(self->grammar, self->shared, "show logs"));
+  }
+  acg_drop_Lists(&own);
+  return NULL;
+}
+
+static void threads_use_their_own_lists_and_a_shared_one(void) {
+  acg_Grammar grammar = grammar_of("show <vol:@volumes>");
+  acg_Lists shared;
+  acg_Lists_new(&shared);
+  EXPECT(acg_Lists_add(&shared, VOLUMES, BYTES("logs")));
+  Administrator all[] = {
+    {&grammar, &shared, "a", "show a", "show b"},
+    {&grammar, &shared, "b", "show b", "show c"},
+    {&grammar, &shared, "c", "show c", "show a"},
+  };
+  pthread_t threads[3];
+  for (int i = 0; i < 3; i++) EXPECT(pthread_create(&threads[i], NULL, change_lists_often, &all[i]) == 0);
+  for (int i = 0; i < 3; i++) EXPECT(pthread_join(threads[i], NULL) == 0);
+  acg_drop_Lists(&shared);
+  acg_drop_Grammar(&grammar);
+}
+
+// Each call should take a tenth of a second. This allows for the sanitizers and a slow machine.
+#define EXPECT_QUICK(call)                          \
+  do {                                              \
+    clock_t start = clock();                        \
+    call;                                           \
+    EXPECT(clock() - start < CLOCKS_PER_SEC / 2);   \
+  } while (0)
+
+static void a_hundred_thousand_names(void) {
+  enum { COUNT = 100000, SIZE = 64 };
+  static char name[SIZE + 1], line[1000 * (SIZE + 1) + 100];
+  acg_Lists lists;
+  acg_Lists_new(&lists);
+  char *end = stpcpy(line, "delete");
+  for (int i = 0; i < COUNT; i++) {
+    for (int at = 0; at < SIZE; at++) name[at] = "0123456789abcdef"[rand() % 16];
+    EXPECT(acg_Lists_add(&lists, VOLUMES, bytes(name)));
+    if (i % 100 == 0) end += sprintf(end, " %s", name);
+  }
+
+  acg_Grammar grammar = grammar_of("delete <vol:@volumes>...");
+  EXPECT_QUICK(EXPECT(is_accepted_with(&grammar, &lists, line)));
+
+  // Many commands take the list here, and have keywords that a name might begin.
+  acg_Grammar crowded = numbered_grammar("delete (<vol:@volumes> | all%1$d) verb%1$d", 1000);
+  acg_CompletionsOrMistake found;
+  EXPECT_QUICK(found = acg_Grammar_complete_with(&crowded, BYTES("delete "), &lists));
+  EXPECT(found.kind == acg_CompletionsOrMistake_ok && found.ok.names.size == COUNT);
+  acg_drop_Completions(&found.ok);
+
+  acg_CommandOrMistake parsed;
+  sprintf(line, "delete x%.*sx", SIZE - 2, name + 1);
+  EXPECT_QUICK(parsed = acg_Grammar_parse_with(&crowded, bytes(line), &lists));
+  EXPECT(parsed.kind == acg_CommandOrMistake_failed && parsed.failed.suggestion.is_some);
+  EXPECT(parsed.failed.suggestion.value.size == SIZE && !memcmp(parsed.failed.suggestion.value.data, name, SIZE));
+  acg_drop_Mistake(&parsed.failed);
+
+  acg_drop_Grammar(&crowded);
+  acg_drop_Grammar(&grammar);
+  acg_drop_Lists(&lists);
+}
+
 static void run(const char *name, void (*test)(void)) {
   clock_t start = clock();
   test();
@@ -297,4 +410,7 @@ int main(void) {
   RUN(a_long_name_that_many_commands_take);
   RUN(compiling_takes_memory_in_step_with_the_commands);
   RUN(many_commands_with_one_first_word);
+  RUN(names_are_any_bytes_and_are_copied);
+  RUN(threads_use_their_own_lists_and_a_shared_one);
+  RUN(a_hundred_thousand_names);
 }
