@@ -5,7 +5,7 @@ import ./src/graph { Definition, Graph, Purpose }
 import ./src/lists { Lists }
 import ./src/mistakes { Mistake }
 import ./src/usage { GrammarError }
-import ./src/walk { Completions, Walk }
+import ./src/walk { Completions, Walk, may_be_named }
 import ./src/words { Word }
 
 // A compiled set of commands. Nothing changes it, so several threads can use one at once.
@@ -22,6 +22,8 @@ export fn Grammar.compile(definitions: [Definition]) -> Grammar fails GrammarErr
 export fn Grammar.parse(self, line: [u8]) -> Command fails Mistake {
   claim never panics
   claim terminates
+  claim if @parse_with(line, Lists.new()) returns command { succeeds and result == command }
+  claim if @parse_with(line, Lists.new()) fails mistake { fails own and own == mistake }
 
   @parse_with(line, Lists.new())
 }
@@ -75,9 +77,12 @@ export fn Grammar.parse_with(self, line: [u8], lists: Lists) -> Command fails Mi
     }
   }
 
-  // The words fit one definition, and the command has that one's id and mark, and their values.
+  // The words fit one definition, along a path that no list has a say in. The command has that
+  // one's id and mark, and their values, and each value from a list is in it.
   claim if succeeds {
-    any path in @graph.paths(typed) { @graph.gives(path, typed, result) }
+    any path in @graph.paths(typed) {
+      @graph.gives(path, typed, result) and @graph.has_listed_names(path, result, lists)
+    }
   }
 
   // An exact keyword wins, and an abbreviation fits only one keyword at its position.
@@ -98,6 +103,8 @@ export fn Grammar.parse_with(self, line: [u8], lists: Lists) -> Command fails Mi
 export fn Grammar.complete(self, line: [u8]) -> Completions fails Mistake {
   claim never panics
   claim terminates
+  claim if @complete_with(line, Lists.new()) returns found { succeeds and result == found }
+  claim if @complete_with(line, Lists.new()) fails mistake { fails own and own == mistake }
 
   @complete_with(line, Lists.new())
 }
@@ -110,10 +117,9 @@ export fn Grammar.complete_with(self, line: [u8], lists: Lists) -> Completions f
   // It gives all that can follow the finished words and fits the last one, and nothing else.
   spec typed = words.split_partial(line).0
   spec last = words.split_partial(line).1
+  spec choices = @graph.choices(typed, lists)
   claim succeeds == (@graph.is_open(typed, :run(lists)) and last.flaw is none)
-  claim if succeeds {
-    result.is_right_for(@graph.choices(typed, :run(lists)), last)
-  }
+  claim if succeeds { result.is_right_for(choices, last, lists) }
 
   claim if fails mistake {
     if @graph.is_open(typed, :run(lists)) {
@@ -123,22 +129,41 @@ export fn Grammar.complete_with(self, line: [u8], lists: Lists) -> Completions f
     }
   }
 
-  // Every completion can lead to a command that `parse` accepts.
+  claim if succeeds {
+    every name: Text {
+      if may_be_named(last, name, choices, lists) {
+        any word: Word { word.text == name and result.names.has(word.spelling()) }
+      }
+    }
+  }
+
+  // Every completion can lead to a command that `parse_with` accepts with the same lists.
   claim if succeeds {
     every keyword in result.keywords { @graph.leads_to_command(typed, :keyword(keyword), lists) }
   }
 
   claim if succeeds {
     every placeholder in result.placeholders {
-      any label in @graph.choices(typed, :run(lists)) {
+      any label in choices {
         label.usage() == placeholder and @graph.leads_to_command(typed, label, lists)
+      }
+    }
+  }
+
+  // And an offered name is how one of those that can follow is typed, so that it's read as itself.
+  claim if succeeds {
+    every text in result.names {
+      any word: Word {
+        word.spelling() == text
+          and may_be_named(last, word.text, choices, lists)
+          and @graph.name_leads_to_command(typed, word, lists)
       }
     }
   }
 
   (finished, partial) = words.split_partial(line)
   proof @graph.choices_lead_to_commands(finished, lists)
-  @follow(finished, :run(lists)).complete(partial)
+  @follow(finished, :run(lists)).complete(partial, lists)
 }
 
 // Returns the definitions of the commands that can begin with these words, or all of them for a

@@ -76,10 +76,16 @@ pub data Graph {
 // Returns the nodes through which no command can be ended, since it would need a name from an empty
 // list. An option or a repeat can always be left out, so neither is a way around one.
 pub fn Graph.dead_ends(self, lists: Lists) -> Set<Size> {
+  claim every at in 0..@nodes.size { result.has(at) != @has_way_out(at, lists) }
+
   var dead = Set<Size>()
+  proof @only_empty_lists_block(lists)
   if not @has_lists { return dead }
 
   for index, node in reverse @nodes {
+    invariant every at in index..@nodes.size { dead.has(at) != @has_way_out(at, lists) }
+    invariant every at in dead { at >= index }
+
     has_way_out = node.can_end
       or node.edges.any(edge => edge.to > index and edge.pick is none and not dead.has(edge.to))
     if not has_way_out or (node.label.list() is some(list) and lists.is_empty(list)) {

@@ -150,7 +150,7 @@ pub spec fn is_missing(name: Str, label: Label, purpose: Purpose) -> Bool {
 
 // Returns the index of the first word that isn't in the list that the path takes it from.
 pub spec fn Graph.first_missing_name(self, path: [Edge], typed: [Word], purpose: Purpose) -> Int? {
-  claim if result is some(index) { 0 <= index < typed.size }
+  claim if result is some(index) { 0 <= index < typed.size and purpose is :run(_) }
 
   word = typed.last() else return none
   at = typed.size - 1
@@ -191,32 +191,50 @@ pub spec fn Graph.accepts_as(self, definition: Int, typed: [Word], purpose: Purp
   }
 }
 
+pub spec fn needs_empty_list(label: Label, lists: Lists) -> Bool {
+  label is :value(slot) and slot.value_type is :listed(list) and lists.is_empty(list)
+}
+
+// A command can be ended through this node, going forward, with no option and no empty list.
+pub spec fn Graph.has_way_out(self, at: Int, lists: Lists) -> Bool {
+  decreases @nodes.size - at
+
+  node = @nodes.get(at) else return false
+  not needs_empty_list(node.label, lists)
+    and (node.can_end or any edge in node.edges {
+      edge.to > at and edge.pick is none and @has_way_out(edge.to, lists)
+    })
+}
+
 // Returns the keywords and values with which some command can go on from these words.
-pub spec fn Graph.choices(self, typed: [Word], purpose: Purpose) -> [Label] {
+pub spec fn Graph.choices(self, typed: [Word], lists: Lists) -> [Label] {
   opaque
   spec here = @onward(@paths(typed))
   claim every path in here {
-    if @can_offer(path, typed, purpose) { result.has(@label(path)) }
+    if @can_offer(path, typed, lists) { result.has(@label(path)) }
   }
 
   claim every label in result {
-    any path in here { @can_offer(path, typed, purpose) and @label(path) == label }
+    any path in here { @can_offer(path, typed, lists) and @label(path) == label }
   }
 
-  @onward(@paths(typed)).filter(path => @can_offer(path, typed, purpose)).map(path => @label(path))
+  @onward(@paths(typed)).filter(path => @can_offer(path, typed, lists)).map(path => @label(path))
 }
 
 // The path goes one edge past the words, which isn't an option that was already given, and
-// none of the words has ruled it out.
-pub spec fn Graph.can_offer(self, path: [Edge], typed: [Word], purpose: Purpose) -> Bool {
-  path.size == typed.size + 1 and not ends_in_repeat(path) and @is_allowed(path, typed, purpose)
+// none of the words has ruled it out. Nor does an empty list stand in its way.
+pub spec fn Graph.can_offer(self, path: [Edge], typed: [Word], lists: Lists) -> Bool {
+  path.size == typed.size + 1
+    and not ends_in_repeat(path)
+    and @is_allowed(path, typed, :run(lists))
+    and @has_way_out(path[typed.size].to, lists)
 }
 
-// However this label is spelled out after the words, there are more words, or none, that then make
-// a valid command.
+// This label can be spelled out after the words, and however it is, there are more words, or none,
+// that then make a valid command.
 pub spec fn Graph.leads_to_command(self, typed: [Word], label: Label, lists: Lists) -> Bool {
-  every word: Word {
-    if spells(word, label) { @can_be_finished(typed + [word], lists) }
+  not needs_empty_list(label, lists) and every word: Word {
+    if spells(word, label, lists) { @can_be_finished(typed + [word], lists) }
   }
 }
 
@@ -226,9 +244,42 @@ pub spec fn Graph.can_be_finished(self, typed: [Word], lists: Lists) -> Bool {
   any more: Words { @accepts(typed + more.list, :run(lists)) }
 }
 
-// The word is the label's keyword in full, or such a value in quotes.
-pub spec fn spells(word: Word, label: Label) -> Bool {
-  word.flaw is none and (is_exactly(word, label) or (word.is_quoted and is_value_for(word, label)))
+// The word is the label's keyword in full, or such a value in quotes, from any list that it needs.
+pub spec fn spells(word: Word, label: Label, lists: Lists) -> Bool {
+  word.flaw is none
+    and not is_missing(word.text, label, :run(lists))
+    and (is_exactly(word, label) or (word.is_quoted and is_value_for(word, label)))
+}
+
+// The label takes a name from a list, which has this one.
+pub spec fn takes_name(label: Label, name: Str, lists: Lists) -> Bool {
+  label is :value(slot) and slot.value_type is :listed(list) and lists.has(list, name)
+}
+
+// The word can be read as a text after the others, and is neither a keyword nor doubtful there.
+pub spec fn Graph.is_plainly_text(self, before: [Word], word: Word) -> Bool {
+  word.flaw is none
+    and (word.is_quoted or not word.text.starts_with("-"))
+    and every path in @onward(@paths(before)) {
+      not is_exactly(word, @label(path)) and not could_abbreviate(word, @label(path))
+    }
+}
+
+// After the others, the word is read as the very name that it has, from a list that has it. More
+// words, or none, then make a valid command.
+pub spec fn Graph.name_leads_to_command(self, before: [Word], word: Word, lists: Lists) -> Bool {
+  @can_be_finished(before + [word], lists) and any path in @paths(before + [word]) {
+    takes_name(@label(path), word.text, lists) and has_value(word, @label(path), :text(word.text))
+  }
+}
+
+// Each of the command's values that the path takes from a list is in that list.
+pub spec fn Graph.has_listed_names(self, path: [Edge], command: Command, lists: Lists) -> Bool {
+  every index, edge in path {
+    if @label_at(edge) is :value(slot) and slot.value_type is :listed(list) {
+      command.arguments.get(index)?.value is some(:text(name)) and lists.has(list, name)
+    }
+  }
 }
 
 // The path is a whole command, and this is what it gives the daemon: the id and the mark of the

@@ -12,7 +12,10 @@ pub fn Walk.check_readings(self, typed: [Word]) fails Mistake {
     @graph.reports(@graph.paths(@typed), @typed, @purpose, mistake)
   }
 
-  if @steps.all(step => @ruled_out_at(step) is not none) { fail @ruled_out(@steps, typed) }
+  proof @is_allowed_is_right()
+  if @steps.all(step => @ruled_out_at(step) is not none) {
+    fail @ruled_out(@steps, typed, proof_only(@graph.paths(typed)))
+  }
 }
 
 // Returns the index of the word that first ruled out the step's reading, if one has.
@@ -43,9 +46,35 @@ fn Walk.is_missing(self, word: Word, label: Label) -> Bool {
 }
 
 // Returns the mistake for those of these ruled-out readings that lasted longest.
-fn Walk.ruled_out(self, steps: [Step], typed: [Word]) -> Mistake {
+fn Walk.ruled_out(
+  self,
+  steps: [Step],
+  typed: [Word],
+  paths: ProofOnly<List<List<Edge>>>,
+) -> Mistake {
+  proved require typed == @typed and not steps.is_empty()
+  proved require every step in steps { @steps.has(step) and step.edge.to < @graph.nodes.size }
+  proved require every step in steps { @ruled_out_at(step) is not none }
+  proved require are_steps_of(steps, paths)
+  claim @graph.reports(paths, @typed, @purpose, result)
+  claim never panics
+
+  proof @is_allowed_is_right()
   at = steps.filter_map(step => @ruled_out_at(step)).max() else panic("there's a ruled-out step")
   longest = steps.filter(step => @ruled_out_at(step) == at)
+  prove any step in steps { @ruled_out_at(step) == at }
+  prove any path in paths { @graph.ruled_out_at(path, @typed, @purpose) == at }
+  prove at < typed.size
+  prove every path in paths {
+    @graph.ruled_out_at(path, @typed, @purpose) is some(index) and index <= at
+  }
+
+  prove longest.any(step => @short_word_against(step.edge.to) == at) == any path in paths {
+    @graph.ruled_out_at(path, @typed, @purpose) == at
+      and @graph.short_word_against(path, @typed, @purpose) == at
+  }
+
+  prove every step in longest { step.knows_its_names(@graph, @typed, @purpose) }
   if @first_short_word is some(short)
       and longest.any(step => @short_word_against(step.edge.to) == at) {
     return mistakes.not_spelled_out(at, short.word, @keywords(short.moves), short.is_doubtful)
@@ -53,6 +82,7 @@ fn Walk.ruled_out(self, steps: [Step], typed: [Word]) -> Mistake {
 
   labels = longest.filter_map(step => @graph.nodes[(try step.first_missing_name).node].label)
   :run(lists) = @purpose else panic("help rules nothing out")
+  proof @graph.has_paths_up_to(typed, at)
   suggestion = walk_through(@graph, typed[..at]).closest_word(typed[at], labels, lists)
   mistakes.unknown_name(at, typed[at], labels, suggestion)
 }
@@ -61,9 +91,14 @@ fn Walk.ruled_out(self, steps: [Step], typed: [Word]) -> Mistake {
 // would let the grammar multiply a line's memory.
 fn walk_through(graph: Graph, typed: [Word]) -> Walk {
   from graph
+  proved require not graph.paths(typed).is_empty()
+  claim never panics
 
   var cursor = Walk.new(graph, :help, none)
-  for word in typed {
+  for index, word in typed {
+    invariant cursor.typed == typed[..index] and identical(cursor.graph, graph)
+
+    proof graph.has_paths_up_to(typed, index + 1)
     cursor.advance(word) catch _ { panic("these words were read before") }
   }
 

@@ -24,7 +24,7 @@ pub fn closest(word: Str, candidates: [Str]) -> Match? {
 
 // Counts the insertions, deletions, replacements and swaps of neighbors that turn `a` into `b`,
 // with no byte edited twice and case ignored. Returns none if that's over the limit.
-fn distance(a: [u8], b: [u8], limit: Size) -> Size? {
+fn distance(a: [u8], b: [u8], limit: Size) -> Int? {
   start = a.common_prefix(b).size
   end = a[start..].common_suffix(b[start..]).size
   table_distance(a[start..a.size - end], b[start..b.size - end], limit)
@@ -35,14 +35,16 @@ fn distance(a: [u8], b: [u8], limit: Size) -> Size? {
 // or 1, and `can_swap` says that the cell may be the first half of a swap.
 type Cell { is_more: u8, is_less: u8, can_swap: u8 }
 
-fn table_distance(a: [u8], b: [u8], limit: Size) -> Size? {
-  // Edits that are within the limit stay in a band of diagonals. A swap looks one cell outside it.
+fn table_distance(a: [u8], b: [u8], limit: Size) -> Int? {
+  claim never panics
+
   extra = b.size - a.size
+  if extra.abs() > limit { return none }
+
+  // Edits that are within the limit stay in a band of diagonals. A swap looks one cell outside it.
   margin = (limit - extra.abs()) / 2 + 1
   var row = List.filled(b.size, Cell { is_more: 1, is_less: 0, can_swap: 0 }), edits = extra.abs()
   for top in 0..a.size by 64 {
-    if edits > limit { return none }
-
     bottom = min(top + 64, a.size)
     left = max(top + min(extra, 0) - margin, 0)
     right = min(bottom + max(extra, 0) + margin, b.size)
@@ -51,10 +53,11 @@ fn table_distance(a: [u8], b: [u8], limit: Size) -> Size? {
     // A diagonal never falls, so the answer is at least this cell of the one that it's on.
     if bottom + extra >= 0 {
       edits = bottom + row[..bottom + extra].sum(cell => Int(cell.is_more) - cell.is_less)
+      if edits > limit { return none }
     }
   }
 
-  if edits <= limit { edits } else { none }
+  edits
 }
 
 // Moves the row down by one for each byte of `a`, with a bit of a u64 for each. This is from

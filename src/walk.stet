@@ -5,7 +5,7 @@ part ruling_out, walk_proof
 import ./command { Argument, Command }
 import ./graph {
   Definition, Edge, Graph, Label, Pick, Purpose, begins, end_of, ends_in_repeat, given_options,
-  is_exactly, is_value_for,
+  is_exactly, is_missing, is_value_for, takes_name,
 }
 import ./mistakes { Mistake }
 import ./lists { Lists }
@@ -72,6 +72,7 @@ pub type Walk {
   claim @steps.is_empty() == @typed.is_empty()
   claim @steps.is_empty() or are_steps_of(@steps, @graph.paths(@typed))
   claim every step in @steps { step.ends_its_path(@graph) }
+  claim every step in @steps { step.knows_its_names(@graph, @typed, @purpose) }
 
   // The trail has each of those that's in the traced definition.
   claim if @steps.is_empty() { @marks == [0] } else { @marks.size == @steps.size }
@@ -171,7 +172,9 @@ fn Walk.steps_for(self, word: Word) -> (List<Step>, Reading) fails Mistake {
   claim if succeeds { are_steps_of(result.0, paths) }
   claim if succeeds {
     every step in result.0 {
-      (any move in @moves { step.makes(move) }) and step.ends_its_path(@graph)
+      (any move in @moves { step.makes(move) })
+        and step.ends_its_path(@graph)
+        and step.knows_its_names(@graph, @typed + [word], @purpose)
     }
   }
 
@@ -224,7 +227,14 @@ pub fn Walk.finish(self, typed: [Word]) -> Size fails Mistake {
   proof @is_allowed_is_right()
   last = @steps.first_where(step => @can_end(step) and @ruled_out_at(step) is none) else {
     endings = @steps.filter(step => @can_end(step))
-    if not endings.is_empty() { fail @ruled_out(endings, typed) }
+    if not endings.is_empty() {
+      fail @ruled_out(
+        endings,
+        typed,
+        proof_only(@graph.paths(typed).filter(path => @graph.can_end(path))),
+      )
+    }
+
     fail mistakes.incomplete(@word_count, @end, @expected())
   }
 
@@ -236,33 +246,57 @@ pub fn Walk.command(self, typed: [Word]) -> Command {
   proved require typed == @typed
   proved require @traced is some(traced) and @graph.accepts_as(traced, typed, @purpose)
   claim if result.is_destructive and @purpose is :run(_) { result.is_spelled_out_in(typed) }
-  claim any path in @graph.paths(typed) { @graph.gives(path, typed, result) }
+  claim any path in @graph.paths(typed) {
+    @graph.gives(path, typed, result)
+      and if @purpose is :run(lists) { @graph.has_listed_names(path, result, lists) }
+  }
+
   claim every index, word in typed {
     @graph.respects_keywords(typed[..index], word, result.arguments[index])
   }
 
+  proof @is_allowed_is_right()
   last = @steps.find_where(
-    step => @can_end(step) and @graph.nodes[step.edge.to].definition == @traced
+    step => @can_end(step)
+      and @ruled_out_at(step) is none
+      and @graph.nodes[step.edge.to].definition == @traced
   ) else panic("the words are a command of the traced definition")
   Definition { id, is_destructive, .. } = @definition(@steps[last].edge.to)
   command = Command { id, is_destructive, arguments: @arguments(last, typed) }
   proof @graph.commands_respect_keywords(typed, @steps[last].path, command)
+  proof @graph.commands_have_listed_names(typed, @steps[last].path, command, @purpose)
   command
 }
 
 // Returns what could take the place of a word that's still being typed.
-pub fn Walk.complete(self, partial: Word) -> Completions fails Mistake {
-  proved require @purpose is :run(_)
+pub fn Walk.complete(self, partial: Word, lists: Lists) -> Completions fails Mistake {
+  proved require identical(@purpose, :run(lists))
+  spec choices = @graph.choices(@typed, lists)
   claim succeeds == (partial.flaw is none)
   claim if fails mistake { mistake.refuses(@typed.size, partial) }
+  claim if succeeds { result.is_right_for(choices, partial, lists) }
   claim if succeeds {
-    result.is_right_for(@graph.choices(@typed, @purpose), partial)
+    every text in result.names {
+      any word: Word {
+        word.spelling() == text
+          and may_be_named(partial, word.text, choices, lists)
+          and @graph.name_leads_to_command(@typed, word, lists)
+      }
+    }
+  }
+
+  claim if succeeds {
+    every name: Text {
+      if may_be_named(partial, name, choices, lists) {
+        any word: Word { word.text == name and result.names.has(word.spelling()) }
+      }
+    }
   }
 
   if partial.flaw is some(flaw) { fail mistakes.flawed(@word_count, partial, flaw) }
 
-  :run(lists) = @purpose else panic("help has no completions")
   dead_ends = @graph.dead_ends(lists)
+  proof @offers_the_choices(lists, dead_ends)
   keywords = @offered(dead_ends, label => {
     label is :keyword(keyword) and not partial.is_quoted and keyword.starts_with(partial.text)
   })
@@ -273,21 +307,48 @@ pub fn Walk.complete(self, partial: Word) -> Completions fails Mistake {
         or (slot.value_type.read(partial) is not none and not @is_missing(partial, label)))
   })
 
-  names = @offered_names(partial.text, lists, dead_ends)
+  names = @offered_names(partial, lists, dead_ends)
   Completions { start: partial.start, keywords, placeholders, names }
 }
 
-// Returns the names that can come next and begin with the prefix, as they would be typed here.
-fn Walk.offered_names(self, prefix: Str, lists: Lists, dead_ends: Set<Size>) -> List<Text> {
+// Returns the names that can come next and begin with the word's text, as they would be typed here.
+fn Walk.offered_names(self, partial: Word, lists: Lists, dead_ends: Set<Size>) -> List<Text> {
+  spec choices = @graph.choices(@typed, lists)
+  proved require @offers_just(choices, dead_ends)
+  claim every text in result {
+    any word: Word {
+      word.spelling() == text
+        and may_be_named(partial, word.text, choices, lists)
+        and @graph.name_leads_to_command(@typed, word, lists)
+    }
+  }
+
+  claim every name: Text {
+    if may_be_named(partial, name, choices, lists) {
+      any word: Word { word.text == name and result.has(word.spelling()) }
+    }
+  }
+
   if not @graph.has_lists { return [] }
 
   labels =
     @moves.filter_map(move => if @can_offer(move, dead_ends) { @label(move).list() } else { none })
-  var names = lists.names_in(labels, prefix)
+  var names = lists.names_in(labels, partial.text)
   names.sort()
   names.dedup()
+  prove every name in names { may_be_named(partial, name, choices, lists) }
+  prove every name: Text {
+    if may_be_named(partial, name, choices, lists) { names.has(name) }
+  }
+
   quoter = Quoter.new(@keywords(@moves))
-  names.map(name => quoter.word(name).spelling())
+  ready = names.map(name => quoter.word(name))
+  prove every word in ready { @graph.is_plainly_text(@typed, word) }
+  prove every word in ready { @graph.name_leads_to_command(@typed, word, lists) } by {
+    @graph.names_lead_to_commands(@typed, word, lists)
+  }
+
+  ready.map(word => word.spelling())
 }
 
 // Returns the definitions that the words so far fit, in the order that they were declared.
@@ -349,6 +410,7 @@ fn Walk.keywords(self, moves: [Move]) -> List<Str> {
 }
 
 fn Walk.keyword_steps(self, word: Word, keyword: Str) -> List<Step> {
+  claim every step in result { step.knows_its_names(@graph, @typed + [word], @purpose) }
   claim every step in result {
     any move in @moves {
       step.makes(move) and not move.is_repeat and @label(move) is :keyword(text) and text == keyword
@@ -367,6 +429,7 @@ fn Walk.keyword_steps(self, word: Word, keyword: Str) -> List<Step> {
 }
 
 fn Walk.value_steps(self, word: Word) -> List<Step> {
+  claim every step in result { step.knows_its_names(@graph, @typed + [word], @purpose) }
   claim every step in result {
     any move in @moves { step.makes(move) and is_value_for(word, @label(move)) }
   }
@@ -384,7 +447,10 @@ fn Walk.value_steps(self, word: Word) -> List<Step> {
 
 fn Walk.step(self, move: Move, word: Word) -> Step {
   proved require @moves.has(move)
-  claim result.makes(move)
+  claim result.makes(move) and result.knows_its_names(@graph, @typed + [word], @purpose)
+
+  proof @graph.one_more_name(move.path, @typed, word, @purpose)
+  proof @knows_the_names_before(move)
 
   var given: List<Pick> = if @steps.is_empty() { [] } else { @steps[move.previous].given }
   if move.edge.pick is some(pick) {
@@ -453,18 +519,18 @@ fn Walk.expected(self) -> List<Text> {
 
 // Returns the wanted labels that can come next, in order and once each.
 fn Walk.offered(self, dead_ends: Set<Size>, is_wanted: fn(Label) -> Bool) -> List<Text> {
-  spec choices = @graph.choices(@typed, @purpose)
   claim every text in result {
-    any label in choices { is_wanted(label) and label.usage() == text }
+    any move in @moves {
+      @can_offer(move, dead_ends) and is_wanted(@label(move)) and @label(move).usage() == text
+    }
   }
 
-  claim every label in choices {
-    if is_wanted(label) { result.has(label.usage()) }
+  claim every move in @moves {
+    if @can_offer(move, dead_ends) and is_wanted(@label(move)) { result.has(@label(move).usage()) }
   }
 
   claim every index in 1..result.size { result[index - 1] < result[index] }
 
-  proof @offers_the_choices(dead_ends)
   var texts = List<Text>()
   for index, move in @moves {
     invariant every done in @moves[..index] {

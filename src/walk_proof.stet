@@ -24,6 +24,13 @@ spec fn Step.ends_its_path(self, graph: Graph) -> Bool {
   @edge.to < graph.nodes.size and @path.last() == @edge and @given == given_options(@path)
 }
 
+spec fn Step.knows_its_names(self, graph: Graph, typed: [Word], purpose: Purpose) -> Bool {
+  @first_missing_name?.index == graph.first_missing_name(@path, typed, purpose)
+    and if @first_missing_name is some(missing) {
+      missing.node < graph.nodes.size and graph.has_lists and purpose is :run(_)
+    }
+}
+
 // If the step is in the traced definition, the trail has its path at this mark.
 spec fn Step.is_kept_at(self, mark: Int, trail: Trail, graph: Graph, traced: Size?) -> Bool {
   if graph.nodes.get(@edge.to) is some(node) and node.definition == traced {
@@ -99,37 +106,66 @@ proof fn Walk.indexes_are_the_paths(self, indexes: [Size]) {
 proof fn Walk.is_allowed_is_right(self) {
   claim every step in @steps {
     @ruled_out_at(step) == @graph.ruled_out_at(step.path, @typed, @purpose)
+      and @short_word_against(step.edge.to)
+        == @graph.short_word_against(step.path, @typed, @purpose)
   }
 }
 
-proof fn Walk.offers_the_choices(self, dead_ends: Set<Size>) {
-  spec choices = @graph.choices(@typed, @purpose)
-  claim every move in @moves {
-    if @can_offer(move, dead_ends) { choices.has(@label(move)) }
+proof fn Walk.knows_the_names_before(self, move: Move) {
+  require @moves.has(move)
+  claim move.path.size == @typed.size + 1
+  claim @missing_name_before(move)?.index == @graph.first_missing_name(move.path, @typed, @purpose)
+  claim if @missing_name_before(move) is some(missing) {
+    missing.node < @graph.nodes.size and @graph.has_lists
   }
+}
 
-  claim every label in choices {
-    any move in @moves { @can_offer(move, dead_ends) and @label(move) == label }
+// The moves that can be offered have just these labels.
+spec fn Walk.offers_just(self, choices: [Label], dead_ends: Set<Size>) -> Bool {
+  (every move in @moves {
+    if @can_offer(move, dead_ends) { choices.has(@label(move)) }
+  })
+    and every label in choices {
+      any move in @moves { @can_offer(move, dead_ends) and @label(move) == label }
+    }
+}
+
+proof fn Walk.offers_the_choices(self, lists: Lists, dead_ends: Set<Size>) {
+  require identical(@purpose, :run(lists))
+  require every at in 0..@graph.nodes.size { dead_ends.has(at) != @graph.has_way_out(at, lists) }
+  claim @offers_just(@graph.choices(@typed, lists), dead_ends)
+
+  prove every move in @moves {
+    @can_offer(move, dead_ends) == @graph.can_offer(move.path, @typed, lists)
+  } by {
+    @knows_the_names_before(move)
   }
 }
 
 // These are just the choices that could take the place of a word that's still being typed.
-pub spec fn Completions.is_right_for(self, choices: [Label], partial: Word) -> Bool {
+pub spec fn Completions.is_right_for(self, choices: [Label], partial: Word, lists: Lists) -> Bool {
   @start == partial.start
     and (every text in @keywords {
       choices.has(:keyword(text)) and begins(partial, :keyword(text))
     })
     and (every text in @placeholders {
-      any label in choices { may_become(partial, label) and label.usage() == text }
+      any label in choices { may_become(partial, label, lists) and label.usage() == text }
     })
     and (every label in choices {
       if begins(partial, label) { @keywords.has(label.usage()) }
     })
     and every label in choices {
-      if may_become(partial, label) { @placeholders.has(label.usage()) }
+      if may_become(partial, label, lists) { @placeholders.has(label.usage()) }
     }
 }
 
-spec fn may_become(partial: Word, label: Label) -> Bool {
-  label is :value(_) and (partial.text.is_empty() or is_value_for(partial, label))
+spec fn may_become(partial: Word, label: Label, lists: Lists) -> Bool {
+  label is :value(_)
+    and (partial.text.is_empty()
+      or (is_value_for(partial, label) and not is_missing(partial.text, label, :run(lists))))
+}
+
+// One of the choices takes this name, and it begins with the word's text.
+pub spec fn may_be_named(partial: Word, name: Str, choices: [Label], lists: Lists) -> Bool {
+  name.starts_with(partial.text) and any label in choices { takes_name(label, name, lists) }
 }
