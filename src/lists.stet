@@ -48,18 +48,7 @@ export fn Lists.set(edit self, label: Str, names: [[u8]]) {
   }
 
   _ = @names.swap_remove(label)
-  for index, name in names {
-    invariant every list: Text, text: Text {
-      @has(list, text)
-        == if list == label {
-          any done in names[..index] { is_typable_as(done, text) }
-        } else {
-          (old self).has(list, text)
-        }
-    }
-
-    _ = @add(label, name)
-  }
+  for name in names { _ = @add(label, name) }
 }
 
 spec fn is_typable_as(name: [u8], text: Str) -> Bool {

@@ -40,10 +40,6 @@ pub proof fn Graph.stays_wrong(self, typed: [Word], count: Int, purpose: Purpose
 pub proof fn Graph.has_paths_up_to(self, typed: [Word], count: Int) {
   require 0 <= count <= typed.size, not @paths(typed).is_empty()
   claim not @paths(typed[..count]).is_empty()
-
-  prove @is_allowed(@paths(typed)[0], typed, :help)
-
-  @stays_wrong(typed, count, :help)
 }
 
 // A path reads each word by the rules, and stays in one definition.
@@ -115,19 +111,6 @@ pub proof fn Graph.only_empty_lists_block(self, lists: Lists) {
   claim if every node in @nodes { not needs_empty_list(node.label, lists) } {
     every at in 0..@nodes.size { @has_way_out(at, lists) }
   }
-
-  if every node in @nodes { not needs_empty_list(node.label, lists) } { @have_ways_out(0, lists) }
-}
-
-proof fn Graph.have_ways_out(self, start: Int, lists: Lists) {
-  require 0 <= start, every node in @nodes { not needs_empty_list(node.label, lists) }
-  claim every at in start..@nodes.size { @has_way_out(at, lists) }
-  decreases @nodes.size - start
-
-  if start < @nodes.size {
-    @have_ways_out(start + 1, lists)
-    prove @has_way_out(start, lists)
-  }
 }
 
 // Every completion can lead to a valid command.
@@ -169,12 +152,6 @@ proof fn Graph.spelling_out_follows(self, typed: [Word], path: [Edge], word: Wor
     spells(word, @label(path), lists)
       or (@is_plainly_text(typed, word) and takes_name(@label(path), word.text, lists))
   claim @paths(typed + [word]).has(path) and @is_allowed(path, typed + [word], :run(lists))
-
-  @one_more_word(typed, word)
-  prove @means(word, @label(path), @onward(@paths(typed)))
-  prove not @could_be_short(typed, word)
-  prove @first_short_word(typed + [word]) == @first_short_word(typed)
-  @one_more_name(path, typed, word, :run(lists))
 }
 
 // One more word keeps a path's first missing name, or may be that name.

@@ -31,7 +31,6 @@ pub fn Quoter.word(self, name: Str) -> Word {
     if keyword.starts_with(name) { at <= index and @keywords[at].starts_with(name) }
   } by {
     begins_no_later(name, keyword)
-    begins_those_between(name, @keywords[at], keyword)
   }
 
   word.is_quoted = name.is_empty()
@@ -45,9 +44,4 @@ pub fn Quoter.word(self, name: Str) -> Word {
 proof fn begins_no_later(prefix: [u8], text: [u8]) {
   require text.starts_with(prefix)
   claim not text < prefix
-}
-
-proof fn begins_those_between(prefix: [u8], middle: [u8], text: [u8]) {
-  require text.starts_with(prefix), not middle < prefix, not text < middle
-  claim middle.starts_with(prefix)
 }

@@ -137,8 +137,6 @@ proof fn Walk.offers_the_choices(self, lists: Lists, dead_ends: Set<Size>) {
 
   prove every move in @moves {
     @can_offer(move, dead_ends) == @graph.can_offer(move.path, @typed, lists)
-  } by {
-    @knows_the_names_before(move)
   }
 }
 
