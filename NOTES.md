@@ -1,5 +1,9 @@
 # Notes
 
+## Open question
+- How long can names be? With 100,000 of them, a suggestion should take a tenth of a second at most. It does
+  up to about 140 bytes each, and takes 0.2 s if they all have 255. No limit is set on their length.
+
 ## Rules that must always hold
 1. A keyword that I type in full, without quotes, is read as that keyword, whatever else it could be.
 2. My abbreviation is accepted only if it fits just one keyword at that position.
@@ -52,6 +56,7 @@
   those with dashes. If they can't begin one, it prints help's mistake for them. A line that ends in `?` is
   still completed by `help [<word>...]`, whose finished words take no unquoted dash.
 - The sample console starts with no volumes. Creating adds one, unless it exists, and deleting removes it.
+  A final `?` always asks for completions there, so a name that ends in one needs quotes to end a line.
 - A message shows a quoted word with its quotes, and with each quote and backslash in it escaped.
 - A placeholder isn't offered for a word that only begins such a value, such as `1` for `<n:10..99>`, or
   `lo` for a list that has `logs`.

@@ -15,6 +15,10 @@ only marks what's typed here.
     creating logs: 1048576 bytes, thin, replicas: 3
     > volume de?
     next: delete describe
+    > volume delete l?
+    next: logs
+    > volume describe lgos
+    'lgos' is not in volumes: did you mean 'logs'?
     > volume craete logs 1G
     unknown word 'craete': did you mean 'create'?
     > vol delete logs
@@ -61,6 +65,7 @@ int main(int argc, char **argv) {
 | `acg_Grammar_compile` | A grammar, or the definition and the offset at which it was refused |
 | `acg_Grammar_parse` | The command's id, and an argument for each word |
 | `acg_Grammar_complete` | The keywords and placeholders that can come at the end of a partial line |
+| `acg_Grammar_parse_with`, `_complete_with` | The same with [lists of names](#lists-of-names), and the names that can come next |
 | `acg_Grammar_help` | The definitions of the commands that begin with some words |
 | `acg_Command_has_keyword`, `_text`, `_number` | An argument, by its name |
 
@@ -96,6 +101,7 @@ group of options, or one repeated choice, keeps memory by the square of its size
 |-|-|
 | `volume`, `--force` | A keyword, of ASCII letters, digits, `-` and `_`. Case matters. |
 | `<name>`, `<name:text>` | Any word. If it begins with `-`, it has to be typed in quotes. |
+| `<vol:@volumes>` | The same, if it's in the list `volumes`. A list's label is spelled like a keyword. |
 | `<n:int>`, `<n:1..8>` | A decimal integer of 64 bits, or one in a range that includes both ends |
 | `<n:size>` | A number of bytes, perhaps followed by K, M, G, T, P or E, which are powers of 1024 |
 | `(a \| b <x>)` | A choice |
@@ -125,10 +131,47 @@ after one. So with `snap delete <name>...` and `snap delete dry-run <name>...`, 
 `snap delete dry a` deletes nothing. To delete a snapshot named `dry`, put it in quotes. Help accepts both
 kinds of word.
 
+## Lists of names
+The daemon keeps the names that it has now in an `acg_Lists`, which it can change between calls.
+```c
+acg_Lists lists;
+acg_Lists_new(&lists);
+acg_Lists_add(&lists, (acg_Str){"volumes", 7}, (acg_Bytes){(const uint8_t *)"logs", 4});
+acg_CommandOrMistake parsed = acg_Grammar_parse_with(&grammar, line, &lists);
+...
+acg_drop_Lists(&lists);
+```
+`acg_Lists_add` and `_remove` say whether the list changed, and `_set` replaces a whole list. Names are
+copied, and may be any bytes, in any order, perhaps repeated. One that has a control character or isn't
+UTF-8 is ignored. A list that wasn't supplied is empty, as they all are for `acg_Grammar_parse` and
+`_complete`. Threads may each have their own lists, or share some while no thread is changing them.
+
+The word for `<vol:@volumes>` is read just as for `<vol>`, and then has to be in the list, byte for byte.
+So a name is never abbreviated, and with `stop (<vol:@volumes> | all)`, the line `stop a` never stops them
+all. A missing name rules out the readings that need it, and if none is left, the mistake is
+`unknown_name`. It suggests the nearest name or keyword. Help needs no lists, and takes any text.
+
+Completions have the `names` that can come next and begin with the last word's text, sorted by their own
+bytes. Like a suggestion, each has any quotes that it needs. A list's placeholder is shown for an empty word,
+or one of its names. Nothing is offered unless the line can then be finished, so with no pools, a command or
+an option that needs one isn't offered.
+
+With 100,000 names, a line of 1,000 of them takes about 1 ms. Offering them all, or suggesting one, takes
+longer the longer they are, and a suggestion passes a tenth of a second if they're all over about 140 bytes.
+
+| Bytes in each name | Offering them all | A suggestion |
+|-:|-:|-:|
+| 12 | 0.02 s | 0.015 s |
+| 36 | 0.02 s | 0.035 s |
+| 64 | 0.03 s | 0.06 s |
+| 128 | 0.06 s | 0.08 s |
+| 210 to 255 | 0.08 s | 0.16 to 0.22 s |
+
 ## What's proved
-These are proved of the functions that C calls, in [acg.stet](acg.stet), for every line and every compiled
-grammar. [src/paths.stet](src/paths.stet) defines their terms, such as the keywords at a position, which
-include any options that were already given.
+These are proved of the functions that C calls, in [acg.stet](acg.stet), for every line, every compiled
+grammar and any lists. [src/paths.stet](src/paths.stet) defines their terms, such as the keywords at a
+position, which include any options that were already given. `parse` and `complete` stand for their `_with`
+forms too, and are proved to answer as those do with no lists.
 - `parse` accepts a line just when its words make a valid command. The result has the id and the mark of
   the definition that they fit, even if others share that id, and an argument for each word.
 - An unquoted word that's a keyword at its position is never read as anything else. Any other word is only
@@ -138,37 +181,44 @@ include any options that were already given.
   of its values is doubtful.
 - A number is the one that was typed, and is in its range. A text has no control characters, and if it had
   no quotes, it's the very bytes that were typed.
+- A value from a list is in that list, byte for byte. The lists have no say in which readings a line has,
+  and only rule some out. `add`, `remove` and `set` change a list as described above, and no other list.
 - An unquoted word is unreadable just when it has a quote or a control character, or isn't UTF-8.
-- `complete` gives all that can follow the finished words and fits the last one, and nothing else. After
-  any of those keywords, or a quoted value for any of those placeholders, the line is a valid command or
-  further words can make it one.
+- `complete` gives all that can follow the finished words and fits the last one, and nothing else. It only
+  leaves out what can't reach the command's end without an empty list, looking ahead past options and
+  repeats. After any of those keywords or names, or a quoted value for any of those placeholders (from its
+  list, if it has one), the line is a valid command with the same lists, or further words can make it one.
+- An offered name is the spelling of a word that's read there as that very name.
 - `help` lists just the definitions that the words can begin.
-- A mistake has the index and the offsets of the first word that can't follow those before it. If only a
-  destructive command is left, it has those of the first abbreviated or doubtful word, and if the line is
-  incomplete, it points just past the last word.
+- A mistake has the index and the offsets of the first word that can't follow those before it. If only
+  ruled-out readings are left, or can end the line, it has those of the word that ruled out the ones that
+  lasted longest. If the line is incomplete, it points just past the last word.
 - Looking up an argument finds the first one of that name and kind.
 - No line makes `parse`, `complete` or `help` panic or loop forever, though memory can run out.
 
 ## What's checked at run time
 Each time that a grammar is compiled, its structure is checked: it has no dead ends, no edge leads from
-one definition into another, and each option begins with a keyword. The proofs rely on that. Only a bug
-in the library could fail the check, and `compile` would then panic.
+one definition into another, each option begins with a keyword, and it's marked if it uses a list. The
+proofs rely on that. Only a bug in the library could fail the check, and `compile` would then panic.
 
 ## What's only tested
 The proofs begin at the compiled structure. Of `compile`, it's only proved that it keeps the definitions
 as they were given. So these are only tested:
 - That the structure means what the usage lines say, with the right names, types and placeholders.
-- That a grammar is refused just when it should be, and so that a line has only one meaning.
+- That a grammar is refused just when it should be, and so that a line has only one meaning,
+  whatever the lists are.
+- That taking an option or a repeat is never the only way around an empty list.
 - That no usage line makes `compile` panic.
-- That each keyword can be typed as one word, so that a completion works once it's put in the line.
+- That each keyword and offered name is split off as one word, so that it works once it's put in the line.
+- That a name is only in quotes when it has to be.
 - Where a quoted word ends, what its escapes mean, and whether it has bad quotes or characters.
-- A mistake's `expected` list, suggestion and message, and its kind, unless that's `incomplete` or
-  `not_spelled_out`.
+- A mistake's `expected` list, suggestion and message, and its kind, unless that's `incomplete`,
+  `not_spelled_out` or `unknown_name`.
 - The order of completions and of help, and that neither has repeats.
 
-On random grammars, `compile`, `parse`, `complete` and `help` are compared with a plain model that has no
-graph. That covers which grammars are refused, lines of up to 13 words, and all of a mistake but its
+On random grammars and lists, `compile`, `parse`, `complete` and `help` are compared with a plain model that
+has no graph. That covers which grammars are refused, lines of up to 13 words, and all of a mistake but its
 message. test/hosts.sh runs the C callers under the address and undefined-behavior sanitizers, with
-threads, 2,000 commands, 500 options and a line of 200,000 words. It also caps the library's heap, to
-test how the memory for compiling and for reading a line grows. The figures above were measured by hand,
-and no test holds the library to the times.
+threads, 2,000 commands, 500 options, 100,000 names and a line of 200,000 words. It also caps the library's
+heap, to test how the memory for compiling and for reading a line grows. The figures above were measured by
+hand. The only times that are tested are those with 100,000 names of 64 bytes, each against half a second.
