@@ -47,7 +47,8 @@
   names them, and for a doubtful word says to put it in quotes.
 - A keyword or a name is suggested if the word is within (its length + 1) / 3 edits of it, counting bytes and
   ignoring ASCII case. A tie goes to a keyword, and then to the first in byte order. Unlike a completion, it
-  may be a keyword that's been ruled out. It's never an option that was already given.
+  may be a keyword that's been ruled out. It's never an option that was already given. By rule 7, nothing
+  is suggested from over 10,000 edits away, which only matters if it's over 30,000 bytes long.
 - An offered or suggested name is in quotes just when it's empty, has a space or a quote, begins with a
   dash, is a keyword at its position, or would be doubtful there.
 - Help reads a line as if no command were destructive, so its mistakes expect those commands even after

@@ -221,4 +221,5 @@ has no graph. That covers which grammars are refused, lines of up to 13 words, a
 message. test/hosts.sh runs the C callers under the address and undefined-behavior sanitizers, with
 threads, 2,000 commands, 500 options, 100,000 names and a line of 200,000 words. It also caps the library's
 heap, to test how the memory for compiling and for reading a line grows. The figures above were measured by
-hand. The only times that are tested are those with 100,000 names of 64 bytes, each against half a second.
+hand. Only calls with 100,000 names of 64 bytes, or one name of a megabyte, have their times tested, against
+half a second.

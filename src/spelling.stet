@@ -2,6 +2,10 @@
 
 pub data Match { edits: Int, text: Str }
 
+// The time for a candidate grows with its size times the edits that it's allowed. Without this, a
+// huge word could hang the daemon against a huge name.
+const max_edits = 10_000
+
 // Returns the candidate that the fewest edits would make of the word, or the first in order of
 // those. Case is ignored. A candidate is only close enough if about two thirds of it is right.
 pub fn closest(word: Str, candidates: [Str]) -> Match? {
@@ -9,7 +13,7 @@ pub fn closest(word: Str, candidates: [Str]) -> Match? {
 
   var best: Match? = none
   for text in candidates {
-    var limit = (text.size + 1) / 3
+    var limit = min((text.size + 1) / 3, max_edits)
     if best is some(rival) {
       limit = min(limit, if text < rival.text { rival.edits } else { rival.edits - 1 })
     }
@@ -44,20 +48,31 @@ fn table_distance(a: [u8], b: [u8], limit: Size) -> Int? {
   // Edits that are within the limit stay in a band of diagonals. A swap looks one cell outside it.
   margin = (limit - extra.abs()) / 2 + 1
   var row = List.filled(b.size, Cell { is_more: 1, is_less: 0, can_swap: 0 }), edits = extra.abs()
+  var left = 0, rise_to_left = 0  // The cells that the band has passed won't change again.
   for top in 0..a.size by 64 {
+    invariant 0 <= left <= max(top + min(extra, 0) - margin, 0) and rise_to_left.abs() <= 255 * left
+
     bottom = min(top + 64, a.size)
-    left = max(top + min(extra, 0) - margin, 0)
+    next_left = max(top + min(extra, 0) - margin, 0)
+    rise_to_left += rise(row[left..next_left])
+    left = next_left
     right = min(bottom + max(extra, 0) + margin, b.size)
     go_down(edit row[left..right], a[top..bottom], b[left..right])
 
     // A diagonal never falls, so the answer is at least this cell of the one that it's on.
     if bottom + extra >= 0 {
-      edits = bottom + row[..bottom + extra].sum(cell => Int(cell.is_more) - cell.is_less)
+      edits = bottom + rise_to_left + rise(row[left..bottom + extra])
       if edits > limit { return none }
     }
   }
 
   edits
+}
+
+fn rise(cells: [Cell]) -> Int {
+  claim result.abs() <= 255 * cells.size
+
+  cells.sum(cell => Int(cell.is_more) - cell.is_less)
 }
 
 // Moves the row down by one for each byte of `a`, with a bit of a u64 for each. This is from

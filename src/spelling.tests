@@ -98,3 +98,9 @@ test "a swap is one edit on either edge of the band, wherever 64 bytes end" {
   expect distance(a, moved, 2 * shift + 1) == 2 * shift + 1
   expect distance(moved, a, 2 * shift + 1) == 2 * shift + 1
 }
+
+test "a candidate is never more than 10,000 edits away, however long it is" {
+  name = "a".repeat(40_000)
+  expect closest(name[10_000..], [name])?.edits == 10_000
+  expect closest(name[10_001..], [name]) is none
+}

@@ -390,6 +390,19 @@ static void a_hundred_thousand_names(void) {
   acg_drop_Lists(&lists);
 }
 
+static void a_huge_word_is_compared_with_a_huge_name(void) {
+  char *name = numbered("", "a", 1000000, ""), *line = numbered("show ", "b", 1000000, "");
+  acg_Grammar grammar = grammar_of("show <vol:@volumes>");
+  acg_Lists lists;
+  acg_Lists_new(&lists);
+  EXPECT(acg_Lists_add(&lists, VOLUMES, bytes(name)));
+  EXPECT_QUICK(EXPECT(!is_accepted_with(&grammar, &lists, line)));
+  acg_drop_Lists(&lists);
+  acg_drop_Grammar(&grammar);
+  free(name);
+  free(line);
+}
+
 static void run(const char *name, void (*test)(void)) {
   clock_t start = clock();
   test();
@@ -413,4 +426,5 @@ int main(void) {
   RUN(names_are_any_bytes_and_are_copied);
   RUN(threads_use_their_own_lists_and_a_shared_one);
   RUN(a_hundred_thousand_names);
+  RUN(a_huge_word_is_compared_with_a_huge_name);
 }
