@@ -2,7 +2,7 @@
 
 ## Open question
 - How long can names be? With 100,000 of them, a suggestion should take a tenth of a second at most. It does
-  up to about 140 bytes each, and takes 0.2 s if they all have 255. No limit is set on their length.
+  up to about 100 bytes each, and takes 0.2 s if they all have 255. No limit is set on their length.
 
 ## Rules that must always hold
 1. A keyword that I type in full, without quotes, is read as that keyword, whatever else it could be.

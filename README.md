@@ -157,14 +157,14 @@ or one of its names. Nothing is offered unless the line can then be finished, so
 an option that needs one isn't offered.
 
 With 100,000 names, a line of 1,000 of them takes about 1 ms. Offering them all, or suggesting one, takes
-longer the longer they are, and a suggestion passes a tenth of a second if they're all over about 140 bytes.
+longer the longer they are, and a suggestion can pass a tenth of a second if they're all over 100 bytes.
 
 | Bytes in each name | Offering them all | A suggestion |
 |-:|-:|-:|
 | 12 | 0.02 s | 0.015 s |
 | 36 | 0.02 s | 0.035 s |
 | 64 | 0.03 s | 0.06 s |
-| 128 | 0.06 s | 0.08 s |
+| 128 | 0.07 s | 0.06 to 0.12 s |
 | 210 to 255 | 0.08 s | 0.16 to 0.22 s |
 
 ## What's proved
