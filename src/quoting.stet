@@ -29,8 +29,6 @@ pub fn Quoter.word(self, name: Str) -> Word {
   nearest = @keywords[at..].first_items(1)
   prove every index, keyword in @keywords {
     if keyword.starts_with(name) { at <= index and @keywords[at].starts_with(name) }
-  } by {
-    begins_no_later(name, keyword)
   }
 
   word.is_quoted = name.is_empty()
@@ -39,9 +37,4 @@ pub fn Quoter.word(self, name: Str) -> Word {
     or name.starts_with("-")
     or reading.read(word, nearest, true) is not :value
   word
-}
-
-proof fn begins_no_later(prefix: [u8], text: [u8]) {
-  require text.starts_with(prefix)
-  claim not text < prefix
 }
