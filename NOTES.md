@@ -1,9 +1,5 @@
 # Notes
 
-## Open question
-- How long can names be? With 100,000 of them, a suggestion should take a tenth of a second at most. It does
-  up to about 100 bytes each, and takes 0.2 s if they all have 255. No limit is set on their length.
-
 ## Rules that must always hold
 1. A keyword that I type in full, without quotes, is read as that keyword, whatever else it could be.
 2. My abbreviation is accepted only if it fits just one keyword at that position.
@@ -19,6 +15,8 @@
 10. A value from a list reaches the daemon only if it's in that list, byte for byte, at that call.
 11. The lists decide whether my line is accepted, and never what it means.
 12. A name that I'm offered, put in the line, is read as that very name.
+13. Nothing in my comment reaches the daemon, and adding one to a valid line never changes the command.
+14. A comment never hides a second line.
 
 ## Other rules
 - Every keyword of a destructive command is typed in full, including its options and the keywords that it
@@ -50,14 +48,19 @@
   may be a keyword that's been ruled out. It's never an option that was already given. By rule 7, nothing
   is suggested from over 10,000 edits away, which only matters if it's over 30,000 bytes long.
 - An offered or suggested name is in quotes just when it's empty, has a space or a quote, begins with a
-  dash, is a keyword at its position, or would be doubtful there.
+  dash or a `#`, is a keyword at its position, or would be doubtful there.
+- With 100,000 names of up to 100 bytes each, a suggestion takes a tenth of a second at most. Longer names
+  are allowed, and may take longer.
+- A line's final break is all of the CRs and LFs at its very end. One that ends a comment and has anything
+  else after it, even a blank, begins a word.
 - Help reads a line as if no command were destructive, so its mistakes expect those commands even after
   an abbreviated or doubtful word.
 - In the sample console, `help` or an abbreviation of it takes any words that can begin a command, even
   those with dashes. If they can't begin one, it prints help's mistake for them. A line that ends in `?` is
   still completed by `help [<word>...]`, whose finished words take no unquoted dash.
 - The sample console starts with no volumes. Creating adds one, unless it exists, and deleting removes it.
-  A final `?` always asks for completions there, so a name that ends in one needs quotes to end a line.
+  A final `?` asks for completions there, even before a comment, so a name that ends in one needs quotes
+  to be a line's last word.
 - A message shows a quoted word with its quotes, and with each quote and backslash in it escaped.
 - A placeholder isn't offered for a word that only begins such a value, such as `1` for `<n:10..99>`, or
   `lo` for a list that has `logs`.
