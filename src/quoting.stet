@@ -35,6 +35,7 @@ pub fn Quoter.word(self, name: Str) -> Word {
     or name.has(' ')
     or name.has('"')
     or name.starts_with("-")
+    or name.starts_with("#")
     or reading.read(word, nearest, true) is not :value
   word
 }

@@ -10,6 +10,8 @@ test typed {
   "my disk" => `"my disk"`
   `a"b\`    => `"a\"b\\"`
   "-x"      => `"-x"`
+  "#1"      => `"#1"`
+  "a#1"     => "a#1"
 
   // These are keywords, or would be doubtful.
   "all"     => `"all"`

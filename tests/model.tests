@@ -177,7 +177,7 @@ fn in_quotes(name: Str) -> Text { `"` + name.replace(`"`, `\"`) + `"` }
 // Returns the name as it has to be typed where these can come.
 fn ready_to_type(name: Str, openings: [Opening]) -> Text {
   leaves = openings.map(opening => opening.leaf)
-  is_odd = name == "" or name.has(' ') or name.has('"') or name.starts_with("-")
+  is_odd = name == "" or name.has(' ') or name.has('"') or name[0] is '-' | '#'
   is_like_keyword = leaves.has(:keyword(name)) or not longer_keywords(name, leaves).is_empty()
   if is_odd or is_like_keyword { in_quotes(name) } else { name }
 }

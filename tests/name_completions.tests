@@ -45,6 +45,16 @@ test "a keyword that isn't offered still puts a name in quotes" {
   expect offers(all, "a dr", storage_lists()) == `"dry"`
 }
 
+test "a name that would begin a comment is offered and suggested in quotes" {
+  lists = storage_lists(["#12", "x#1"])
+  expect offers(storage(), `volume stop "#`, lists) == `"#12"`
+  expect offers(storage(), "volume stop x#", lists) == "x#1"
+  expect storage().parse_with("volume stop 12", lists) fails Mistake {
+    suggestion: some(`"#12"`),
+    ..,
+  }
+}
+
 fn without_pools(line: [u8]) -> Text {
   var lists = storage_lists()
   lists.set("pools", [])

@@ -105,6 +105,8 @@ const possible_names: List<Text> = [
   "é",
   "al",
   "stp",
+  "#a",
+  "a#",
 ]
 
 // Has about half of the values come from one of three lists.
