@@ -23,6 +23,7 @@ fn refusal(usage: Str) -> Text {
 test refusal {
   ""                        => "0: expected a keyword or a value"
   "list *"                  => "5: expected a keyword or a value"
+  "list # all"              => "5: expected a keyword or a value"
   "a (b | )"                => "7: expected a keyword or a value"
   "a (b]"                   => "4: expected ')'"
   "a [b"                    => "4: expected ']'"

@@ -45,7 +45,7 @@ pub fn split(line: [u8]) -> List<Word> {
   }
 
   body = line.trim_end_chars(line_breaks)
-  var words = List<Word>(), at = body.skip(0, blanks)
+  var words = List<Word>(), at = next_word(body, 0)
   while at < body.size {
     invariant every word in words { word.is_in(line) and (word.end < at or at == body.size) }
     invariant every before in 0..at {
@@ -54,7 +54,7 @@ pub fn split(line: [u8]) -> List<Word> {
 
     word = if body[at] == '"' { quoted_word(body, at) } else { bare_word(body, at) }
     prove word.is_in(line)
-    at = body.skip(word.end, blanks)
+    at = next_word(body, word.end)
     words.push(word)
   }
 
@@ -85,6 +85,16 @@ pub fn split_partial(line: [u8]) -> (List<Word>, Word) {
   }
 
   (words, Word { text: "", is_quoted: false, start: end, end })
+}
+
+// Skips blanks, and then any comment. That stops at a line break, which so begins a word.
+fn next_word(line: [u8], start: Size) -> Size {
+  proved require start <= line.size
+
+  at = line.skip(start, blanks)
+  if line.get(at) != '#' { return at }
+  length = line[at..].find_in(line_breaks) else return line.size
+  at + length
 }
 
 fn bare_word(line: [u8], start: Size) -> Word {

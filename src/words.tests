@@ -22,6 +22,12 @@ test "a quote has to surround a whole word" {
   expect flaws(each(`"`, `"a b`, `"a\"`, `"a\`)) == [:open_quote]
 }
 
+test "a # only begins a comment where a word would begin" {
+  expect texts(each("a b #", "a b #c d", "a b\t# c", `a "b" # "c`, "a b ## c\r\n")) == ["a", "b"]
+  expect texts(`a#b c# "#" "d # e" "f\" #"`) == ["a#b", "c#", "#", "d # e", `f" #`]
+  expect split(each("#", " # a", "#a\n")).is_empty()
+}
+
 test "control characters and broken UTF-8 are flaws" {
   byte: u8 = each(0, 10, 13, 27, 127, 0xc3, 0xff)
   expect flaws(concat(["a", [byte], "b"])) == [:bad_character]

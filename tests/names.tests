@@ -10,7 +10,8 @@ test parsed {
   `volume delete logs "my disk"` => "0: volume delete vol=logs vol=my disk"
   "vol st db1"                   => "1: volume stop vol=db1"
   "volume delete logs lgos"      => "unknown_name at 3"
-  "volume delete logs # old"     => "unknown_name at 3"
+  "volume delete logs % old"     => "unknown_name at 3"
+  "volume delete logs # old"     => "0: volume delete vol=logs"
   "volume move logs to logs"     => "unknown_name at 4"
 
   // A name is never abbreviated, and its case matters.
@@ -63,14 +64,14 @@ test "a ruled-out reading is neither offered nor expected" {
 }
 
 test "the mistake has the placeholders and the lists of the readings that it reports" {
-  expect storage().parse_with("volume delete logs # old", storage_lists()) fails Mistake {
+  expect storage().parse_with("volume delete logs % old", storage_lists()) fails Mistake {
     problem: :unknown_name,
     word: 3,
     start: 19,
     end: 20,
     expected: ["<vol:@volumes>"],
     suggestion: none,
-    message: "'#' is not in volumes",
+    message: "'%' is not in volumes",
   }
 
   all = grammar(["s <b:@pools> w", "s <a:@volumes> x", "s <b:@pools> y", "s <c:@pools> z"])

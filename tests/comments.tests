@@ -1,0 +1,80 @@
+// A # where a word would begin starts a comment.
+
+import /acg { Grammar }
+import /src/lists { Lists }
+import /src/mistakes { Mistake }
+import ./helpers { grammar, outcome }
+
+fn commands() -> Grammar {
+  grammar(["!snap delete <name>...", "volume create <name> [thin]", "volume stop <vol:@volumes>"])
+}
+
+fn volumes() -> Lists {
+  var lists = Lists.new()
+  lists.set("volumes", ["logs"])
+  lists
+}
+
+fn parsed(line: [u8]) -> Text { outcome(commands(), line, volumes()) }
+
+test parsed {
+  "snap delete a # old b"          => "0: snap delete name=a"
+  "snap delete a #old"             => "0: snap delete name=a"
+  "snap delete a\t#old"            => "0: snap delete name=a"
+  "snap delete a #old\r\n"         => "0: snap delete name=a"
+  `volume stop logs # 5" disk`     => "2: volume stop vol=logs"
+
+  // Inside a word or quotes, it's an ordinary character.
+  "snap delete a#1 b#"             => "0: snap delete name=a#1 name=b#"
+  `volume create "a # b" thin # c` => "1: volume create name=a # b thin"
+  `volume create "a # b`           => "bad_quotes at 2"
+}
+
+test "a comment may hold any byte but a line break" {
+  expect parsed(concat([`volume stop logs # 5" disk`, [0x1b, 0xff]])) == "2: volume stop vol=logs"
+
+  byte = u8(each(0..256))
+  expect parsed(concat(["snap delete a #", [byte], "b"]))
+    == if byte is '\r' | '\n' { "bad_character at 3" } else { "0: snap delete name=a" }
+}
+
+fn describe(mistake: Mistake) -> Text {
+  "{mistake.problem.name} at {mistake.word}, {mistake.start} to {mistake.end}"
+}
+
+fn refusal(line: [u8]) -> Text {
+  all = commands()
+  _ = all.parse_with(line, volumes()) catch e { return describe(e) }
+  "accepted"
+}
+
+test refusal {
+  `volume create "a"#b`      => "bad_quotes at 2, 14 to 19"
+  "volume create # later"    => "incomplete at 2, 13 to 13"
+  "# note"                   => "incomplete at 0, 0 to 0"
+  "volume stop lgos # now"   => "unknown_name at 2, 12 to 16"
+
+  // A line break that isn't the final one begins a word, whatever follows it.
+  "snap delete a # x\nb"     => "bad_character at 3, 17 to 19"
+  "snap delete a # x\rb\n"   => "bad_character at 3, 17 to 19"
+  "snap delete a # x\r\n# y" => "bad_character at 3, 17 to 20"
+  "snap delete a # x\n # y"  => "bad_character at 3, 17 to 18"
+  "snap delete a # x\n "     => "bad_character at 3, 17 to 18"
+  "# x\nsnap delete a"       => "bad_character at 0, 3 to 8"
+  "snap delete a # x\r\r\n"  => "accepted"
+}
+
+test "a mistake before a comment expects and suggests what it would without it" {
+  all = commands()
+  expect all.parse("volume create # later") fails Mistake { expected: ["<name>"], .. }
+  expect all.parse_with("volume stop lgos # now", volumes()) fails Mistake {
+    suggestion: some("logs"),
+    ..,
+  }
+}
+
+test "help ignores a comment" {
+  expect commands().help("vol cr # how").map(definition => definition.id) == [1]
+  expect commands().help("# how").map(definition => definition.id) == [0, 1, 2]
+  expect commands().help("vol # how\ncr") fails Mistake { problem: :bad_character, word: 1, .. }
+}
