@@ -99,7 +99,8 @@ export fn Grammar.parse_with(self, line: [u8], lists: Lists) -> Command fails Mi
 }
 
 // Says what can come at the end of a partial line. Pass the line up to the cursor. It fails if a
-// word before the last has already gone wrong. Every list is empty.
+// word before the last has already gone wrong. In a comment, it offers nothing. Every list is
+// empty.
 export fn Grammar.complete(self, line: [u8]) -> Completions fails Mistake {
   claim never panics
   claim terminates
@@ -116,20 +117,28 @@ export fn Grammar.complete_with(self, line: [u8], lists: Lists) -> Completions f
 
   // It gives all that can follow the finished words and fits the last one, and nothing else.
   spec typed = words.split_partial(line).0
-  spec last = words.split_partial(line).1
+  spec begun = words.split_partial(line).1
   spec choices = @graph.choices(typed, lists)
-  claim succeeds == (@graph.is_open(typed, :run(lists)) and last.flaw is none)
-  claim if succeeds { result.is_right_for(choices, last, lists) }
+  claim succeeds == (@graph.is_open(typed, :run(lists)) and begun?.flaw is none)
+  claim if succeeds and begun is some(last) { result.is_right_for(choices, last, lists) }
+
+  // In a comment, it offers nothing.
+  claim if succeeds and begun is none {
+    result.start == words.line_end(line)
+      and result.keywords.is_empty()
+      and result.placeholders.is_empty()
+      and result.names.is_empty()
+  }
 
   claim if fails mistake {
     if @graph.is_open(typed, :run(lists)) {
-      mistake.refuses(typed.size, last)
+      begun is some(last) and mistake.refuses(typed.size, last)
     } else {
       @graph.is_first_mistake(typed, :run(lists), mistake)
     }
   }
 
-  claim if succeeds {
+  claim if succeeds and begun is some(last) {
     every name: Text {
       if may_be_named(last, name, choices, lists) {
         any word: Word { word.text == name and result.names.has(word.spelling()) }
@@ -153,7 +162,7 @@ export fn Grammar.complete_with(self, line: [u8], lists: Lists) -> Completions f
   // And an offered name is how one of those that can follow is typed, so that it's read as itself.
   claim if succeeds {
     every text in result.names {
-      any word: Word {
+      begun is some(last) and any word: Word {
         word.spelling() == text
           and may_be_named(last, word.text, choices, lists)
           and @graph.name_leads_to_command(typed, word, lists)
@@ -163,7 +172,9 @@ export fn Grammar.complete_with(self, line: [u8], lists: Lists) -> Completions f
 
   (finished, partial) = words.split_partial(line)
   proof @graph.choices_lead_to_commands(finished, lists)
-  @follow(finished, :run(lists)).complete(partial, lists)
+  cursor = @follow(finished, :run(lists))
+  if partial is some(word) { return cursor.complete(word, lists) }
+  Completions { start: words.line_end(line), keywords: [], placeholders: [], names: [] }
 }
 
 // Returns the definitions of the commands that can begin with these words, or all of them for a

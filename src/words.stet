@@ -62,30 +62,35 @@ pub fn split(line: [u8]) -> List<Word> {
 }
 
 // Splits a line that's still being typed into its finished words and its last one. That one is
-// empty if it hasn't been begun, and its quote may still be open.
-pub fn split_partial(line: [u8]) -> (List<Word>, Word) {
+// empty if it hasn't been begun, and its quote may still be open. In a comment, there's none.
+pub fn split_partial(line: [u8]) -> (List<Word>, Word?) {
   spec all = split(line)
-  spec is_begun = all.last()?.end == line.trim_end_chars(line_breaks).size
+  spec is_begun = all.last()?.end == line_end(line)
   claim result.0 == if is_begun { all[..all.size - 1] } else { all }
   claim if is_begun {
     all.last() is some(last)
-      and result.1 == Word { ..last, flaw: result.1.flaw }
-      and result.1.flaw == if last.flaw == :open_quote { none } else { last.flaw }
-  } else {
-    result.1.text.is_empty()
-      and not result.1.is_quoted
-      and result.1.flaw is none
-      and result.1.start == line.trim_end_chars(line_breaks).size
+      and result.1 is some(partial)
+      and partial == Word { ..last, flaw: partial.flaw }
+      and partial.flaw == if last.flaw == :open_quote { none } else { last.flaw }
+  } else if result.1 is some(partial) {
+    partial.text.is_empty()
+      and not partial.is_quoted
+      and partial.flaw is none
+      and partial.start == line_end(line)
   }
 
   var words = split(line)
-  end = line.trim_end_chars(line_breaks).size
+  end = line_end(line)
   if words.last()?.end == end and words.pop() is some(last) {
     return (words, Word { ..last, flaw: if last.flaw == :open_quote { none } else { last.flaw } })
   }
 
+  if line.skip(words.last()?.end else 0, blanks) < end { return (words, none) }
   (words, Word { text: "", is_quoted: false, start: end, end })
 }
+
+// Returns where the line ends, before any final break.
+pub fn line_end(line: [u8]) -> Size { line.trim_end_chars(line_breaks).size }
 
 // Skips blanks, and then any comment. That stops at a line break, which so begins a word.
 fn next_word(line: [u8], start: Size) -> Size {

@@ -78,3 +78,34 @@ test "help ignores a comment" {
   expect commands().help("# how").map(definition => definition.id) == [0, 1, 2]
   expect commands().help("vol # how\ncr") fails Mistake { problem: :bad_character, word: 1, .. }
 }
+
+// Returns where the completions begin, and what they are.
+fn completed(line: [u8]) -> Text {
+  all = commands()
+  found = all.complete_with(line, volumes()) catch e { return describe(e) }
+  "{found.start}: {(found.keywords + found.placeholders + found.names).join(" ")}"
+}
+
+test completed {
+  "volume create a # th"     => "20: "
+  "volume create a th"       => "16: thin"
+  "volume create a # "       => "18: "
+  "volume create a # th\r\n" => "20: "
+  "volume stop #"            => "13: "
+  "#"                        => "1: "
+
+  // These don't end in a comment.
+  "volume create a# "        => "17: thin"
+  `volume create "a # `      => "14: <name>"
+  "volume create a # x\nth"  => "bad_character at 3, 19 to 22"
+
+  // The word before a comment is finished.
+  "volme # x"                => "unknown_word at 0, 0 to 5"
+  "volume stop lo # x"       => "unknown_name at 2, 12 to 14"
+  "sn delete # x"            => "not_spelled_out at 0, 0 to 2"
+  "volume # x\n # y"         => "bad_character at 1, 10 to 11"
+}
+
+test "completing in a comment suggests a spelling for an earlier word" {
+  expect commands().complete("volme # x") fails Mistake { suggestion: some("volume"), .. }
+}
