@@ -4,6 +4,7 @@ import random
 import /acg { Grammar }
 import /src/lists { Lists }
 import /src/mistakes { Mistake }
+import /src/walk { Completions }
 import ./helpers { grammar, outcome }
 import ./model { Leaf, Model, Name, Option, Refusal, Rule, Shape }
 import ./model_readings { has_two_readings }
@@ -15,7 +16,9 @@ const others: List<Text> = ["s", "sta", "a", "ad", "--f", "1", "7", "zz", `"add"
 // These are only tried on the long lines, to save time.
 const numbers: List<Text> = ["-8", "-7", "-2", "-1", "0", "3", "10g", "2K", "-2K", `"-3"`]
 const typos: List<Text> = ["--", "STOP", "sotp", "strt", "al", "--froce", "adl", "é"]
-const odd_words: List<Text> = numbers + typos + [`""`, `"a \"b\""`, `a"d`, `"add"x`, "a\u{1b}"]
+
+const odd_words: List<Text> =
+  numbers + typos + [`""`, `"a \"b\""`, `a"d`, `"add"x`, "a\u{1b}", "a#", `"#a"`]
 
 const slots: List<Leaf> = [:text, :text, :size, :range(0, 9), :range(-7, -2), :range(-1, 3)]
 
@@ -355,9 +358,35 @@ test "help lists the model's commands, or has its first mistake" (seed: Int) {
   }
 }
 
+test "a comment changes no command, mistake or help, and has no completions" (seed: Int) {
+  set_time_limit(120s)
+  (compiled, start) = each(random_grammar(seed), random_grammar_with_lists(seed))
+  var rng = random.new(seed)
+  lists = lists_of(start)
+  notes = keywords + others + odd_words + ["", "#", `"`]
+  for state in long_line(start, edit rng) {
+    comment = "{state.gap()}#{notes[rng.below(notes.size)]} {notes[rng.below(notes.size)]}"
+    line = state.line + comment
+    expect outcome(compiled, line, lists) == outcome(compiled, state.line, lists)
+    expect parse_refusal(compiled, line, lists) == parse_refusal(compiled, state.line, lists)
+    expect compiled.help(line) == compiled.help(state.line)
+    expect compiled.complete_with(line + "\r\n", lists)
+      == Completions { start: line.size, keywords: [], placeholders: [], names: [] }
+
+    at = line.size
+    expect parse_refusal(compiled, line + "\nst", lists)
+      == Refusal { problem: "bad_character", word: state.word_count, start: at, end: at + 3 }
+    for word in keywords + others {
+      _ = state.after(word) catch refusal {
+        expect complete_refusal(compiled, "{state.line}{state.gap()}{word} #", lists) == refusal
+      }
+    }
+  }
+}
+
 test "any bytes get an answer, and a mistake points inside them" (seed: Int, bytes: List<u8>) {
   (compiled, _) = random_grammar(seed)
-  line = concat([each("", "st ", "add \""), bytes])
+  line = concat([each("", "st ", "add \"", "st #"), bytes])
   _ = compiled.parse(line) catch e { expect e.start <= e.end <= line.size }
   _ = compiled.complete(line) catch e { expect e.start <= e.end <= line.size }
   _ = compiled.help(line) catch e { expect e.start <= e.end <= line.size }
