@@ -92,6 +92,24 @@ pub fn split_partial(line: [u8]) -> (List<Word>, Word?) {
 // Returns where the line ends, before any final break.
 pub fn line_end(line: [u8]) -> Size { line.trim_end_chars(line_breaks).size }
 
+// Overwrites each comment with spaces, for a caller that looks at a line itself. The line means
+// what it did, with the same offsets. There's no need to call this before parsing.
+export fn blank_comments(edit line: [u8]) {
+  end = line_end(line)
+  var at = 0
+  for word in split(line) {
+    blank_comment(edit line[at..word.start])
+    at = word.end
+  }
+
+  blank_comment(edit line[at..end])
+}
+
+// What's between two words is blanks, and then perhaps a comment.
+fn blank_comment(edit gap: [u8]) {
+  for at in gap.skip(0, blanks)..gap.size { gap[at] = ' ' }
+}
+
 // Skips blanks, and then any comment. That stops at a line break, which so begins a word.
 fn next_word(line: [u8], start: Size) -> Size {
   proved require start <= line.size

@@ -22,6 +22,17 @@ done
 printf 'volume create logs 1G\r\nvolume delete logs?\r\n' | dist/console | sed 1d > dist/printed.txt
 echo 'next: <name:@volumes> logs' | diff - dist/printed.txt
 
+# Nor does a comment change what a line does, unless a quote is still open.
+sed -n 's/^> \{0,1\}//p' test/session.txt | grep -v '^[^"]*"[^"]*$' > dist/typed.txt
+dist/console < dist/typed.txt > dist/expected.txt
+for ending in ' #\n' '\t# why?\r\n' ' # "a ? \n' ' #? \r #? \n'; do
+  awk -v ORS="$ending" 1 dist/typed.txt | dist/console | diff dist/expected.txt -
+done
+
+# A command after a comment and a CR isn't lost without a word, and the one before isn't carried out.
+printf 'volume create a 1G # x\rquit\n' | dist/console | sed 1d > dist/printed.txt
+echo 'the word has an unprintable character' | diff - dist/printed.txt
+
 # Each beginning of these words gets this usage line, and nothing but help, however `help` is typed.
 echo help | dist/console > dist/all_help.txt
 expect_help() {

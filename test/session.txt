@@ -1,3 +1,5 @@
+> # set up
+> # ready?
 > volume ?
 | next: create
 > volume create logs 1G
@@ -78,6 +80,19 @@
 > help "volume
 |      ^^^^^^^
 | the quote isn't closed
+> volume create logs 1G # big enough?
+| creating logs: 1073741824 bytes, thick, replicas: 1
+> volume de? # which
+| next: delete describe
+> help quit # how
+| quit
+|     Closes the console.
+> volume create "#1 # 2" 1K # 5" disk?
+| creating #1 # 2: 1024 bytes, thick, replicas: 1
+> volume describe "#1 #?
+| next: "#1 # 2"
+> volume delete logs#?
+| next:
 > h dsik
 | unknown word 'dsik': did you mean 'disk'?
 > quit

@@ -41,6 +41,14 @@ fn compare(line: [u8]) {
 
   expect words.split(line).map(word => (Int(word.start), Int(word.end))) == places
   expect (words.split_partial(line).1 is none) == (all.last() is some(:comment))
+
+  var blanked = copy line
+  words.blank_comments(edit blanked)
+  for at, byte in line {
+    expect blanked[at] == if all.get(at) is some(:comment) { ' ' } else { byte }
+  }
+
+  expect words.split(blanked) == words.split(line)
 }
 
 const telling_bytes: [u8] = "a #\"\\\n\t\r".bytes

@@ -194,6 +194,9 @@ int main(void) {
   size_t capacity = 0;
   ssize_t size;
   while ((size = getline(&buffer, &capacity, stdin)) > 0) {
+    // A comment may have a ? of its own, or follow one.
+    acg_blank_comments((acg_MutableBytes){(uint8_t *)buffer, (size_t)size});
+
     // Neither a blank nor a CR may hide a final ?, or the question would be carried out as a command.
     acg_Bytes line = {(const uint8_t *)buffer, (size_t)size};
     while (line.size > 0 && memchr(" \t\r\n", line.data[line.size - 1], 4)) line.size--;

@@ -181,6 +181,28 @@ static void huge_lines(void) {
   free(long_word);
 }
 
+static void huge_comments(void) {
+  acg_Grammar grammar = grammar_of("copy <from>... <to>");
+  char *one = numbered("copy a b #", " \"%d\x1b\xff", 1000000, "\r\n"), *many = numbered("copy", " # %d\r", 200000, "");
+  acg_Command command = accepted(&grammar, bytes(one));
+  EXPECT(command.arguments.size == 3);
+  acg_drop_Command(&command);
+  expect_refused(&grammar, bytes(many), acg_Problem_bad_character, 1);
+
+  acg_CompletionsOrMistake found = acg_Grammar_complete(&grammar, bytes(one));
+  EXPECT(found.kind == acg_CompletionsOrMistake_ok && found.ok.placeholders.size == 0);
+  EXPECT((size_t)found.ok.start == strlen(one) - 2);
+  acg_drop_Completions(&found.ok);
+
+  acg_blank_comments((acg_MutableBytes){NULL, 0});
+  acg_blank_comments((acg_MutableBytes){(uint8_t *)many, strlen(many)});
+  EXPECT(strspn(many, "copy \r") == strlen(many));
+
+  acg_drop_Grammar(&grammar);
+  free(one);
+  free(many);
+}
+
 // A heap's limit counts only what the library allocates, so it means the same on any machine.
 static void a_long_name_that_many_commands_take(void) {
   acg_Grammar grammar = numbered_grammar("volume <name> verb%d", 500);
@@ -419,6 +441,7 @@ int main(void) {
   RUN(two_thousand_commands);
   RUN(five_hundred_options);
   RUN(huge_lines);
+  RUN(huge_comments);
   RUN(a_grammar_does_not_multiply_a_lines_memory);
   RUN(a_long_name_that_many_commands_take);
   RUN(compiling_takes_memory_in_step_with_the_commands);
