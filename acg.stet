@@ -65,6 +65,11 @@ export fn Grammar.parse_with(self, line: [u8], lists: Lists) -> Command fails Mi
     }
   }
 
+  // Two lines are never taken for one, even if the first ends in a comment.
+  claim if succeeds {
+    every at in 0..words.line_end(line) { not words.is_break(line[at]) }
+  }
+
   // A line is accepted just when its words are a valid command.
   claim succeeds == @graph.accepts(typed, :run(lists))
 

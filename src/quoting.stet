@@ -18,7 +18,7 @@ pub fn Quoter.new(keywords: [Str]) -> Quoter {
 pub fn Quoter.word(self, name: Str) -> Word {
   claim result.text == name and result.flaw is none
   claim result.is_quoted
-    or (not name.starts_with("-") and every keyword in @keywords {
+    or (not name.starts_with("-") and not name.starts_with("#") and every keyword in @keywords {
       keyword != name and not could_abbreviate(result, :keyword(keyword))
     })
 

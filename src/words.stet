@@ -11,6 +11,7 @@ pub data Word { text: Text, is_quoted: Bool, start: Size, end: Size, flaw: Flaw?
 pub spec fn Word.is_in(self, line: [u8]) -> Bool {
   @start < @end <= line.size
     and @is_quoted == (line[@start] == '"')
+    and line[@start] != '#'
     and not @text.has_controls()
     and (@is_quoted or every at in @start..@end { not is_blank(line[at]) })
     and (@is_quoted or @flaw is not none or @text.bytes == line[@start..@end])
@@ -29,6 +30,33 @@ pub fn Word.spelling(self) -> Text {
 }
 
 spec fn is_blank(byte: u8) -> Bool { byte == ' ' or byte == '\t' }
+pub spec fn is_break(byte: u8) -> Bool { byte == '\r' or byte == '\n' }
+
+spec fn are_blanks(line: [u8], start: Int, end: Int) -> Bool {
+  0 <= start <= end <= line.size and every at in start..end { is_blank(line[at]) }
+}
+
+// These bytes are a #, and all that follows it up to a line break or the line's end.
+spec fn is_comment(line: [u8], start: Int, end: Int) -> Bool {
+  0 <= start < end <= line.size
+    and line[start] == '#'
+    and (every at in start..end { not is_break(line[at]) })
+    and (end == line.size or is_break(line[end]))
+}
+
+// These bytes are blanks, and then perhaps a comment.
+spec fn is_gap(line: [u8], start: Int, end: Int) -> Bool {
+  are_blanks(line, start, end) or has_comment(line, start, end)
+}
+
+spec fn has_comment(line: [u8], start: Int, end: Int) -> Bool {
+  any hash in start..end {
+    are_blanks(line, start, hash) and is_comment(line, hash, end)
+  }
+}
+
+// Returns where the gap that comes before the word with this index begins.
+spec fn gap_start(words: [Word], index: Int) -> Int { words.get(index - 1)?.end else 0 }
 
 const blanks = ascii_set(" \t")
 const line_breaks = ascii_set("\r\n")
@@ -36,20 +64,33 @@ const line_breaks = ascii_set("\r\n")
 // Only spaces and tabs separate words. If a line break did too, two pasted commands would be read
 // as one, and the second's words could become the first's values.
 pub fn split(line: [u8]) -> List<Word> {
-  claim every word in result { word.is_in(line) }
+  spec typed = line[..line_end(line)]
+  claim every word in result { word.is_in(line) and word.end <= typed.size }
 
-  // The words are in order, with something between them, and nothing else that was typed is lost.
+  // The words are in order, with something between them, and only blanks and comments are left out.
   claim every index in 1..result.size { result[index - 1].end < result[index].start }
-  claim every at, byte in line.trim_end_chars(line_breaks) {
-    is_blank(byte) or any word in result { word.start <= at < word.end }
+  claim every index, word in result { is_gap(typed, gap_start(result, index), word.start) }
+  claim is_gap(typed, gap_start(result, result.size), typed.size)
+
+  // A # inside a word begins no comment, and no comment hides a line break.
+  claim every word in result { word.end == typed.size or is_blank(line[word.end]) }
+  claim every at, byte in typed {
+    if is_break(byte) {
+      any word in result { word.start <= at < word.end and word.flaw is not none }
+    }
   }
 
   body = line.trim_end_chars(line_breaks)
   var words = List<Word>(), at = next_word(body, 0)
   while at < body.size {
     invariant every word in words { word.is_in(line) and (word.end < at or at == body.size) }
+    invariant every index, word in words { is_gap(body, gap_start(words, index), word.start) }
+    invariant is_gap(body, gap_start(words, words.size), at)
+    invariant at == body.size or (not is_blank(body[at]) and body[at] != '#')
     invariant every before in 0..at {
-      is_blank(body[before]) or any word in words { word.start <= before < word.end }
+      if is_break(body[before]) {
+        any word in words { word.start <= before < word.end and word.flaw is not none }
+      }
     }
 
     word = if body[at] == '"' { quoted_word(body, at) } else { bare_word(body, at) }
@@ -79,6 +120,9 @@ pub fn split_partial(line: [u8]) -> (List<Word>, Word?) {
       and partial.start == line_end(line)
   }
 
+  claim (result.1 is none)
+    == has_comment(line[..line_end(line)], gap_start(all, all.size), line_end(line))
+
   var words = split(line)
   end = line_end(line)
   if words.last()?.end == end and words.pop() is some(last) {
@@ -95,6 +139,9 @@ pub fn line_end(line: [u8]) -> Size { line.trim_end_chars(line_breaks).size }
 // Overwrites each comment with spaces, for a caller that looks at a line itself. The line means
 // what it did, with the same offsets. There's no need to call this before parsing.
 export fn blank_comments(edit line: [u8]) {
+  claim never panics
+  claim terminates
+
   end = line_end(line)
   var at = 0
   for word in split(line) {
@@ -113,6 +160,8 @@ fn blank_comment(edit gap: [u8]) {
 // Skips blanks, and then any comment. That stops at a line break, which so begins a word.
 fn next_word(line: [u8], start: Size) -> Size {
   proved require start <= line.size
+  claim is_gap(line, start, result)
+  claim result == line.size or (not is_blank(line[result]) and line[result] != '#')
 
   at = line.skip(start, blanks)
   if line.get(at) != '#' { return at }
@@ -121,8 +170,12 @@ fn next_word(line: [u8], start: Size) -> Size {
 }
 
 fn bare_word(line: [u8], start: Size) -> Word {
-  proved require start < line.size and line[start] != '"' and not is_blank(line[start])
+  proved require start < line.size and line[start] is not '"' | '#' and not is_blank(line[start])
   claim result.start == start and result.is_in(line)
+  claim every at in start..result.end {
+    if is_break(line[at]) { result.flaw is not none }
+  }
+
   claim result.end == line.size or is_blank(line[result.end])
 
   end = next_blank(line, start)
@@ -134,10 +187,18 @@ fn bare_word(line: [u8], start: Size) -> Word {
 fn quoted_word(line: [u8], start: Size) -> Word {
   proved require start < line.size and line[start] == '"'
   claim result.start == start and result.is_in(line)
+  claim every at in start..result.end {
+    if is_break(line[at]) { result.flaw is not none }
+  }
+
   claim result.end == line.size or is_blank(line[result.end])
 
   var bytes = List<u8>(), at = start + 1
   while at < line.size and line[at] != '"' {
+    invariant every before in start..at {
+      if is_break(line[before]) { bytes.has(line[before]) }
+    }
+
     if line[at] == '\\' and line.get(at + 1) is some('"' | '\\') { at += 1 }
     bytes.push(line[at])
     at += 1
@@ -161,9 +222,22 @@ fn next_blank(line: [u8], start: Size) -> Size {
 // Control characters are refused because C would cut a value short at a zero byte, and a terminal
 // would obey an escape sequence in a word that's shown back.
 fn new_word(bytes: [u8], is_quoted: Bool, start: Size, end: Size, flaw: Flaw?) -> Word {
+  proof breaks_are_controls(bytes)
   if bytes.utf8() is some(text) and not text.has_controls() {
     return Word { text, is_quoted, start, end, flaw }
   }
 
   Word { text: "", is_quoted, start, end, flaw: :bad_character }
+}
+
+proof fn breaks_are_controls(bytes: [u8]) {
+  claim if bytes.utf8() is some(text) and not text.has_controls() {
+    every byte in bytes { not is_break(byte) }
+  }
+
+  if bytes.utf8() is some(text) and bytes.find_where(byte => is_break(byte)) is some(at) {
+    utf8_chars_cut(bytes, at)
+    prove utf8_chars(bytes[at..]).has(Int(bytes[at])) by { unfold utf8_chars(bytes[at..]) 1 }
+    prove text.has_controls()
+  }
 }
