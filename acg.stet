@@ -103,6 +103,16 @@ export fn Grammar.parse_with(self, line: [u8], lists: Lists) -> Command fails Mi
   @follow(all, :run(lists), traced: definition).command(all)
 }
 
+// Adding a comment to a valid line never changes the command, so nothing in it reaches the daemon.
+pub proof fn Grammar.ignores_comments(self, line: [u8], commented: [u8], lists: Lists) {
+  require words.adds_comment(line, commented)
+  claim if @parse_with(line, lists) returns command {
+    @parse_with(commented, lists) returns same and same == command
+  }
+
+  if @parse_with(line, lists) returns _ { words.comments_change_no_word(line, commented) }
+}
+
 // Says what can come at the end of a partial line. Pass the line up to the cursor. It fails if a
 // word before the last has already gone wrong. In a comment, it offers nothing. Every list is
 // empty.

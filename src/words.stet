@@ -39,6 +39,9 @@ const line_breaks = ascii_set("\r\n")
 pub fn split(line: [u8]) -> List<Word> {
   spec typed = line[..line_end(line)]
   claim every word in result { word.is_in(line) and word.end <= typed.size }
+  claim every word in result {
+    if word.is_quoted { word.is_quoted_in(typed) }
+  }
 
   // The words are in order, with something between them, and only blanks and comments are left out.
   claim every index in 1..result.size { result[index - 1].end < result[index].start }
@@ -57,6 +60,10 @@ pub fn split(line: [u8]) -> List<Word> {
   var words = List<Word>(), at = next_word(body, 0)
   while at < body.size {
     invariant every word in words { word.is_in(line) and (word.end < at or at == body.size) }
+    invariant every word in words {
+      if word.is_quoted { word.is_quoted_in(body) }
+    }
+
     invariant every index, word in words { is_gap(body, gap_start(words, index), word.start) }
     invariant is_gap(body, gap_start(words, words.size), at)
     invariant at == body.size or (not is_blank(body[at]) and body[at] != '#')
@@ -159,7 +166,7 @@ fn bare_word(line: [u8], start: Size) -> Word {
 // Between quotes, \" is a quote and \\ is a backslash. Any other backslash is itself.
 fn quoted_word(line: [u8], start: Size) -> Word {
   proved require start < line.size and line[start] == '"'
-  claim result.start == start and result.is_in(line)
+  claim result.start == start and result.is_in(line) and result.is_quoted_in(line)
   claim every at in start..result.end {
     if is_break(line[at]) { result.flaw is not none }
   }
@@ -168,6 +175,8 @@ fn quoted_word(line: [u8], start: Size) -> Word {
 
   var bytes = List<u8>(), at = start + 1
   while at < line.size and line[at] != '"' {
+    invariant closing_quote(line, at) == closing_quote(line, start + 1)
+    invariant bytes + unescaped(line, at) == unescaped(line, start + 1)
     invariant every before in start..at {
       if is_break(line[before]) { bytes.has(line[before]) }
     }

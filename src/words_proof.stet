@@ -42,3 +42,85 @@ proof fn breaks_are_controls(bytes: [u8]) {
     prove text.has_controls()
   }
 }
+
+// Returns where the next byte of a quoted text is, which is after any backslash that escapes it.
+spec fn past_escape(line: [u8], at: Int) -> Int {
+  if line.get(at) == '\\' and line.get(at + 1) is some('"' | '\\') { at + 1 } else { at }
+}
+
+// Returns the first quote from here on that isn't escaped, or else the line's end.
+spec fn closing_quote(line: [u8], at: Int) -> Int {
+  decreases line.size - at
+  claim result >= at
+
+  if line.get(at) is none | some('"') { return at }
+  closing_quote(line, past_escape(line, at) + 1)
+}
+
+// Returns the text from here to that quote.
+spec fn unescaped(line: [u8], at: Int) -> [u8] {
+  decreases line.size - at
+
+  if line.get(at) is none | some('"') { return [] }
+  [line[past_escape(line, at)]] + unescaped(line, past_escape(line, at) + 1)
+}
+
+// The word runs to its closing quote and then to a blank, and its text is what's between the
+// quotes.
+spec fn Word.is_quoted_in(self, line: [u8]) -> Bool {
+  close = closing_quote(line, @start + 1)
+  inside = unescaped(line, @start + 1)
+  min(close + 1, line.size) <= @end <= line.size
+    and (every at in close + 1..@end { not is_blank(line[at]) })
+    and (@flaw is none)
+      == (@end == close + 1 and any text: Text { text.bytes == inside and not text.has_controls() })
+    and (@flaw is not none or @text.bytes == inside)
+}
+
+// The second line is the first with a comment added, after a blank. Each may have a final break.
+pub spec fn adds_comment(line: [u8], commented: [u8]) -> Bool {
+  end = line_end(line)
+  longer = commented[..line_end(commented)]
+  end < longer.size
+    and longer[..end] == line[..end]
+    and is_blank(longer[end])
+    and has_comment(longer, end, longer.size)
+}
+
+pub proof fn comments_change_no_word(line: [u8], commented: [u8]) {
+  require adds_comment(line, commented), every word in split(line) { word.flaw is none }
+  claim split(commented) == split(line)
+
+  first_words_stay(line, commented, split(line).size)
+}
+
+proof fn first_words_stay(line: [u8], commented: [u8], count: Int) {
+  require adds_comment(line, commented), every word in split(line) { word.flaw is none }
+  require 0 <= count <= split(line).size
+  decreases count
+  claim count <= split(commented).size and split(commented)[..count] == split(line)[..count]
+
+  if count > 0 {
+    first_words_stay(line, commented, count - 1)
+    body = line[..line_end(line)]
+    longer = commented[..line_end(commented)]
+    word = split(line)[count - 1]
+    prove are_blanks(body, gap_start(split(line), count - 1), word.start)
+    prove count <= split(commented).size
+    other = split(commented)[count - 1]
+    prove other.start == word.start
+    if word.is_quoted { closed_quotes_stay(body, longer, word.start + 1) }
+    prove other.end == word.end
+    prove other == word
+  }
+}
+
+proof fn closed_quotes_stay(line: [u8], longer: [u8], at: Int) {
+  require line.size <= longer.size, longer[..line.size] == line
+  require 0 <= at, closing_quote(line, at) < line.size
+  decreases line.size - at
+  claim closing_quote(longer, at) == closing_quote(line, at)
+  claim unescaped(longer, at) == unescaped(line, at)
+
+  if line[at] != '"' { closed_quotes_stay(line, longer, past_escape(line, at) + 1) }
+}
