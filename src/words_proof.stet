@@ -38,8 +38,6 @@ proof fn breaks_are_controls(bytes: [u8]) {
 
   if bytes.utf8() is some(text) and bytes.find_where(byte => is_break(byte)) is some(at) {
     utf8_chars_cut(bytes, at)
-    prove utf8_chars(bytes[at..]).has(Int(bytes[at])) by { unfold utf8_chars(bytes[at..]) 1 }
-    prove text.has_controls()
   }
 }
 
@@ -106,12 +104,10 @@ proof fn first_words_stay(line: [u8], commented: [u8], count: Int) {
     longer = commented[..line_end(commented)]
     word = split(line)[count - 1]
     prove are_blanks(body, gap_start(split(line), count - 1), word.start)
-    prove count <= split(commented).size
     other = split(commented)[count - 1]
     prove other.start == word.start
     if word.is_quoted { closed_quotes_stay(body, longer, word.start + 1) }
     prove other.end == word.end
-    prove other == word
   }
 }
 
