@@ -157,13 +157,15 @@ or one of its names. Nothing is offered unless the line can then be finished, so
 an option that needs one isn't offered.
 
 With 100,000 names, a line of 1,000 of them takes about 1 ms. Offering them all, or suggesting one, takes
-longer the longer they are, and a suggestion can pass a tenth of a second if they're all over 100 bytes.
+longer the longer they are, and stays within a tenth of a second for names of up to 100 bytes. Longer names
+are allowed, and may take longer.
 
 | Bytes in each name | Offering them all | A suggestion |
 |-:|-:|-:|
 | 12 | 0.02 s | 0.015 s |
 | 36 | 0.02 s | 0.035 s |
 | 64 | 0.03 s | 0.06 s |
+| 100 | 0.06 to 0.09 s | 0.06 to 0.08 s |
 | 128 | 0.07 s | 0.06 to 0.12 s |
 | 210 to 255 | 0.08 s | 0.16 to 0.22 s |
 
@@ -221,5 +223,5 @@ has no graph. That covers which grammars are refused, lines of up to 13 words, a
 message. test/hosts.sh runs the C callers under the address and undefined-behavior sanitizers, with
 threads, 2,000 commands, 500 options, 100,000 names and a line of 200,000 words. It also caps the library's
 heap, to test how the memory for compiling and for reading a line grows. The figures above were measured by
-hand. Only calls with 100,000 names of 64 bytes, or one name of a megabyte, have their times tested, against
+hand. Only calls with 100,000 names of 100 bytes, or one name of a megabyte, have their times tested, against
 half a second.

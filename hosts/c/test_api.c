@@ -379,7 +379,7 @@ static void threads_use_their_own_lists_and_a_shared_one(void) {
   } while (0)
 
 static void a_hundred_thousand_names(void) {
-  enum { COUNT = 100000, SIZE = 64 };
+  enum { COUNT = 100000, SIZE = 100 };
   static char name[SIZE + 1], line[1000 * (SIZE + 1) + 100];
   acg_Lists lists;
   acg_Lists_new(&lists);
