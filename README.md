@@ -13,7 +13,7 @@ only marks what's typed here.
 
     > vol cr logs 1M rep 3 thin
     creating logs: 1048576 bytes, thin, replicas: 3
-    > volume de?
+    > volume de?  # which ones?
     next: delete describe
     > volume delete l?
     next: logs
@@ -68,6 +68,7 @@ int main(int argc, char **argv) {
 | `acg_Grammar_parse_with`, `_complete_with` | The same with [lists of names](#lists-of-names), and the names that can come next |
 | `acg_Grammar_help` | The definitions of the commands that begin with some words |
 | `acg_Command_has_keyword`, `_text`, `_number` | An argument, by its name |
+| `acg_blank_comments` | Nothing, but overwrites a line's [comments](#comments) with spaces |
 
 Parsing, completion and help can give an `acg_Mistake` instead. It has the kind of problem, the word's
 index and byte offsets, what was expected, perhaps a spelling suggestion, and a message. The generated
@@ -131,6 +132,24 @@ after one. So with `snap delete <name>...` and `snap delete dry-run <name>...`, 
 `snap delete dry a` deletes nothing. To delete a snapshot named `dry`, put it in quotes. Help accepts both
 kinds of word.
 
+## Comments
+A `#` where a word would begin starts a comment, so `snap delete a # old` deletes only `a`. Inside a word or
+quotes it's an ordinary character, as in `a#1` or `"#1"`. A name that begins with one has to be typed in
+quotes, and is offered and suggested that way. Usage lines have no comments.
+
+A comment runs to the end of the line, and may hold any bytes, such as a stray quote. It stops only at a CR
+or LF. If that isn't the line's final break, it begins a word, which is refused as `bad_character`. So a
+second line is never silently lost.
+
+Parsing and help answer as they would without the comment, though offsets count its bytes. A line with only
+a comment is like a blank one. Completing a line that ends in a comment offers nothing, and its `start` is
+the line's end, before any final break. The words before the comment are finished, so if one has gone wrong,
+completing gives that mistake.
+
+Pass lines to the library as they were typed. A caller that also looks at them itself, as the console does
+for a final `?`, can call `acg_blank_comments` first. That changes no command, help or offset, but the line
+no longer ends in a comment when it's completed.
+
 ## Lists of names
 The daemon keeps the names that it has now in an `acg_Lists`, which it can change between calls.
 ```c
@@ -185,18 +204,27 @@ forms too, and are proved to answer as those do with no lists.
   no quotes, it's the very bytes that were typed.
 - A value from a list is in that list, byte for byte. The lists have no say in which readings a line has,
   and only rule some out. `add`, `remove` and `set` change a list as described above, and no other list.
-- An unquoted word is unreadable just when it has a quote or a control character, or isn't UTF-8.
-- `complete` gives all that can follow the finished words and fits the last one, and nothing else. It only
-  leaves out what can't reach the command's end without an empty list, looking ahead past options and
-  repeats. After any of those keywords or names, or a quoted value for any of those placeholders (from its
-  list, if it has one), the line is a valid command with the same lists, or further words can make it one.
+- An unquoted word is unreadable just when it has a quote or a control character, or isn't UTF-8. A quoted
+  word is readable just when its closing quote ends it and its text is UTF-8 with no control character. That
+  text is what's between the quotes, with its escapes undone.
+- Only blanks, comments and the final break are left out of a line's words, and no word begins with an
+  unquoted `#`.
+- Adding a blank and a comment to a valid line gives the very same command, whatever the comment holds.
+- A line is never accepted if it has a CR or LF before its final break, even after a comment.
+- If a line ends in a comment, `complete` offers nothing, from the line's end, or fails just when a word has
+  gone wrong.
+- Otherwise `complete` gives all that can follow the finished words and fits the last one, and nothing else.
+  It only leaves out what can't reach the command's end without an empty list, looking ahead past options
+  and repeats. After any of those keywords or names, or a quoted value for any of those placeholders (from
+  its list, if it has one), the line is a valid command with the same lists, or further words can make it one.
 - An offered name is the spelling of a word that's read there as that very name.
 - `help` lists just the definitions that the words can begin.
 - A mistake has the index and the offsets of the first word that can't follow those before it. If only
   ruled-out readings are left, or can end the line, it has those of the word that ruled out the ones that
   lasted longest. If the line is incomplete, it points just past the last word.
 - Looking up an argument finds the first one of that name and kind.
-- No line makes `parse`, `complete` or `help` panic or loop forever, though memory can run out.
+- No line makes `parse`, `complete`, `help` or `blank_comments` panic or loop forever, though memory can
+  run out.
 
 ## What's checked at run time
 Each time that a grammar is compiled, its structure is checked: it has no dead ends, no edge leads from
@@ -213,14 +241,17 @@ as they were given. So these are only tested:
 - That no usage line makes `compile` panic.
 - That each keyword and offered name is split off as one word, so that it works once it's put in the line.
 - That a name is only in quotes when it has to be.
-- Where a quoted word ends, what its escapes mean, and whether it has bad quotes or characters.
+- That a quoted word is unreadable for the right reason, and so whether it can still be completed.
+- That a comment leaves help and mistakes just as they were, and which bytes `blank_comments` overwrites.
 - A mistake's `expected` list, suggestion and message, and its kind, unless that's `incomplete`,
   `not_spelled_out` or `unknown_name`.
 - The order of completions and of help, and that neither has repeats.
 
 On random grammars and lists, `compile`, `parse`, `complete` and `help` are compared with a plain model that
 has no graph. That covers which grammars are refused, lines of up to 13 words, and all of a mistake but its
-message. test/hosts.sh runs the C callers under the address and undefined-behavior sanitizers, with
+message. Another model says where words and comments are, in short lines of odd bytes and random long ones.
+
+test/hosts.sh runs the C callers under the address and undefined-behavior sanitizers, with
 threads, 2,000 commands, 500 options, 100,000 names and a line of 200,000 words. It also caps the library's
 heap, to test how the memory for compiling and for reading a line grows. The figures above were measured by
 hand. Only calls with 100,000 names of 100 bytes, or one name of a megabyte, have their times tested, against
