@@ -251,8 +251,8 @@ On random grammars and lists, `compile`, `parse`, `complete` and `help` are comp
 has no graph. That covers which grammars are refused, lines of up to 13 words, and all of a mistake but its
 message. Another model says where words and comments are, in short lines of odd bytes and random long ones.
 
-test/hosts.sh runs the C callers under the address and undefined-behavior sanitizers, with
-threads, 2,000 commands, 500 options, 100,000 names and a line of 200,000 words. It also caps the library's
-heap, to test how the memory for compiling and for reading a line grows. The figures above were measured by
-hand. Only calls with 100,000 names of 100 bytes, or one name of a megabyte, have their times tested, against
-half a second.
+test/hosts.sh runs the C callers under the address and undefined-behavior sanitizers, with threads, 2,000
+commands, 500 options, 100,000 names and a line of 200,000 words. It also caps the library's heap, to test
+how the memory for compiling and for reading a line grows. The figures above were measured by hand. Only
+calls with 100,000 names of 100 bytes, or one name of a megabyte, have their times tested, against half a
+second.
