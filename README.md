@@ -190,39 +190,54 @@ are allowed, and may take longer.
 
 ## What's proved
 These are proved of the functions that C calls, in [acg.stet](acg.stet), for every line, every compiled
-grammar and any lists. [src/paths.stet](src/paths.stet) defines their terms, such as the keywords at a
-position, which include any options that were already given. `parse` and `complete` stand for their `_with`
-forms too, and are proved to answer as those do with no lists.
-- `parse` accepts a line just when its words make a valid command. The result has the id and the mark of
-  the definition that they fit, even if others share that id, and an argument for each word.
-- An unquoted word that's a keyword at its position is never read as anything else. Any other word is only
-  read as a keyword if that's the one keyword there that it begins. A quoted word never is.
-- A word that ends in a digit is never read as a longer keyword.
-- If the definition is marked as destructive, each of its keywords is in the line, byte for byte, and none
-  of its values is doubtful.
-- A number is the one that was typed, and is in its range. A text has no control characters, and if it had
-  no quotes, it's the very bytes that were typed.
-- A value from a list is in that list, byte for byte. The lists have no say in which readings a line has,
-  and only rule some out. `add`, `remove` and `set` change a list as described above, and no other list.
-- An unquoted word is unreadable just when it has a quote or a control character, or isn't UTF-8. A quoted
-  word is readable just when its closing quote ends it and its text is UTF-8 with no control character. That
-  text is what's between the quotes, with its escapes undone.
+grammar and any lists. They're about the compiled structure: that it means what your usage lines say is
+[only tested](#whats-only-tested). [src/paths.stet](src/paths.stet) defines their terms. `parse` and `complete`
+stand for their `_with` forms too, and are proved to answer as those do with no lists.
+
+**Words and comments**
 - Only blanks, comments and the final break are left out of a line's words, and no word begins with an
   unquoted `#`.
 - Adding a blank and a comment to a valid line gives the very same command, whatever the comment holds.
 - A line is never accepted if it has a CR or LF before its final break, even after a comment.
-- If a line ends in a comment, `complete` offers nothing, from the line's end, or fails just when a word has
-  gone wrong.
-- Otherwise `complete` gives all that can follow the finished words and fits the last one, and nothing else.
-  It only leaves out what can't reach the command's end without an empty list, looking ahead past options
-  and repeats. After any of those keywords or names, or a quoted value for any of those placeholders (from
-  its list, if it has one), the line is a valid command with the same lists, or further words can make it one.
-- An offered name is the spelling of a word that's read there as that very name.
-- `help` lists just the definitions that the words can begin.
-- A mistake has the index and the offsets of the first word that can't follow those before it. If only
-  ruled-out readings are left, or can end the line, it has those of the word that ruled out the ones that
-  lasted longest. If the line is incomplete, it points just past the last word.
+- An unquoted word is unreadable just when it has a quote or a control character, or isn't UTF-8. A quoted
+  word is readable just when it ends at its closing quote, and is UTF-8 with no control character.
+
+**Commands**
+- `parse` accepts a line just when its words make a valid command. The result has the id and the destructive
+  mark of the definition that they fit, even if others share that id, and an argument for each word.
+- An unquoted word that's a keyword at its position is never read as anything else. Any other word is only
+  read as a keyword if that's the one keyword there that it begins. A quoted word never is. An option that
+  was already given still counts as a keyword there.
+- A word that ends in a digit is never read as a longer keyword.
+- A destructive command has each of its keywords in the line, byte for byte, and no doubtful value.
+- A number is the one that was typed, and is in its range. A text is the very bytes that were typed, without
+  any quotes around them and with their escapes undone. It has no control characters.
+- A value from a list is in that list, byte for byte. The lists can rule out a way to read a line, but never
+  add or change one. `add`, `remove` and `set` change a list as described above, and no other list.
 - Looking up an argument finds the first one of that name and kind.
+
+**Completions**
+- If a line ends in a comment, `complete` offers nothing, from the line's end, unless a word before the
+  comment has gone wrong. Then it gives that mistake.
+- For other lines, it offers just the keywords and names that can come next and begin with the last word's
+  text. It shows the placeholders that can come next, if that text is empty or is already such a value.
+- It leaves out whatever can't be finished because a list is empty. It doesn't try options or repeats as a way
+  around that list.
+- Whatever it offers can lead to a command that's valid with the same lists. A placeholder can, if its value
+  is typed in quotes, and is from its list if it has one.
+
+Two parts of completing are only tested:
+- That what's offered works once it's put in the line. The proofs choose the keywords and names, but don't
+  cover how a name is written. So it's only tested that a volume named `all` is offered as `"all"` where `all`
+  is a keyword, and is read back as that volume.
+- What the last word's text is while its quote is still open, as in `volume stop "my`.
+
+**Help, mistakes and safety**
+- `help` lists just the definitions that the words can begin.
+- A mistake has the index and the offsets of the first word that can't follow those before it. If the line is
+  incomplete, it points just past the last word.
+- For `not_spelled_out` and `unknown_name`, it points to the word that ruled the command out. If the line
+  could have been several commands, it's about the one that was ruled out last.
 - No line makes `parse`, `complete`, `help` or `blank_comments` panic or loop forever, though memory can
   run out.
 
@@ -239,9 +254,8 @@ as they were given. So these are only tested:
   whatever the lists are.
 - That taking an option or a repeat is never the only way around an empty list.
 - That no usage line makes `compile` panic.
-- That each keyword and offered name is split off as one word, so that it works once it's put in the line.
-- That a name is only in quotes when it has to be.
-- That a quoted word is unreadable for the right reason, and so whether it can still be completed.
+- The two parts of completing that are named above, and that a name is only in quotes when it has to be.
+- That a word is unreadable for the right reason, and so whether it can still be completed.
 - That a comment leaves help and mistakes just as they were, and which bytes `blank_comments` overwrites.
 - A mistake's `expected` list, suggestion and message, and its kind, unless that's `incomplete`,
   `not_spelled_out` or `unknown_name`.
