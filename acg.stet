@@ -70,6 +70,13 @@ export fn Grammar.parse_with(self, line: [u8], lists: Lists) -> Command fails Mi
     every at in 0..words.line_end(line) { not words.is_break(line[at]) }
   }
 
+  // What looks like a space, a dash or a quote is never taken for part of an unquoted word.
+  claim if succeeds {
+    every word in typed {
+      word.is_quoted or not words.has_lookalike(line[word.start..word.end])
+    }
+  }
+
   // A line is accepted just when its words are a valid command.
   claim succeeds == @graph.accepts(typed, :run(lists))
 

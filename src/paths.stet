@@ -260,6 +260,7 @@ pub spec fn takes_name(label: Label, name: Str, lists: Lists) -> Bool {
 pub spec fn Graph.is_plainly_text(self, before: [Word], word: Word) -> Bool {
   word.flaw is none
     and (word.is_quoted or not (word.text.starts_with("-") or word.text.starts_with("#")))
+    and (word.is_quoted or not words.has_lookalike(word.text))
     and every path in @onward(@paths(before)) {
       not is_exactly(word, @label(path)) and not could_abbreviate(word, @label(path))
     }

@@ -5,6 +5,15 @@ part of words
 spec fn is_blank(byte: u8) -> Bool { byte == ' ' or byte == '\t' }
 pub spec fn is_break(byte: u8) -> Bool { byte == '\r' or byte == '\n' }
 
+// The text has a character that looks like a space, or begins with one that looks like a dash or
+// could be meant as a quote.
+pub spec fn has_lookalike(text: [u8]) -> Bool {
+  utf8_chars(text).first() is some(0x27 | 0x2010..=0x2015 | 0x2018..=0x201f | 0x2212)
+    or any code in utf8_chars(text) {
+      code is 0xa0 | 0x1680 | 0x2000..=0x200b | 0x2028 | 0x2029 | 0x202f | 0x205f | 0x3000 | 0xfeff
+    }
+}
+
 spec fn are_blanks(line: [u8], start: Int, end: Int) -> Bool {
   0 <= start <= end <= line.size and every at in start..end { is_blank(line[at]) }
 }

@@ -4,6 +4,7 @@ import /acg { Grammar }
 import /src/lists { Lists }
 import /src/mistakes { Mistake }
 import ./helpers { grammar, outcome }
+import ./model { looks_pasted }
 
 fn commands() -> Grammar {
   grammar(["!snap delete <name>... [--dry-run]", "volume stop <vol:@volumes>"])
@@ -75,5 +76,25 @@ test "a listed name that would be refused is offered and suggested in quotes" {
     problem: :unknown_name,
     suggestion: some(`"'old"`),
     ..,
+  }
+}
+
+test "a name with any character is offered so that it's read back, and needs quotes only if pasted" {
+  set_time_limit(120s)
+  all = commands()
+  (low, high) = each((0x24, 0x3100), (0xfe00, 0x10100))
+  for code in low..high {
+    char = Char.of(u32(code)) else panic("these aren't surrogates")
+    for name in ["{char}x", "x{char}y", "x{char}"] {
+      var lists = Lists.new()
+      if name == "-x" or not lists.add("volumes", name) { continue }
+
+      command = "1: volume stop vol={name}"
+      offered = all.complete_with("volume stop ", lists).names
+      expect offered == [if looks_pasted(name) { "\"{name}\"" } else { name }]
+      expect outcome(all, "volume stop {offered[0]}", lists) == command
+      expect outcome(all, "volume stop {name}", lists)
+        == if looks_pasted(name) { "bad_character at 2" } else { command }
+    }
   }
 }

@@ -179,12 +179,25 @@ fn ready_to_type(name: Str, openings: [Opening]) -> Text {
   leaves = openings.map(opening => opening.leaf)
   is_odd = name == "" or name.has(' ') or name.has('"') or name[0] is '-' | '#'
   is_like_keyword = leaves.has(:keyword(name)) or not longer_keywords(name, leaves).is_empty()
-  if is_odd or is_like_keyword { in_quotes(name) } else { name }
+  if is_odd or is_like_keyword or looks_pasted(name) { in_quotes(name) } else { name }
 }
 
 fn flaw(word: Str) -> Text? {
   if word.bytes.any(byte => byte < ' ') { return "bad_character" }
-  if word.has('"') and not is_quoted(word) { "bad_quotes" } else { none }
+  if is_quoted(word) { return none }
+  if word.has('"') { return "bad_quotes" }
+  if looks_pasted(word) { "bad_character" } else { none }
+}
+
+const odd_spaces = "\u{a0}\u{1680}\u{2028}\u{2029}\u{202f}\u{205f}\u{3000}\u{feff}"
+  + "\u{2000}\u{2001}\u{2002}\u{2003}\u{2004}\u{2005}\u{2006}\u{2007}\u{2008}\u{2009}\u{200a}\u{200b}"
+
+const odd_starts = "'\u{2212}\u{2010}\u{2011}\u{2012}\u{2013}\u{2014}\u{2015}"
+  + "\u{2018}\u{2019}\u{201a}\u{201b}\u{201c}\u{201d}\u{201e}\u{201f}"
+
+pub fn looks_pasted(word: Str) -> Bool {
+  word.chars.any(char => odd_spaces.contains("{char}"))
+    or (word != "" and odd_starts.contains(word.first_chars(1)))
 }
 
 // Returns the argument as `helpers.outcome` describes it, if the word is such a value.

@@ -17,8 +17,10 @@ const others: List<Text> = ["s", "sta", "a", "ad", "--f", "1", "7", "zz", `"add"
 const numbers: List<Text> = ["-8", "-7", "-2", "-1", "0", "3", "10g", "2K", "-2K", `"-3"`]
 const typos: List<Text> = ["--", "STOP", "sotp", "strt", "al", "--froce", "adl", "é"]
 
+const pasted: List<Text> = ["–force", "'a", "a'", "st\u{a0}", `"“a"`, `‘a"`]
+
 const odd_words: List<Text> =
-  numbers + typos + [`""`, `"a \"b\""`, `a"d`, `"add"x`, "a\u{1b}", "a#", `"#a"`]
+  numbers + typos + pasted + [`""`, `"a \"b\""`, `a"d`, `"add"x`, "a\u{1b}", "a#", `"#a"`]
 
 const slots: List<Leaf> = [:text, :text, :size, :range(0, 9), :range(-7, -2), :range(-1, 3)]
 
@@ -110,6 +112,9 @@ const possible_names: List<Text> = [
   "stp",
   "#a",
   "a#",
+  "'zz",
+  "a\u{a0}d",
+  "a–",
 ]
 
 // Has about half of the values come from one of three lists.
