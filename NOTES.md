@@ -14,9 +14,11 @@
    keyword at its position. A keyword in full isn't short for a longer one, by rule 1.
 10. A value from a list reaches the daemon only if it's in that list, byte for byte, at that call.
 11. The lists decide whether my line is accepted, and never what it means.
-12. A name that I'm offered, put in the line, is read as that very name.
+12. A name that I'm offered or suggested, put in the line, is read as that very name.
 13. Nothing in my comment reaches the daemon, and adding one to a valid line never changes the command.
 14. A comment never hides a second line.
+15. A line is never accepted if, outside double quotes and comments, a word has one of the spaces that
+    README.md lists as look-alikes, or begins with one of its dashes or quotes.
 
 ## Other rules
 - Every keyword of a destructive command is typed in full, including its options and the keywords that it
@@ -47,8 +49,8 @@
   ignoring ASCII case. A tie goes to a keyword, and then to the first in byte order. Unlike a completion, it
   may be a keyword that's been ruled out. It's never an option that was already given. By rule 7, nothing
   is suggested from over 10,000 edits away, which only matters if it's over 30,000 bytes long.
-- An offered or suggested name is in quotes just when it's empty, has a space or a quote, begins with a
-  dash or a `#`, is a keyword at its position, or would be doubtful there.
+- An offered or suggested name is in quotes just when it's empty, has a space, a double quote or a
+  look-alike, begins with a dash or a `#`, is a keyword at its position, or would be doubtful there.
 - With 100,000 names of up to 100 bytes each, a suggestion takes a tenth of a second at most. Longer names
   are allowed, and may take longer.
 - A line's final break is all of the CRs and LFs at its very end. One that ends a comment and has anything

@@ -132,6 +132,17 @@ after one. So with `snap delete <name>...` and `snap delete dry-run <name>...`, 
 `snap delete dry a` deletes nothing. To delete a snapshot named `dry`, put it in quotes. Help accepts both
 kinds of word.
 
+## Pasted text
+A wiki or a word processor can change `--dry-run` to `–dry-run`, or a space to a no-break space, and a shell
+user may write `'my disk'`. So that these don't become names, a word that isn't in double quotes is
+`bad_character` if it has a *look-alike*:
+- anywhere, one of the spaces U+00A0, U+1680, U+2000 to U+200B, U+2028, U+2029, U+202F, U+205F, U+3000 or U+FEFF
+- at its start, `'`, or one of the dashes and quotes U+2010 to U+2015, U+2018 to U+201F or U+2212
+
+That goes for every command, and for help and completion. The message gives the first one's number. A word
+that's unreadable for another reason keeps that mistake. In double quotes and comments these are ordinary
+characters, and a listed name that has a look-alike is offered and suggested in quotes.
+
 ## Comments
 A `#` where a word would begin starts a comment, so `snap delete a # old` deletes only `a`. Inside a word or
 quotes it's an ordinary character, as in `a#1` or `"#1"`. A name that begins with one has to be typed in
@@ -199,8 +210,10 @@ stand for their `_with` forms too, and are proved to answer as those do with no 
   unquoted `#`.
 - Adding a blank and a comment to a valid line gives the very same command, whatever the comment holds.
 - A line is never accepted if it has a CR or LF before its final break, even after a comment.
-- An unquoted word is unreadable just when it has a quote or a control character, or isn't UTF-8. A quoted
-  word is readable just when it ends at its closing quote, and is UTF-8 with no control character.
+- A line is never accepted if a word that isn't in double quotes has a look-alike.
+- An unquoted word is unreadable just when it has a double quote, a control character or a look-alike, or
+  isn't UTF-8. A quoted word is readable just when it ends at its closing quote, and is UTF-8 with no control
+  character.
 
 **Commands**
 - `parse` accepts a line just when its words make a valid command. The result has the id and the destructive

@@ -11,7 +11,7 @@ pub type Problem =
   | extra_word       // The command was already over.
   | incomplete       // The line ended too soon, or was blank.
   | bad_quotes       // A quote isn't closed, or doesn't surround a whole word.
-  | bad_character    // The word has a control character, or isn't UTF-8.
+  | bad_character    // The word has a control character or an unquoted look-alike, or isn't UTF-8.
   | unknown_name     // It isn't in the list that it has to come from.
 
 // Why a line was refused. `word` counts from 0, and `start` and `end` are that word's byte offsets
@@ -41,6 +41,12 @@ pub fn flawed(index: Size, word: Word, flaw: Flaw) -> Mistake {
     :open_quote => new(:bad_quotes, index, word, [], "the quote isn't closed")
     :stray_quote => new(:bad_quotes, index, word, [], "quotes have to surround a whole word")
     :bad_character => new(:bad_character, index, word, [], "the word has an unprintable character")
+    :lookalike(char) => {
+      number = Int(char).hex(4).upper_ascii()
+      message =
+        "the word has the look-alike character U+{number}, so retype it or put it in double quotes"
+      new(:bad_character, index, word, [], message)
+    }
   }
 }
 

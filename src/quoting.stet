@@ -17,6 +17,7 @@ pub fn Quoter.new(keywords: [Str]) -> Quoter {
 // Returns a word that's read as this name, with no doubt. It's only in quotes if it has to be.
 pub fn Quoter.word(self, name: Str) -> Word {
   claim result.text == name and result.flaw is none
+  claim result.is_quoted or not words.has_lookalike(name)
   claim result.is_quoted
     or (not name.starts_with("-") and not name.starts_with("#") and every keyword in @keywords {
       keyword != name and not could_abbreviate(result, :keyword(keyword))
@@ -36,6 +37,7 @@ pub fn Quoter.word(self, name: Str) -> Word {
     or name.has('"')
     or name.starts_with("-")
     or name.starts_with("#")
+    or words.first_lookalike(name) is not none
     or reading.read(word, nearest, true) is not :value
   word
 }

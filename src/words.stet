@@ -2,7 +2,7 @@
 
 part words_proof
 
-pub type Flaw = open_quote | stray_quote | bad_character
+pub type Flaw = open_quote | stray_quote | bad_character | lookalike(Char)
 
 // A word that can't be read has a flaw, and isn't refused here, since an earlier word may be the
 // first that went wrong. `start` and `end` are byte offsets in the line, and take in any quotes.
@@ -21,7 +21,10 @@ pub spec fn Word.is_in(self, line: [u8]) -> Bool {
 }
 
 spec fn is_plain_text(bytes: [u8]) -> Bool {
-  not bytes.has('"') and bytes.utf8() is some(text) and not text.has_controls()
+  not bytes.has('"')
+    and bytes.utf8() is some(text)
+    and not text.has_controls()
+    and not has_lookalike(bytes)
 }
 
 // Returns the word as it would be typed. Its quotes may be just what's wrong with it.
@@ -160,7 +163,30 @@ fn bare_word(line: [u8], start: Size) -> Word {
 
   end = next_blank(line, start)
   bytes = line[start..end]
-  new_word(bytes, false, start, end, if bytes.has('"') { :stray_quote } else { none })
+  var word = new_word(bytes, false, start, end, if bytes.has('"') { :stray_quote } else { none })
+  if word.flaw is none and first_lookalike(word.text) is some(char) { word.flaw = :lookalike(char) }
+  word
+}
+
+// Returns the first character that a reader would take for a space, or for a dash or a quote that
+// begins the word. Pasted text has these, and they'd turn an option or a comment into names.
+pub fn first_lookalike(text: Str) -> Char? {
+  claim (result is not none) == has_lookalike(text)
+
+  first = try text.chars.first()
+  if first is '\'' | '\u{2010}'..='\u{2015}' | '\u{2018}'..='\u{201f}' | '\u{2212}' { return first }
+
+  // Decoding 100,000 names would nearly double the time that it takes to offer them.
+  proof spaces_have_their_first_bytes(text)
+  if text.bytes.count(may_begin_space) == 0 { return none }
+  text.chars.first_where(looks_like_space)
+}
+
+fn may_begin_space(byte: u8) -> Bool { byte is 0xc2 | 0xe1..=0xe3 | 0xef }
+
+fn looks_like_space(char: Char) -> Bool {
+  char is '\u{a0}' | '\u{1680}' | '\u{2000}'..='\u{200b}' | '\u{2028}' | '\u{2029}' | '\u{202f}'
+    | '\u{205f}' | '\u{3000}' | '\u{feff}'
 }
 
 // Between quotes, \" is a quote and \\ is a backslash. Any other backslash is itself.

@@ -9,9 +9,24 @@ pub spec fn is_break(byte: u8) -> Bool { byte == '\r' or byte == '\n' }
 // could be meant as a quote.
 pub spec fn has_lookalike(text: [u8]) -> Bool {
   utf8_chars(text).first() is some(0x27 | 0x2010..=0x2015 | 0x2018..=0x201f | 0x2212)
-    or any code in utf8_chars(text) {
-      code is 0xa0 | 0x1680 | 0x2000..=0x200b | 0x2028 | 0x2029 | 0x202f | 0x205f | 0x3000 | 0xfeff
-    }
+    or has_odd_space(text)
+}
+
+spec fn has_odd_space(text: [u8]) -> Bool {
+  any code in utf8_chars(text) {
+    code is 0xa0 | 0x1680 | 0x2000..=0x200b | 0x2028 | 0x2029 | 0x202f | 0x205f | 0x3000 | 0xfeff
+  }
+}
+
+proof fn spaces_have_their_first_bytes(text: [u8]) {
+  decreases text.size
+  claim if has_odd_space(text) {
+    any byte in text { may_begin_space(byte) }
+  }
+
+  if not text.is_empty() and utf8_whole(text, 0) {
+    spaces_have_their_first_bytes(text[utf8_width(text[0])..])
+  }
 }
 
 spec fn are_blanks(line: [u8], start: Int, end: Int) -> Bool {
