@@ -123,6 +123,28 @@ test "a missing name gets the nearest name in its list, or keyword at its positi
   expect suggested("volume stop fats") == "nothing"
 }
 
+test "a word in quotes gets the nearest name, and never a keyword" {
+  all = grammar(["!volume stop (<vol:@volumes> | all)"])
+  var lists = Lists.new()
+  lists.set("volumes", ["logs"])
+  expect all.parse_with(`volume stop "all"`, lists) fails Mistake {
+    problem: :unknown_name,
+    suggestion: none,
+    message: `'"all"' is not in volumes`,
+    ..,
+  }
+
+  expect lists.add("volumes", "alt")
+  expect all.parse_with(`volume stop "all"`, lists) fails Mistake { suggestion: some("alt"), .. }
+
+  // Without quotes, or where no name can come, it may have been meant as a keyword.
+  expect all.parse_with("volume stop alll", lists) fails Mistake { suggestion: some("all"), .. }
+  expect all.parse_with(`volume "stop" logs`, lists) fails Mistake { suggestion: some("stop"), .. }
+
+  expect lists.add("volumes", "all")
+  expect all.parse_with(`volume stop "alll"`, lists) fails Mistake { suggestion: some(`"all"`), .. }
+}
+
 test "edits count bytes" {
   expect suggested("volume stop cafe", ["café"]) == "café"
   expect suggested("volume stop ee", ["éé"]) == "nothing"
