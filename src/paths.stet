@@ -387,7 +387,7 @@ pub spec fn Graph.is_mistake_at_end(
 
 // All of these paths are ruled out, and the mistake is at the word that ruled out those which
 // lasted longest. It's for a missing name, unless one of those is destructive and that word is
-// short.
+// short. Quotes show that a name was meant, so nothing else is suggested for a word that has them.
 pub spec fn Graph.reports(
   self,
   paths: [[Edge]],
@@ -407,6 +407,18 @@ pub spec fn Graph.reports(
     })
     and (any path in paths { @ruled_out_at(path, typed, purpose) == at })
     and mistake.problem == if is_short { :not_spelled_out } else { :unknown_name }
+    and if not is_short and word.is_quoted and mistake.suggestion is some(text) {
+      purpose is :run(lists) and @is_name_to_type(typed[..at], text, lists)
+    }
+}
+
+// This is how a listed name is typed after these words, so that it's no keyword and isn't doubtful.
+pub spec fn Graph.is_name_to_type(self, before: [Word], text: Str, lists: Lists) -> Bool {
+  any word: Word {
+    word.spelling() == text
+      and @is_plainly_text(before, word)
+      and any list: Text { lists.has(list, word.text) }
+  }
 }
 
 pub spec fn end_of(typed: [Word]) -> Int { typed.last()?.end else 0 }

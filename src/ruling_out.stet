@@ -92,6 +92,7 @@ fn Walk.ruled_out(
 fn walk_through(graph: Graph, typed: [Word]) -> Walk {
   from graph
   proved require not graph.paths(typed).is_empty()
+  claim result.typed == typed and identical(result.graph, graph)
   claim never panics
 
   var cursor = Walk.new(graph, :help, none)

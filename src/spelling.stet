@@ -10,6 +10,7 @@ const max_edits = 10_000
 // those. Case is ignored. A candidate is only close enough if about two thirds of it is right.
 pub fn closest(word: Str, candidates: [Str]) -> Match? {
   from candidates
+  claim if result is some(found) { candidates.has(found.text) }
 
   var best: Match? = none
   for text in candidates {

@@ -504,6 +504,8 @@ fn Walk.closest_keyword(self, word: Word) -> Match? {
 
 // Returns the closest keyword, or name in these labels' lists, as it would be typed here.
 fn Walk.closest_word(self, word: Word, labels: [Label], lists: Lists) -> Text? {
+  claim if word.is_quoted and result is some(text) { @graph.is_name_to_type(@typed, text, lists) }
+
   keyword = @closest_keyword(word)
   names = lists.names_in(labels.filter_map(label => label.list()))
   name = spelling.closest(word.text, names) else return keyword?.text

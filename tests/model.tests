@@ -297,7 +297,7 @@ fn Model.refuse_if_ruled_out(self, ways: [Way]) {
 
     missing = reported.filter_map(way => way.first_missing)
     first = missing.first() else continue
-    keywords = usable_keywords(first.openings)
+    keywords: List<Text> = if is_quoted(first.word) { [] } else { usable_keywords(first.openings) }
     names = missing.flat_map(each => names_in(each.list, @names else [])).sorted()
     suggestion = nearest(unquoted(first.word), keywords + names).map(text => {
       if keywords.has(text) { text } else { ready_to_type(text, first.openings) }

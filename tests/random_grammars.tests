@@ -15,7 +15,7 @@ const others: List<Text> = ["s", "sta", "a", "ad", "--f", "1", "7", "zz", `"add"
 
 // These are only tried on the long lines, to save time.
 const numbers: List<Text> = ["-8", "-7", "-2", "-1", "0", "3", "10g", "2K", "-2K", `"-3"`]
-const typos: List<Text> = ["--", "STOP", "sotp", "strt", "al", "--froce", "adl", "é"]
+const typos: List<Text> = ["--", "STOP", "sotp", "strt", "al", "--froce", "adl", "é", `"sotp"`]
 
 const pasted: List<Text> = ["–force", "'a", "a'", "st\u{a0}", `"“a"`, `‘a"`]
 
