@@ -19,6 +19,7 @@
 14. A comment never hides a second line.
 15. A line is never accepted if, outside double quotes and comments, a word has one of the spaces that
     README.md lists as look-alikes, or begins with one of its dashes or quotes.
+16. If I put a word in quotes and it isn't in its list, I'm never suggested a keyword.
 
 ## Other rules
 - Every keyword of a destructive command is typed in full, including its options and the keywords that it

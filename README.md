@@ -179,7 +179,8 @@ UTF-8 is ignored. A list that wasn't supplied is empty, as they all are for `acg
 The word for `<vol:@volumes>` is read just as for `<vol>`, and then has to be in the list, byte for byte.
 So a name is never abbreviated, and with `stop (<vol:@volumes> | all)`, the line `stop a` never stops them
 all. A missing name rules out the readings that need it, and if none is left, the mistake is
-`unknown_name`. It suggests the nearest name or keyword. Help needs no lists, and takes any text.
+`unknown_name`. It suggests the nearest name or keyword, but for a word in quotes only a name. Help needs no
+lists, and takes any text.
 
 Completions have the `names` that can come next and begin with the last word's text, sorted by their own
 bytes. Like a suggestion, each has any quotes that it needs. A list's placeholder is shown for an empty word,
@@ -251,6 +252,7 @@ Two parts of completing are only tested:
   incomplete, it points just past the last word.
 - For `not_spelled_out` and `unknown_name`, it points to the word that ruled the command out. If the line
   could have been several commands, it's about the one that was ruled out last.
+- For a word in quotes, `unknown_name` suggests nothing but a name from one of the lists, and never a keyword.
 - No line makes `parse`, `complete`, `help` or `blank_comments` panic or loop forever, though memory can
   run out.
 
@@ -270,8 +272,10 @@ as they were given. So these are only tested:
 - The two parts of completing that are named above, and that a name is only in quotes when it has to be.
 - That a word is unreadable for the right reason, and so whether it can still be completed.
 - That a comment leaves help and mistakes just as they were, and which bytes `blank_comments` overwrites.
-- A mistake's `expected` list, suggestion and message, and its kind, unless that's `incomplete`,
-  `not_spelled_out` or `unknown_name`.
+- A mistake's `expected` list and message, and its kind, unless that's `incomplete`, `not_spelled_out` or
+  `unknown_name`.
+- That a suggestion is made when it should be, is the nearest, comes from the right list, and is read as that
+  name once it's put in the line.
 - The order of completions and of help, and that neither has repeats.
 
 On random grammars and lists, `compile`, `parse`, `complete` and `help` are compared with a plain model that
