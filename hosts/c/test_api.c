@@ -301,6 +301,39 @@ static void compiling_takes_memory_in_step_with_the_commands(void) {
   }
 }
 
+// A daemon's commands should compile within 5 s, even under the sanitizers.
+static acg_GrammarOrGrammarError compiled_in_time(const acg_Definition *definitions, size_t count) {
+  clock_t start = clock();
+  acg_GrammarOrGrammarError compiled = acg_Grammar_compile((acg_DefinitionSlice){definitions, count});
+  EXPECT(clock() - start < 5 * CLOCKS_PER_SEC);
+  return compiled;
+}
+
+static void two_thousand_commands_with_global_options(void) {
+  enum { COUNT = 2000 };
+  static char usages[COUNT][400];
+  static acg_Definition definitions[COUNT + 1];
+  for (int i = 0; i < COUNT; i++) {
+    char *end = stpcpy(usages[i], "{");
+    for (int option = 1; option <= 20; option++) end += sprintf(end, "[--opt%d <v>] ", option);
+    end += sprintf(end, "} g%d v%d <name>", i / 20, i % 20);
+    definitions[i] = (acg_Definition){.id = i, .usage = {usages[i], (size_t)(end - usages[i]), 0}};
+  }
+
+  acg_GrammarOrGrammarError compiled = compiled_in_time(definitions, COUNT);
+  EXPECT(compiled.kind == acg_GrammarOrGrammarError_ok);
+  acg_Command command = accepted(&compiled.ok, BYTES("--opt3 x g7 v3 a"));
+  EXPECT(command.id == 143);
+  acg_drop_Command(&command);
+  acg_drop_Grammar(&compiled.ok);
+
+  const char *rival = "--opt3 <v> g7 v3 <other>";
+  definitions[COUNT] = (acg_Definition){.id = COUNT, .usage = {rival, strlen(rival), 0}};
+  compiled = compiled_in_time(definitions, COUNT + 1);
+  EXPECT(compiled.kind == acg_GrammarOrGrammarError_failed && compiled.failed.definition == COUNT);
+  acg_drop_GrammarError(&compiled.failed);
+}
+
 static bool is_accepted_with(const acg_Grammar *grammar, const acg_Lists *lists, const char *line) {
   acg_CommandOrMistake parsed = acg_Grammar_parse_with(grammar, bytes(line), lists);
   if (parsed.kind == acg_CommandOrMistake_ok) {
@@ -446,6 +479,7 @@ int main(void) {
   RUN(a_long_name_that_many_commands_take);
   RUN(compiling_takes_memory_in_step_with_the_commands);
   RUN(many_commands_with_one_first_word);
+  RUN(two_thousand_commands_with_global_options);
   RUN(names_are_any_bytes_and_are_copied);
   RUN(threads_use_their_own_lists_and_a_shared_one);
   RUN(a_hundred_thousand_names);
