@@ -194,6 +194,40 @@ test "a grammar is refused just when a command has no words, or a line has two r
   for count in 0..30 { compare_compiling(random_rules(edit rng, 1 + count % 3)) }
 }
 
+// Returns a command that has one reading of each line, and may begin as others do.
+fn random_sound_rule(edit rng: random.Rng, beginning: Shape) -> Rule {
+  for _ in 0..1000 {
+    rest = random_shapes(edit rng, 1 + rng.below(3), rng.below(3))
+    shape: Shape = :sequence(if rng.below(4) == 0 { rest } else { [beginning] + rest })
+    rule = Rule { shape, is_destructive: false }
+    if not shape.shortest().is_empty() and not has_two_readings([rule]) { return rule }
+  }
+
+  panic("a thousand commands in a row were unsound")
+}
+
+fn refused_definition(rules: [Rule]) -> Size? {
+  _ = compile(rules) catch e { return e.definition }
+  none
+}
+
+test "a command is refused just when it shares a line with an earlier one, wherever that is" (
+  seed: Int,
+) {
+  set_time_limit(120s)
+  var rng = random.new(seed), rules = List<Rule>()
+  beginning = random_shape(edit rng, 2)
+  for _ in 0..12 {
+    rule = random_sound_rule(edit rng, beginning)
+    if rules.any(earlier => has_two_readings([earlier, rule])) {
+      expect refused_definition(rules + [rule] + rules) == rules.size
+    } else {
+      rules.push(rule)
+      expect refused_definition(rules) is none
+    }
+  }
+}
+
 // Returns the lines of up to four words that haven't gone wrong.
 fn short_lines(start: Model) -> List<Model> {
   var lines: List<Model> = [start], at = 0

@@ -334,6 +334,59 @@ static void two_thousand_commands_with_global_options(void) {
   acg_drop_GrammarError(&compiled.failed);
 }
 
+enum { BEGINNINGS = 6, ENDINGS = 5 };
+
+// Writes one of the ways for commands to begin with much the same 20 options.
+static void write_beginning(FILE *usage, int kind, int id) {
+  const char *const parts[BEGINNINGS][3] = {
+    {"{", "[--opt%d <v>]", "}"},
+    {"{", "[--opt%d <v>]", "[--own%d]}"},
+    {"admin {", "[--opt%d <v%d:int>]...", "}"},
+    {"", "[--opt%d <v>]", ""},
+    {"[--all", " | --opt%d <v>", "]..."},
+    {"[no] {", "[--opt%1$d | --no%1$d]", "}"},
+  };
+  fputs(parts[kind][0], usage);
+  for (int i = 0; i < 20; i++) fprintf(usage, parts[kind][1], (i + id) % 20, id);
+  fprintf(usage, parts[kind][2], id);
+}
+
+// Writes one of the ways for the rest of them to differ.
+static void write_ending(FILE *usage, int kind, int id) {
+  const char *const formats[ENDINGS - 1] = {
+    " g%d v%d <name>",
+    " volume <name> w%d w%d",
+    " (g%1$d | h%1$d) (v%2$d <name> | w%2$d)",
+    " g%d v%d {[--force] [--wait <n:int>]}",
+  };
+  if (kind < ENDINGS - 1) {
+    fprintf(usage, formats[kind], id / 20, id % 20);
+  } else {
+    // These all have the same keywords, in different orders.
+    for (int bit = 0; bit < 11; bit++) fputs(id >> bit & 1 ? " on" : " off", usage);
+  }
+}
+
+static void options_first_never_make_compiling_slow(void) {
+  enum { COUNT = 2000 };
+  static char usages[COUNT][1000];
+  static acg_Definition definitions[COUNT];
+  for (int kind = 0; kind < BEGINNINGS * ENDINGS; kind++) {
+    for (int id = 0; id < COUNT; id++) {
+      FILE *usage = fmemopen(usages[id], sizeof usages[id], "w");
+      EXPECT(usage);
+      write_beginning(usage, kind / ENDINGS, id);
+      write_ending(usage, kind % ENDINGS, id);
+      EXPECT(fclose(usage) == 0);
+      definitions[id] = (acg_Definition){.id = id, .usage = {usages[id], strlen(usages[id]), 0}};
+    }
+
+    acg_GrammarOrGrammarError compiled = compiled_in_time(definitions, COUNT);
+    EXPECT(compiled.kind == acg_GrammarOrGrammarError_ok);
+    acg_drop_Grammar(&compiled.ok);
+  }
+}
+
 static bool is_accepted_with(const acg_Grammar *grammar, const acg_Lists *lists, const char *line) {
   acg_CommandOrMistake parsed = acg_Grammar_parse_with(grammar, bytes(line), lists);
   if (parsed.kind == acg_CommandOrMistake_ok) {
@@ -480,6 +533,7 @@ int main(void) {
   RUN(compiling_takes_memory_in_step_with_the_commands);
   RUN(many_commands_with_one_first_word);
   RUN(two_thousand_commands_with_global_options);
+  RUN(options_first_never_make_compiling_slow);
   RUN(names_are_any_bytes_and_are_copied);
   RUN(threads_use_their_own_lists_and_a_shared_one);
   RUN(a_hundred_thousand_names);
