@@ -20,6 +20,7 @@
 15. A line is never accepted if, outside double quotes and comments, a word has one of the spaces that
     README.md lists as look-alikes, or begins with one of its dashes or quotes.
 16. If I put a word in quotes and it isn't in its list, I'm never suggested a keyword.
+17. No grammar compiles that gives a line two meanings.
 
 ## Other rules
 - Every keyword of a destructive command is typed in full, including its options and the keywords that it
@@ -28,8 +29,8 @@
   apart, as in `(<a:0..5> | <b:6..9>)`.
 - A text may be empty, or have any character but a control character. So `volume delete ""` reaches the
   daemon, and a mark that reverses text is passed on, and shown in messages.
-- The times for compiling that README.md gives are acceptable, though they grow with the square of how
-  many commands share a first word.
+- 2,000 commands that begin with the same 20 options, and then have a group and a verb, compile within 5 s.
+  The other times for compiling that README.md gives are acceptable, and shouldn't grow.
 - An option that was already given still counts as a keyword at its position. So typing it again is a
   mistake and never a value, and a word is an abbreviation, or doubtful, whatever the order of the options.
 - The search for lines with two readings supposes that any option may be repeated, and that any two

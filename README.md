@@ -82,20 +82,18 @@ however many commands it fits, or more if one usage line has many places for it.
 many keywords and values could come at its position.
 
 Compile once, on a thread that has 1 MiB of stack to spare. The memory that compiling takes grows in step
-with the number of commands, but the time grows with the square of how many share a first word. In each
-range below, the first figure is for commands like `group verb <name>`, and the second for ones like
-`group <name> verb` with two options.
+with the number of commands, and so does the time, if each has a keyword that few others do.
 
-| Commands | First words | Time | Peak memory |
-|-:|-:|-:|-:|
-| 200 | 1 | 0.01 s | 2 MB |
-| 2,000 | 4 | 0.06 to 0.1 s | 3 to 5 MB |
-| 2,000 | 1 | 0.2 to 0.5 s | 3 to 5 MB |
-| 5,000 | 100 | 0.04 to 0.13 s | 6 to 11 MB |
-| 5,000 | 1 | 1 to 6 s | 6 to 12 MB |
+| Commands | Each is like | Time | Peak memory |
+|-:|-|-:|-:|
+| 2,000 | `group verb <name>` | 0.004 s | 4 MB |
+| 5,000 | `group <name> verb` with two options | 0.02 s | 13 MB |
+| 2,000 | `group verb <name>` with 20 options, first or last | 0.1 to 0.2 s | 50 to 82 MB |
+| 5,000 | The same, with the options first | 0.5 s | 196 MB |
 
-Options cost more. If 200 commands all begin with the same ten, they take 0.4 s, and 1,000 take 20 s. One
-group of options, or one repeated choice, keeps memory by the square of its size: 14 MB for 500 options.
+The time grows with the square of how many commands are made of the same few keywords. 2,000 that are each a
+row of `on` and `off` take 0.4 s, or up to 10 s if they all begin with 20 options. One group of options, or
+one repeated choice, keeps memory by the square of its size: 14 MB for 500 options.
 
 ## Usage lines
 | Write | For |
@@ -284,6 +282,6 @@ message. Another model says where words and comments are, in short lines of odd 
 
 test/hosts.sh runs the C callers under the address and undefined-behavior sanitizers, with threads, 2,000
 commands, 500 options, 100,000 names and a line of 200,000 words. It also caps the library's heap, to test
-how the memory for compiling and for reading a line grows. The figures above were measured by hand. Only
-calls with 100,000 names of 100 bytes, or one name of a megabyte, have their times tested, against half a
-second.
+how the memory for compiling and for reading a line grows. The figures above were measured by hand. Calls
+with 100,000 names of 100 bytes, or one name of a megabyte, have their times tested against half a second, and
+compiling commands that begin with 20 options against 5 s. No other times are tested.

@@ -3,15 +3,18 @@
 import scan
 import ./graph { Definition, Edge, Graph, Label, Node, Pick, Slot }
 import ./overlap
+import ./rivals { Need }
 import ./values { ValueType }
 
 // Why a grammar was refused. `definition` is an index in the definitions, and `offset` is a byte
 // offset in that one's usage line.
 pub data GrammarError { definition: Size, offset: Size, message: Text }
 
-// A compiled part of a usage line: how to enter it, the nodes that it can be left from, and whether
-// it can be left out.
-type Fragment { first: List<Edge> = [], last: List<Size> = [], can_skip: Bool = false }
+// A compiled part of a usage line: how to enter it, the nodes that it can be left from, and the
+// words that it can't do without.
+type Fragment { first: List<Edge> = [], last: List<Size> = [], needs: List<Need> = [] }
+
+fn Fragment.can_skip(self) -> Bool { @needs.is_empty() }
 
 // Adds the nodes of one definition.
 type Builder { input: scan.Scanner, definition: Size, nodes: List<Node> }
@@ -24,16 +27,18 @@ const name_bytes = ascii_set_where(c => c is 'a'..='z' | 'A'..='Z' | '0'..='9' |
 pub fn compile(definitions: [Definition]) -> Graph fails GrammarError {
   claim if succeeds { result.definitions == definitions }
 
-  var nodes = List<Node>(), first = List<Edge>()
+  var nodes = List<Node>(), first = List<Edge>(), needs = List<List<Need>>()
   for index, definition in definitions {
     var builder = Builder { input: scan.new(definition.usage), definition: index, nodes }
-    first += builder.command()
+    whole = builder.command()
+    first += whole.first
+    needs.push(whole.needs)
     nodes = take builder.nodes
   }
 
   first = sorted_edges(first, nodes)
   for index in 0..nodes.size { nodes[index].edges = sorted_edges(nodes[index].edges, nodes) }
-  if overlap.find(nodes, first) is some(pair) {
+  if overlap.find(nodes, first, needs) is some(pair) {
     fail overlap_error(definitions, nodes[pair.earlier], nodes[pair.later])
   }
 
@@ -58,31 +63,35 @@ fn overlap_error(definitions: [Definition], earlier: Node, later: Node) -> Gramm
   GrammarError { definition: later.definition, offset: later.offset, message }
 }
 
-// Returns the edges that the command begins with.
-fn Builder.command(edit self) -> List<Edge> {
+fn Builder.command(edit self) -> Fragment {
   whole = @sequence() catch TooDeep(_) {
     fail @error("brackets can only be nested {max_nesting} deep")
   }
 
   if @input.eat_token("|") { fail @error("a choice has to be in brackets") }
   if @input.skip_to_token() is not none { fail @error("expected a keyword or a value") }
-  if whole.can_skip { fail @error_at(0, "a command has to have at least one word") }
+  if whole.can_skip() { fail @error_at(0, "a command has to have at least one word") }
 
   for node in whole.last { @nodes[node].can_end = true }
-  whole.first
+  whole
 }
 
 // Reads `a | b | c`, and the bracket that closes it.
 fn Builder.choice(edit self, closing: Str) -> Fragment {
-  var whole = @sequence()
+  var whole = @sequence(), others = List<List<Need>>()
   while @input.eat_token("|") {
     other = @sequence()
     whole.first += other.first
     whole.last += other.last
-    whole.can_skip = whole.can_skip or other.can_skip
+    if other.can_skip() { whole.needs.clear() }
+    others.push(other.needs)
   }
 
   @expect_token(closing)
+  if not whole.can_skip() and not others.is_empty() {
+    whole.needs = [:one_of([whole.needs] + others)]
+  }
+
   whole
 }
 
@@ -91,10 +100,10 @@ fn Builder.sequence(edit self) -> Fragment {
   while @input.skip_to_token() is some(byte) and begins_item(byte) {
     next = @repeatable()
     @link(whole.last, next.first)
-    if whole.can_skip { whole.first += next.first }
-    if not next.can_skip { whole.last.clear() }
+    if whole.can_skip() { whole.first += next.first }
+    if not next.can_skip() { whole.last.clear() }
     whole.last += next.last
-    whole.can_skip = whole.can_skip and next.can_skip
+    whole.needs += next.needs
   }
 
   whole
@@ -112,7 +121,7 @@ fn Builder.item(edit self) -> Fragment {
   max_depth max_nesting + 1
 
   if @input.eat_token("(") { return @choice(")") }
-  if @input.eat_token("[") { return Fragment { ..@choice("]"), can_skip: true } }
+  if @input.eat_token("[") { return Fragment { ..@choice("]"), needs: [] } }
   if @input.peek_byte() == '{' { return @options() }
   @word()
 }
@@ -121,7 +130,7 @@ fn Builder.item(edit self) -> Fragment {
 fn Builder.options(edit self) -> Fragment {
   group = @input.offset()
   @expect_token("\{")
-  var whole = Fragment { can_skip: true }, again = List<Edge>()
+  var whole = Fragment {}, again = List<Edge>()
   loop {
     _ = @input.skip_to_token()
     option = @input.offset()
@@ -152,7 +161,7 @@ fn Builder.word(edit self) -> Fragment {
 
   node = @nodes.size
   @nodes.push(Node { label, definition: @definition, offset })
-  Fragment { first: [Edge { to: node }], last: [node] }
+  Fragment { first: [Edge { to: node }], last: [node], needs: [:word(node)] }
 }
 
 // Reads `<name>`, `<name:type>` or `<name:@list>`.

@@ -83,3 +83,18 @@ test "of several overlaps, the one in the earliest definition is reported" {
     ..,
   }
 }
+
+test "an overlap is found whatever the earlier command repeats or leaves out" {
+  (earlier, later) = each(
+    ("(a | b)...", "b a a"),
+    (`x {[a] [b <v>]}`, "x b <w> a"),
+    ("((a b)... c)...", "a b c a b a b c"),
+    ("x [y] z", `{[q]} (w | x) [y] z...`),
+  )
+
+  usages = ["b a c", earlier, "x b a", later, "a a b"]
+  expect compile(usages.map(usage => Definition { id: 0, usage })) fails GrammarError {
+    definition: 3,
+    ..,
+  }
+}

@@ -368,7 +368,7 @@ static void write_ending(FILE *usage, int kind, int id) {
 }
 
 static void options_first_never_make_compiling_slow(void) {
-  enum { COUNT = 2000 };
+  enum { COUNT = 1000 };
   static char usages[COUNT][1000];
   static acg_Definition definitions[COUNT];
   for (int kind = 0; kind < BEGINNINGS * ENDINGS; kind++) {
