@@ -33,6 +33,18 @@ done
 printf 'volume create a 1G # x\rquit\n' | dist/console | sed 1d > dist/printed.txt
 echo 'the word has an unprintable character' | diff - dist/printed.txt
 
+# An unreadable word isn't overlooked after a dash, or before a final ?, and the console stays open.
+printf 'help help -x "a\nhelp help -x \rquit\nvolume # x\r?\nhelp help -x\nvolume ?\r\n' | dist/console |
+  grep -v '\^' > dist/printed.txt
+diff - dist/printed.txt <<'END'
+the quote isn't closed
+the word has an unprintable character
+the word has an unprintable character
+help [<word>...]
+    Lists the commands that begin with these words.
+next: create
+END
+
 # Each beginning of these words gets this usage line, and nothing but help, however `help` is typed.
 echo help | dist/console > dist/all_help.txt
 expect_help() {
