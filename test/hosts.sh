@@ -25,7 +25,7 @@ echo 'next: <name:@volumes> logs' | diff - dist/printed.txt
 # Nor does a comment change what a line does, unless a quote is still open.
 sed -n 's/^> \{0,1\}//p' test/session.txt | grep -v '^[^"]*"[^"]*$' > dist/typed.txt
 dist/console < dist/typed.txt > dist/expected.txt
-for ending in ' #\n' '\t# why?\r\n' ' # "a ? \n' ' #? \r #? \n'; do
+for ending in ' #\n' '\t# why?\r\n' ' # "a ? \n'; do
   awk -v ORS="$ending" 1 dist/typed.txt | dist/console | diff dist/expected.txt -
 done
 
@@ -43,6 +43,36 @@ the word has an unprintable character
 help [<word>...]
     Lists the commands that begin with these words.
 next: create
+END
+
+# Each of the lines on standard input gets this message, and nothing else but its underline.
+expect_refused() {
+  cat > dist/typed.txt
+  { echo 'volume create a 1G'; cat dist/typed.txt; } | dist/console | sed 1d | grep -v '\^' > dist/printed.txt
+  LC_ALL=C sed "s/.*/$1/" dist/typed.txt | diff - dist/printed.txt
+}
+
+# Whatever a line would have done, it's refused if it has a CR anywhere before its final break.
+valid_lines() {
+  printf '%s\n' quit 'volume delete a --force' 'volume' 'help vol del x --f' 'help help -x --y z' 'h he - -'
+}
+for ending in '' ' ' '?' ' ? ' ' # x ' ' #? #? '; do
+  valid_lines | sed "s/\$/$ending/" |
+    awk '{ for (at = 0; at < length; at++) print substr($0, 1, at) "\r" substr($0, at + 1) }' |
+    expect_refused 'the word has an unprintable character'
+done
+
+# And so it is with any other unreadable word at its end.
+while IFS== read -r word message; do
+  valid_lines | while read -r line; do printf "%s $word\n" "$line"; done | expect_refused "$message"
+done <<'END'
+"a=the quote isn't closed
+-a"b=quotes have to surround a whole word
+"a"- b=quotes have to surround a whole word
+-\033 b=the word has an unprintable character
+\377=the word has an unprintable character
+'a -b'=the word has the look-alike character U+0027, so retype it or put it in double quotes
+-a\302\240=the word has the look-alike character U+00A0, so retype it or put it in double quotes
 END
 
 # Each beginning of these words gets this usage line, and nothing but help, however `help` is typed.
