@@ -59,12 +59,14 @@
   else after it, even a blank, begins a word.
 - Help reads a line as if no command were destructive, so its mistakes expect those commands even after
   an abbreviated or doubtful word.
-- In the sample console, `help` or an abbreviation of it takes any words that can begin a command, even
-  those with dashes. If they can't begin one, it prints help's mistake for them. A line that ends in `?` is
+- In the sample console, `help` or an abbreviation of it takes any readable words that can begin a command,
+  even those with dashes. Otherwise it prints help's mistake for them. A line that ends in `?` is
   still completed by `help [<word>...]`, whose finished words take no unquoted dash.
 - The sample console starts with no volumes. Creating adds one, unless it exists, and deleting removes it.
   A final `?` asks for completions there, even before a comment, so a name that ends in one needs quotes
   to be a line's last word.
+- The sample console refuses a line that has a CR before its final break, even if only blanks, a comment or a
+  `?` follow that CR.
 - A message shows a quoted word with its quotes, and with each quote and backslash in it escaped.
 - A placeholder isn't offered for a word that only begins such a value, such as `1` for `<n:10..99>`, or
   `lo` for a list that has `logs`.

@@ -82,12 +82,20 @@ static bool begins_with_help(const acg_Grammar *grammar, acg_Bytes line) {
 
 // Prints the same usage lines that the parser was compiled from, so the two can't drift apart.
 static void help(const acg_Grammar *grammar, acg_Bytes line) {
-  // The topic is what follows the line's first word. If that's `help` again, any words may follow it.
-  size_t at = first_word(line).size;
-  acg_Bytes topic = {line.data + at, line.size - at};
-  if (begins_with_help(grammar, topic)) topic = first_word(topic);
+  // The topic is what follows the line's first word.
+  size_t start = first_word(line).size;
+  acg_Bytes topic = {line.data + start, line.size - start};
+
+  // If that's `help` again, any readable words may follow it. <word> takes those once their dashes are hidden.
+  uint8_t *undashed = NULL;
+  if (begins_with_help(grammar, topic)) {
+    if (!(undashed = malloc(topic.size))) abort();
+    for (size_t at = 0; at < topic.size; at++) undashed[at] = topic.data[at] == '-' ? '_' : topic.data[at];
+    topic.data = undashed;
+  }
 
   acg_DefinitionListOrMistake found = acg_Grammar_help(grammar, topic);
+  free(undashed);
   if (found.kind == acg_DefinitionListOrMistake_failed) {
     printf("%.*s\n", PRINTED(found.failed.message));
     acg_drop_Mistake(&found.failed);
@@ -177,6 +185,12 @@ static bool run(const acg_Grammar *grammar, acg_Lists *lists, acg_Bytes line) {
   return goes_on;
 }
 
+// Returns the line without any of these bytes at its end.
+static acg_Bytes trimmed(acg_Bytes line, const char *bytes) {
+  while (line.size > 0 && memchr(bytes, line.data[line.size - 1], strlen(bytes))) line.size--;
+  return line;
+}
+
 int main(void) {
   acg_DefinitionSlice all = {definitions, sizeof definitions / sizeof *definitions};
   acg_GrammarOrGrammarError compiled = acg_Grammar_compile(all);
@@ -197,10 +211,13 @@ int main(void) {
     // A comment may have a ? of its own, or follow one.
     acg_blank_comments((acg_MutableBytes){(uint8_t *)buffer, (size_t)size});
 
-    // Neither a blank nor a CR may hide a final ?, or the question would be carried out as a command.
-    acg_Bytes line = {(const uint8_t *)buffer, (size_t)size};
-    while (line.size > 0 && memchr(" \t\r\n", line.data[line.size - 1], 4)) line.size--;
-    if (line.size > 0 && line.data[line.size - 1] == '?') {
+    // A line with a CR before its final break is parsed whole, and so refused. Cutting it short could hide that.
+    acg_Bytes line = trimmed((acg_Bytes){(const uint8_t *)buffer, (size_t)size}, "\r\n");
+    bool is_one_line = !memchr(line.data, '\r', line.size);
+
+    // A blank mustn't hide a final ?, or the question would be carried out as a command.
+    if (is_one_line) line = trimmed(line, " \t");
+    if (is_one_line && line.size > 0 && line.data[line.size - 1] == '?') {
       complete(&compiled.ok, &lists, (acg_Bytes){line.data, line.size - 1});
     } else if (!run(&compiled.ok, &lists, line)) {
       break;
