@@ -1,7 +1,12 @@
 # Notes
 
+## Open question
+Does the limit of 5 s for compiling cover commands that have no keyword of their own? 2,000 that begin with 20
+options, and are then just rows of `on` and `off`, can take 10 s. For now it's taken not to.
+
 ## Rules that must always hold
-1. A keyword that I type in full, without quotes, is read as that keyword, whatever else it could be.
+1. A keyword that I type in full, without quotes, is read as that keyword if it's a keyword at that position,
+   whatever else it could be.
 2. My abbreviation is accepted only if it fits just one keyword at that position.
 3. A destructive command is never returned unless I spelled out all of its keywords.
 4. Every completion that I'm offered can lead to a command that's valid with the same lists.
@@ -19,7 +24,7 @@
 14. A comment never hides a second line.
 15. A line is never accepted if, outside double quotes and comments, a word has one of the spaces that
     README.md lists as look-alikes, or begins with one of its dashes or quotes.
-16. If I put a word in quotes and it isn't in its list, I'm never suggested a keyword.
+16. For a word that I put in quotes, `unknown_name` suggests the nearest name or nothing, and never a keyword.
 17. No grammar compiles that gives a line two meanings.
 
 ## Other rules
@@ -42,8 +47,9 @@
   them is refused as destructive, and otherwise `unknown_name`.
 - `unknown_name` expects those readings' placeholders at that word, and its message names their lists. Both
   are sorted and without repeats. No other mistake suggests a name, so `-x` without quotes gets none.
-- A mistake expects nothing of a ruled-out reading, but doesn't look ahead as a completion does. So it may
-  expect a keyword or a placeholder that needs an empty list.
+- `ambiguous` expects every keyword that the word begins, even one that's been ruled out. `unknown_word`,
+  `repeated_option` and `incomplete` expect nothing of a ruled-out reading. They don't look ahead as a
+  completion does, so they may expect a keyword or a placeholder that needs an empty list.
 - `not_spelled_out` is at the line's first abbreviated or doubtful word. It expects the keywords that the
   word begins, sorted and without repeats, and has a suggestion only if that's one keyword. The message
   names them, and for a doubtful word says to put it in quotes.

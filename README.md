@@ -71,8 +71,9 @@ int main(int argc, char **argv) {
 | `acg_blank_comments` | Nothing, but overwrites a line's [comments](#comments) with spaces |
 
 Parsing, completion and help can give an `acg_Mistake` instead. It has the kind of problem, the word's
-index and byte offsets, what was expected, perhaps a spelling suggestion, and a message. The generated
-acg.h documents each type.
+index and byte offsets, what was expected, perhaps a spelling suggestion, and a message. An `ambiguous`
+one expects every keyword that the word begins, even one that's been ruled out. The generated acg.h documents
+each type.
 
 Free each result with its `acg_drop_` function. Strings have a size, and no zero byte at the end. Several
 threads can use one grammar at once. A typed line may be any bytes, but the daemon's own strings have to
@@ -116,7 +117,7 @@ refusing: it supposes that any two value types overlap, and that any option may 
 Spaces and tabs separate words, and a line break at the end is ignored. A word in double quotes is always
 a value, and in it `\"` is a quote and `\\` a backslash. Control characters are refused. Any other word is
 the first of these that applies at its position:
-1. A keyword in full.
+1. A keyword in full, if it's a keyword at that position.
 2. A value, if it fits the type.
 3. An abbreviation, if it begins just one keyword, isn't only dashes and doesn't end in an ASCII digit.
    So `raid1` is never `raid10`, though that's offered as a completion while it's being typed.
@@ -186,8 +187,8 @@ or one of its names. Nothing is offered unless the line can then be finished, so
 an option that needs one isn't offered.
 
 With 100,000 names, a line of 1,000 of them takes about 1 ms. Offering them all, or suggesting one, takes
-longer the longer they are, and stays within a tenth of a second for names of up to 100 bytes. Longer names
-are allowed, and may take longer.
+longer the longer they are, and stays within a tenth of a second for names of up to 100 bytes. Offering names
+that are mostly quotes or backslashes may take longer than that, and so may longer names, which are allowed.
 
 | Bytes in each name | Offering them all | A suggestion |
 |-:|-:|-:|
@@ -197,6 +198,19 @@ are allowed, and may take longer.
 | 100 | 0.06 to 0.09 s | 0.06 to 0.08 s |
 | 128 | 0.07 s | 0.06 to 0.12 s |
 | 210 to 255 | 0.08 s | 0.16 to 0.22 s |
+
+## What isn't refused
+These lines follow the rules, so they reach the daemon with no warning, even in a destructive command.
+- Where any text may come, a safety word without dashes becomes a name if it's misspelled or out of place.
+  With `snap delete <name>... [dry-run]`, both `snap delete a dryrun` and `snap delete dry-run a` really
+  delete `a`.
+- A semicolon separates nothing, so `snap delete a; snap list b` has `b` among its names.
+- An unquoted `#1` hides the rest of the line, so `snap delete a #1 dry-run` really deletes `a`.
+- A name may be empty, as in `snap delete ""`. Don't take that for a prefix, or for all.
+
+So write safety words with dashes, as in `--dry-run`, which is refused if the rest of it is misspelled or it's
+out of place. And take a destructive command's names from a list, as in `<name:@snaps>`, which refuses stray
+words unless they're names in it. Neither helps with what a `#` hides.
 
 ## What's proved
 These are proved of the functions that C calls, in [acg.stet](acg.stet), for every line, every compiled

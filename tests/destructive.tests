@@ -61,3 +61,14 @@ test "definitions that share an id keep their own marks" {
   expect outcome(all, "p trim a d") == "5: pool trim name=a dry-run"
   expect all.help("pool").size == 2
 }
+
+fn deleted(line: [u8]) -> Text { outcome(grammar(["!snap delete <name>... [dry-run]"]), line) }
+
+// README.md warns of these.
+test deleted {
+  "snap delete a dryrun"       => "0: snap delete name=a name=dryrun"
+  "snap delete dry-run a"      => "0: snap delete name=dry-run name=a"
+  "snap delete a; snap list b" => "0: snap delete name=a; name=snap name=list name=b"
+  "snap delete a #1 dry-run"   => "0: snap delete name=a"
+  `snap delete ""`             => "0: snap delete name="
+}
