@@ -61,6 +61,11 @@ test refusal {
   "show <n:8..1>"           => "8: expected text, int, size or a range such as 1..8"
 }
 
+test "the search for two readings ignores ranges, and supposes that any option may be repeated" {
+  expect refusal("set (<a:0..5> | <b:6..9>)") == "16: a line could be read in two ways"
+  expect refusal(`log {[verbose...]}`) == "6: a line could be read in two ways"
+}
+
 test "brackets can be nested 64 deep, and no deeper" {
   expect refusal("{"(".repeat(64)}a{")".repeat(64)}") == "accepted"
   expect refusal("{"(".repeat(65)}a{")".repeat(65)}") == "65: brackets can only be nested 64 deep"

@@ -22,7 +22,11 @@ done
 printf 'volume create logs 1G\r\nvolume delete logs?\r\n' | dist/console | sed 1d > dist/printed.txt
 echo 'next: <name:@volumes> logs' | diff - dist/printed.txt
 
-# Nor does a comment change what a line does, unless a quote is still open.
+# A ? in quotes asks nothing, even on a last line that has no break.
+printf 'volume create "a?" 1K\nvolume describe "a?"' | dist/console | sed 1d > dist/printed.txt
+echo 'describing a?' | diff - dist/printed.txt
+
+# A comment doesn't change what a line does, unless a quote is still open.
 sed -n 's/^> \{0,1\}//p' test/session.txt | grep -v '^[^"]*"[^"]*$' > dist/typed.txt
 dist/console < dist/typed.txt > dist/expected.txt
 for ending in ' #\n' '\t# why?\r\n' ' # "a ? \n'; do

@@ -77,6 +77,11 @@
 |     Deletes a volume and its data. It has to be typed in full.
 > help volume delete x --froce
 | unknown word '--froce': did you mean '--force'?
+> help vol del x --force ?
+|                ^^^^^^^
+| expected <word>, not '--force'
+> help -x
+| expected disk, help, quit or volume, not '-x'
 > help "volume
 |      ^^^^^^^
 | the quote isn't closed
@@ -93,6 +98,12 @@
 | next: "#1 # 2"
 > volume delete logs#?
 | next:
+> volume create "a?" 1K
+| creating a?: 1024 bytes, thick, replicas: 1
+> volume describe a?
+| next: a?
+> volume describe "a?"
+| describing a?
 > h dsik
 | unknown word 'dsik': did you mean 'disk'?
 > quit

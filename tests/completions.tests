@@ -1,4 +1,5 @@
 import /src/mistakes { Mistake }
+import /src/walk { Completions }
 import ./helpers { grammar }
 
 const usages: List<Str> = [
@@ -48,6 +49,13 @@ test completed {
 
   "volume x y"                => "unknown_word at 1"
   `volume show a"`            => "bad_quotes at 2"
+}
+
+test "a placeholder isn't shown for a word that only begins its value" {
+  all = grammar(["set <n:10..99>"])
+  nothing = Completions { start: 4, keywords: [], placeholders: [], names: [] }
+  expect all.complete("set 1") == nothing
+  expect all.complete("set 12") == Completions { ..nothing, placeholders: ["<n:10..99>"] }
 }
 
 test "a last word with a control character or broken UTF-8 is refused, even in an open quote" {

@@ -1,7 +1,7 @@
 import /acg { Grammar }
 import /src/graph { Definition }
 import /src/mistakes { Mistake }
-import ./helpers { grammar, outcome }
+import ./helpers { grammar, offers, outcome }
 
 const usages: List<Str> = [
   `!volume delete <name> {[--force] [--quiet]}`,
@@ -49,6 +49,20 @@ test "the mistake points back to the abbreviation, and gives its keyword" {
 
 test "a destructive command isn't expected after an abbreviation" {
   expect grammar(usages).parse("vol") fails Mistake { expected: ["deleted", "describe"], .. }
+}
+
+test "a ruled-out keyword still makes a word ambiguous, though it isn't offered" {
+  all = grammar(["!volume delete <name>", "volume describe <name>"])
+  expect all.parse("vol de a") fails Mistake {
+    problem: :ambiguous,
+    word: 1,
+    start: 4,
+    end: 6,
+    expected: ["delete", "describe"],
+    ..,
+  }
+
+  expect offers(all, "vol de") == "describe"
 }
 
 test "definitions that share an id keep their own marks" {

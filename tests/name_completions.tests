@@ -55,6 +55,20 @@ test "a name that would begin a comment is offered and suggested in quotes" {
   }
 }
 
+fn with_escapes(line: [u8]) -> Text {
+  var lists = Lists.new()
+  lists.set("volumes", [`a"b`, `a\b`])
+  offers(grammar(["stop <v:@volumes>"]), line, lists)
+}
+
+// In an open quote, a final backslash is itself, and not the start of an escape.
+test with_escapes {
+  "stop a"    => `"a\"b" a\b`
+  `stop "a\"` => `"a\"b"`
+  `stop "a\`  => `a\b`
+  `stop "a\\` => `a\b`
+}
+
 fn without_pools(line: [u8]) -> Text {
   var lists = storage_lists()
   lists.set("pools", [])

@@ -123,6 +123,28 @@ test "a missing name gets the nearest name in its list, or keyword at its positi
   expect suggested("volume stop fats") == "nothing"
 }
 
+test "a name is only suggested from the lists of the readings that are reported" {
+  all = grammar(["show <v:@volumes> a", "show <p:@pools> b", "show <d:@disks> c"])
+  var lists = Lists.new()
+  lists.set("volumes", ["logs"])
+  lists.set("pools", ["fast"])
+  lists.set("disks", ["sda"])
+  expect all.parse_with("show fsat a", lists) fails Mistake {
+    problem: :unknown_name,
+    word: 1,
+    message: "'fsat' is not in disks, pools or volumes: did you mean 'fast'?",
+    ..,
+  }
+
+  expect all.parse_with("show fast a", lists) fails Mistake {
+    problem: :unknown_name,
+    word: 1,
+    expected: ["<v:@volumes>"],
+    suggestion: none,
+    ..,
+  }
+}
+
 test "a word in quotes gets the nearest name, and never a keyword" {
   all = grammar(["!volume stop (<vol:@volumes> | all)"])
   var lists = Lists.new()

@@ -42,6 +42,10 @@ test "an option that was given isn't expected again" {
   }
 }
 
+test "a repeatable option has an argument for each time that it's given" {
+  expect outcome(grammar([`log {[verbose]...}`]), "log verbose v") == "0: log verbose verbose"
+}
+
 test "a command can have a hundred options" {
   names = List.filled_by(100, number => "option{number}")
   many = grammar(["set \{[{names.join("] [")}]}"])

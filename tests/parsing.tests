@@ -52,6 +52,11 @@ test "an incomplete line is pointed to just after its last word" {
   }
 }
 
+test "a number may have a plus sign, leading zeros or quotes" {
+  expect outcome(grammar(["set <n:10..99>"]), each("set +12", "set 012", `set "12"`))
+    == "0: set n=#12"
+}
+
 test "a grammar with no commands accepts nothing" {
   expect outcome(grammar([]), "") == "incomplete at 0"
   expect outcome(grammar([]), "a") == "extra_word at 0"
