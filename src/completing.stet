@@ -1,0 +1,139 @@
+// Says what can come next, as completions or as what a mistake expected.
+
+part of walk
+
+// What can be typed in place of the line's last word, which begins at the byte offset `start`. Each
+// list is sorted. `placeholders` are hints such as `<size:size>`, to be shown and not inserted. One
+// is listed if the word's text is still empty, or is already such a value. Nothing is listed unless
+// the line can then be finished with the present lists.
+pub data Completions {
+  start: Size,
+  keywords: List<Text>,
+  placeholders: List<Text>,
+  names: List<Text>,  // Each has any quotes that it needs, and they're sorted as if they had none.
+}
+
+// Returns what could take the place of a word that's still being typed.
+pub fn Walk.complete(self, partial: Word, lists: Lists) -> Completions fails Mistake {
+  proved require identical(@purpose, :run(lists))
+  spec choices = @graph.choices(@typed, lists)
+  claim succeeds == (partial.flaw is none)
+  claim if fails mistake { mistake.refuses(@typed.size, partial) }
+  claim if succeeds { result.is_right_for(choices, partial, lists) }
+  claim if succeeds {
+    every text in result.names {
+      any word: Word {
+        word.spelling() == text
+          and may_be_named(partial, word.text, choices, lists)
+          and @graph.name_leads_to_command(@typed, word, lists)
+      }
+    }
+  }
+
+  claim if succeeds {
+    every name: Text {
+      if may_be_named(partial, name, choices, lists) {
+        any word: Word { word.text == name and result.names.has(word.spelling()) }
+      }
+    }
+  }
+
+  if partial.flaw is some(flaw) { fail mistakes.flawed(@word_count, partial, flaw) }
+
+  dead_ends = @graph.dead_ends(lists)
+  proof @offers_the_choices(lists, dead_ends)
+  keywords = @offered(dead_ends, label => {
+    label is :keyword(keyword) and not partial.is_quoted and keyword.starts_with(partial.text)
+  })
+
+  placeholders = @offered(dead_ends, label => {
+    label is :value(slot)
+      and (partial.text.is_empty()
+        or (slot.value_type.read(partial) is not none and not @is_missing(partial, label)))
+  })
+
+  names = @offered_names(partial, lists, dead_ends)
+  Completions { start: partial.start, keywords, placeholders, names }
+}
+
+// Returns the names that can come next and begin with the word's text, as they would be typed here.
+fn Walk.offered_names(self, partial: Word, lists: Lists, dead_ends: Set<Size>) -> List<Text> {
+  spec choices = @graph.choices(@typed, lists)
+  proved require @offers_just(choices, dead_ends)
+  claim every text in result {
+    any word: Word {
+      word.spelling() == text
+        and may_be_named(partial, word.text, choices, lists)
+        and @graph.name_leads_to_command(@typed, word, lists)
+    }
+  }
+
+  claim every name: Text {
+    if may_be_named(partial, name, choices, lists) {
+      any word: Word { word.text == name and result.has(word.spelling()) }
+    }
+  }
+
+  if not @graph.has_lists { return [] }
+
+  labels =
+    @moves.filter_map(move => if @can_offer(move, dead_ends) { @label(move).list() } else { none })
+  var names = lists.names_in(labels, partial.text)
+  names.sort()
+  names.dedup()
+  prove every name in names { may_be_named(partial, name, choices, lists) }
+  prove every name: Text {
+    if may_be_named(partial, name, choices, lists) { names.has(name) }
+  }
+
+  quoter = Quoter.new(@keywords(@moves))
+  ready = names.map(name => quoter.word(name))
+  prove every word in ready { @graph.is_plainly_text(@typed, word) }
+  prove every word in ready { @graph.name_leads_to_command(@typed, word, lists) } by {
+    @graph.names_lead_to_commands(@typed, word, lists)
+  }
+
+  ready.map(word => word.spelling())
+}
+
+// Returns all the keywords that can come next, and then the placeholders. Unlike completions, they
+// may lead to an empty list.
+fn Walk.expected(self) -> List<Text> {
+  @offered(Set(), label => label is :keyword(_)) + @offered(Set(), label => label is :value(_))
+}
+
+// Returns the wanted labels that can come next, in order and once each.
+fn Walk.offered(self, dead_ends: Set<Size>, is_wanted: fn(Label) -> Bool) -> List<Text> {
+  claim every text in result {
+    any move in @moves {
+      @can_offer(move, dead_ends) and is_wanted(@label(move)) and @label(move).usage() == text
+    }
+  }
+
+  claim every move in @moves {
+    if @can_offer(move, dead_ends) and is_wanted(@label(move)) { result.has(@label(move).usage()) }
+  }
+
+  claim every index in 1..result.size { result[index - 1] < result[index] }
+
+  var texts = List<Text>()
+  for index, move in @moves {
+    invariant every done in @moves[..index] {
+      if @can_offer(done, dead_ends) and is_wanted(@label(done)) { texts.has(@label(done).usage()) }
+    }
+
+    if @can_offer(move, dead_ends) and is_wanted(@label(move)) { texts.push(@label(move).usage()) }
+  }
+
+  texts.sort()
+  texts.dedup()
+  texts
+}
+
+// Returns true if a reading that isn't ruled out goes on by this move, and not to a dead end.
+fn Walk.can_offer(self, move: Move, dead_ends: Set<Size>) -> Bool {
+  not move.is_repeat
+    and @short_word_against(move.edge.to) is none
+    and @missing_name_before(move) is none
+    and not dead_ends.has(move.edge.to)
+}
