@@ -106,8 +106,8 @@ export fn Grammar.parse_with(self, line: [u8], lists: Lists) -> Command fails Mi
 
   // One walk finds the definition, and a second finds what each word is in it.
   all = words.split(line)
-  definition = @follow(all, :run(lists)).finish(all)
-  @follow(all, :run(lists), traced: definition).command(all)
+  definition = @follow(all, :run(lists)).finish()
+  @follow(all, :run(lists), traced: definition).command()
 }
 
 // Adding a comment to a valid line never changes the command, so nothing in it reaches the daemon.
@@ -195,7 +195,7 @@ export fn Grammar.complete_with(self, line: [u8], lists: Lists) -> Completions f
   (finished, partial) = words.split_partial(line)
   proof @graph.choices_lead_to_commands(finished, lists)
   cursor = @follow(finished, :run(lists))
-  if partial is some(word) { return cursor.complete(word, lists) }
+  if partial is some(word) { return cursor.complete(word) }
   Completions { start: words.line_end(line), keywords: [], placeholders: [], names: [] }
 }
 
@@ -214,7 +214,7 @@ export fn Grammar.help(self, line: [u8]) -> List<Definition> fails Mistake {
 }
 
 fn Grammar.follow(self, typed: [Word], purpose: Purpose, traced: Size? = none) -> Walk {
-  from self, purpose
+  from self, typed, purpose
   claim succeeds == @graph.is_open(typed, purpose)
   claim if fails mistake { @graph.is_first_mistake(typed, purpose, mistake) }
   claim if succeeds { result.typed == typed and identical(result.graph, @graph) }
@@ -222,14 +222,14 @@ fn Grammar.follow(self, typed: [Word], purpose: Purpose, traced: Size? = none) -
     identical(result.purpose, purpose) and result.traced == traced
   }
 
-  var cursor = Walk.new(@graph, purpose, traced)
-  for index, word in typed {
+  var cursor = Walk.new(@graph, typed, purpose, traced)
+  for index in 0..typed.size {
     invariant cursor.typed == typed[..index] and @graph.is_open(typed[..index], purpose)
 
     proof @graph.stays_wrong(typed, index + 1, purpose)
 
-    cursor.advance(word)
-    cursor.check_readings(typed[..index + 1])
+    cursor.advance()
+    cursor.check_readings()
   }
 
   cursor

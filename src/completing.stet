@@ -14,8 +14,9 @@ pub data Completions {
 }
 
 // Returns what could take the place of a word that's still being typed.
-pub fn Walk.complete(self, partial: Word, lists: Lists) -> Completions fails Mistake {
-  proved require identical(@purpose, :run(lists))
+pub fn Walk.complete(self, partial: Word) -> Completions fails Mistake {
+  proved require @purpose is :run(_)
+  spec lists = @lists()
   spec choices = @graph.choices(@typed, lists)
   claim succeeds == (partial.flaw is none)
   claim if fails mistake { mistake.refuses(@typed.size, partial) }
@@ -38,9 +39,9 @@ pub fn Walk.complete(self, partial: Word, lists: Lists) -> Completions fails Mis
     }
   }
 
-  if partial.flaw is some(flaw) { fail mistakes.flawed(@word_count, partial, flaw) }
+  if partial.flaw is some(flaw) { fail mistakes.flawed(@typed.size, partial, flaw) }
 
-  dead_ends = @graph.dead_ends(lists)
+  dead_ends = @graph.dead_ends(@lists())
   proof @offers_the_choices(lists, dead_ends)
   keywords = @offered(dead_ends, label => {
     label is :keyword(keyword) and not partial.is_quoted and keyword.starts_with(partial.text)
@@ -52,12 +53,14 @@ pub fn Walk.complete(self, partial: Word, lists: Lists) -> Completions fails Mis
         or (slot.value_type.read(partial) is not none and not @is_missing(partial, label)))
   })
 
-  names = @offered_names(partial, lists, dead_ends)
+  names = @offered_names(partial, dead_ends)
   Completions { start: partial.start, keywords, placeholders, names }
 }
 
 // Returns the names that can come next and begin with the word's text, as they would be typed here.
-fn Walk.offered_names(self, partial: Word, lists: Lists, dead_ends: Set<Size>) -> List<Text> {
+fn Walk.offered_names(self, partial: Word, dead_ends: Set<Size>) -> List<Text> {
+  proved require @purpose is :run(_)
+  spec lists = @lists()
   spec choices = @graph.choices(@typed, lists)
   proved require @offers_just(choices, dead_ends)
   claim every text in result {
@@ -78,7 +81,7 @@ fn Walk.offered_names(self, partial: Word, lists: Lists, dead_ends: Set<Size>) -
 
   labels =
     @moves.filter_map(move => if @can_offer(move, dead_ends) { @label(move).list() } else { none })
-  var names = lists.names_in(labels, partial.text)
+  var names = @lists().names_in(labels, partial.text)
   names.sort()
   names.dedup()
   prove every name in names { may_be_named(partial, name, choices, lists) }

@@ -6,7 +6,7 @@ part of walk
 pub fn Walk.definitions(self) -> List<Definition> {
   claim @graph.is_help_for(@typed, result)
 
-  if @word_count == 0 { return @graph.definitions }
+  if @typed.is_empty() { return @graph.definitions }
   var indexes = @steps.map(step => @graph.nodes[step.edge.to].definition)
   indexes.sort()
   indexes.dedup()

@@ -4,9 +4,9 @@
 
 part of walk
 
-// Fails once only ruled-out readings are left. `typed` are the words so far.
-pub fn Walk.check_readings(self, typed: [Word]) fails Mistake {
-  proved require typed == @typed and not typed.is_empty()
+// Fails once only ruled-out readings are left.
+pub fn Walk.check_readings(self) fails Mistake {
+  proved require not @typed.is_empty()
   claim succeeds == @graph.is_open(@typed, @purpose)
   claim if fails mistake {
     @graph.reports(@graph.paths(@typed), @typed, @purpose, mistake)
@@ -14,7 +14,7 @@ pub fn Walk.check_readings(self, typed: [Word]) fails Mistake {
 
   proof @is_allowed_is_right()
   if @steps.all(step => @ruled_out_at(step) is not none) {
-    fail @ruled_out(@steps, typed, proof_only(@graph.paths(typed)))
+    fail @ruled_out(@steps, proof_only(@graph.paths(@typed)))
   }
 }
 
@@ -38,7 +38,7 @@ fn Walk.missing_name_before(self, move: Move) -> MissingName? {
 fn Walk.missing_name_after(self, move: Move, word: Word) -> MissingName? {
   if @missing_name_before(move) is some(earlier) { return earlier }
   if not @is_missing(word, @label(move)) { return none }
-  MissingName { index: @word_count, node: move.edge.to }
+  MissingName { index: @typed.size, node: move.edge.to }
 }
 
 fn Walk.is_missing(self, word: Word, label: Label) -> Bool {
@@ -46,13 +46,8 @@ fn Walk.is_missing(self, word: Word, label: Label) -> Bool {
 }
 
 // Returns the mistake for those of these ruled-out readings that lasted longest.
-fn Walk.ruled_out(
-  self,
-  steps: [Step],
-  typed: [Word],
-  paths: ProofOnly<List<List<Edge>>>,
-) -> Mistake {
-  proved require typed == @typed and not steps.is_empty()
+fn Walk.ruled_out(self, steps: [Step], paths: ProofOnly<List<List<Edge>>>) -> Mistake {
+  proved require not steps.is_empty()
   proved require every step in steps { @steps.has(step) and step.edge.to < @graph.nodes.size }
   proved require every step in steps { @ruled_out_at(step) is not none }
   proved require are_steps_of(steps, paths)
@@ -64,7 +59,7 @@ fn Walk.ruled_out(
   longest = steps.filter(step => @ruled_out_at(step) == at)
   prove any step in steps { @ruled_out_at(step) == at }
   prove any path in paths { @graph.ruled_out_at(path, @typed, @purpose) == at }
-  prove at < typed.size
+  prove at < @typed.size
   prove every path in paths {
     @graph.ruled_out_at(path, @typed, @purpose) is some(index) and index <= at
   }
@@ -77,30 +72,29 @@ fn Walk.ruled_out(
   prove every step in longest { step.knows_its_names(@graph, @typed, @purpose) }
   if @first_short_word is some(short)
       and longest.any(step => @short_word_against(step.edge.to) == at) {
-    return mistakes.not_spelled_out(at, short.word, @keywords(short.moves), short.is_doubtful)
+    return mistakes.not_spelled_out(at, @typed[at], @keywords(short.moves), short.is_doubtful)
   }
 
   labels = longest.filter_map(step => @graph.nodes[(try step.first_missing_name).node].label)
-  :run(lists) = @purpose else panic("help rules nothing out")
-  proof @graph.has_paths_up_to(typed, at)
-  suggestion = walk_through(@graph, typed[..at]).closest_word(typed[at], labels, lists)
-  mistakes.unknown_name(at, typed[at], labels, suggestion)
+  proof @graph.has_paths_up_to(@typed, at)
+  suggestion = walk_through(@graph, @typed[..at]).closest_word(@typed[at], labels, @lists())
+  mistakes.unknown_name(at, @typed[at], labels, suggestion)
 }
 
 // Reads these words again, to find what could follow them. Remembering that for each missing name
 // would let the grammar multiply a line's memory.
 fn walk_through(graph: Graph, typed: [Word]) -> Walk {
-  from graph
+  from graph, typed
   proved require not graph.paths(typed).is_empty()
   claim result.typed == typed and identical(result.graph, graph)
   claim never panics
 
-  var cursor = Walk.new(graph, :help, none)
-  for index, word in typed {
+  var cursor = Walk.new(graph, typed, :help, none)
+  for index in 0..typed.size {
     invariant cursor.typed == typed[..index] and identical(cursor.graph, graph)
 
     proof graph.has_paths_up_to(typed, index + 1)
-    cursor.advance(word) catch _ { panic("these words were read before") }
+    cursor.advance() catch _ { panic("these words were read before") }
   }
 
   cursor

@@ -36,29 +36,29 @@ type MissingName { index: Size, node: Size }
 type Move { edge: Edge, previous: Size, is_repeat: Bool = false, path: ProofOnly<List<Edge>> }
 
 // A word that's abbreviated or doubtful, and the moves that there were at its position.
-type ShortWord { index: Size, word: Word, is_doubtful: Bool, moves: List<Move> }
+type ShortWord { index: Size, is_doubtful: Bool, moves: List<Move> }
 
 // A word may fit thousands of definitions, so a walk only remembers how earlier words were read in
 // the one that it traces, if any. Otherwise the grammar would multiply a line's memory.
 pub type Walk {
   pub readonly graph: read Graph,
   pub readonly purpose: Purpose,
-  pub readonly traced: Size?,                                  // The index of a definition.
-  pub readonly typed: ProofOnly<List<Word>> = proof_only([]),  // The words so far.
-  word_count: Size = 0,
+  pub readonly traced: Size?,  // The index of a definition.
+  pub readonly line: [Word],
+  pub readonly typed: [Word],  // Those of the line's words that have been read so far.
   steps: List<Step> = [],
   moves: List<Move>,
   trail: Trail = Trail.new(),
   marks: List<Size> = [0],  // Each traced step's mark in the trail, or at first the empty path's.
   first_short_word: ShortWord? = none,
-  end: Size = 0,  // Where the last word ended.
 }
+  claim @typed.size <= @line.size and @typed == @line[..@typed.size]
   claim every move in @moves {
     move.edge.to < @graph.nodes.size and move.previous < @marks.size
   }
 
   // The steps are just the paths that the words can be read along.
-  claim @word_count == @typed.size and not @graph.paths(@typed).is_empty()
+  claim not @graph.paths(@typed).is_empty()
   claim @steps.is_empty() == @typed.is_empty()
   claim @steps.is_empty() or are_steps_of(@steps, @graph.paths(@typed))
   claim every step in @steps { step.ends_its_path(@graph) }
@@ -77,31 +77,31 @@ pub type Walk {
   // No abbreviated or doubtful word goes unnoticed.
   claim @graph.first_short_word(@typed) == @first_short_word?.index
   claim if @first_short_word is some(short) {
-    @typed.get(short.index) == short.word
-      and every move in short.moves { move.edge.to < @graph.nodes.size }
+    every move in short.moves { move.edge.to < @graph.nodes.size }
   }
 
-  claim @end == end_of(@typed)
-
-pub fn Walk.new(graph: Graph, purpose: Purpose, traced: Size?) -> Walk {
+pub fn Walk.new(graph: Graph, line: [Word], purpose: Purpose, traced: Size?) -> Walk {
   claim identical(result.graph, graph) and identical(result.purpose, purpose)
-  claim result.traced == traced and result.typed.is_empty()
+  claim result.traced == traced and result.line == line and result.typed.is_empty()
 
-  Walk { graph, purpose, traced, moves: graph.first.map(first_move) }
+  Walk { graph, purpose, traced, line, typed: line[..0], moves: graph.first.map(first_move) }
 }
 
 fn first_move(edge: Edge) -> Move { Move { edge, previous: 0, path: proof_only([edge]) } }
 
-// Reads one more word. It leaves `check_readings` to refuse a short word or a missing name.
-pub fn Walk.advance(edit self, word: Word) fails Mistake {
-  proved require @typed.size < Size.largest()
-  claim identical(@graph, old @graph)
-    and identical(@purpose, old @purpose)
-    and @traced == old @traced
-  claim if succeeds { @typed == old @typed + [word] }
-  claim fails == (old @graph).paths(old @typed + [word]).is_empty()
-  claim if fails mistake { mistake.refuses(old @typed.size, word) }
+// Reads the next word. It leaves `check_readings` to refuse a short word or a missing name.
+pub fn Walk.advance(edit self) fails Mistake {
+  proved require @typed.size < @line.size
+  spec count = old @typed.size
+  claim identical(@graph, old @graph) and identical(@purpose, old @purpose)
+  claim @traced == old @traced and @line == old @line
+  claim if succeeds { @typed.size == count + 1 }
+  claim fails == @graph.paths(@line[..count + 1]).is_empty()
+  claim if fails mistake { mistake.refuses(count, @line[count]) }
 
+  index = @typed.size
+  word = @line[index]
+  prove @line[..index + 1] == @typed + [word]
   (steps, meaning) = @steps_for(word)
   moves = @moves_after(steps)
   proof @graph.one_more_word(@typed, word)
@@ -112,14 +112,12 @@ pub fn Walk.advance(edit self, word: Word) fails Mistake {
   is_short = is_doubtful or meaning is :short_for(_)
   before = replace(edit @moves, moves)
   if is_short and @first_short_word is none {
-    @first_short_word = ShortWord { index: @word_count, word, is_doubtful, moves: before }
+    @first_short_word = ShortWord { index, is_doubtful, moves: before }
   }
 
   @marks = mark_steps(edit @trail, steps, @marks, @graph, @traced)
   @steps = steps
-  @typed = proof_only(@typed + [word])
-  @word_count += 1
-  @end = word.end
+  @typed = @line[..index + 1]
 }
 
 // Returns each way to go on with the word, and what it's read as.
@@ -142,7 +140,7 @@ fn Walk.steps_for(self, word: Word) -> (List<Step>, Reading) fails Mistake {
   }
 
   proof @graph.one_more_word(@typed, word)
-  index = @word_count
+  index = @typed.size
   if word.flaw is some(flaw) { fail mistakes.flawed(index, word, flaw) }
 
   keywords = @keywords(@moves)
@@ -309,6 +307,14 @@ fn Walk.keywords(self, moves: [Move]) -> List<Str> {
   }
 
   keywords
+}
+
+// Returns the lists that the line is checked against.
+pub fn Walk.lists(self) -> read Lists {
+  proved require @purpose is :run(_)
+
+  :run(lists) = @purpose else panic("help has no lists")
+  lists
 }
 
 fn Walk.definition(self, node: Size) -> read Definition {
