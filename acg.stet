@@ -1,11 +1,11 @@
 // Admin Console Grammar: compiles a daemon's usage lines into one structure that parses commands.
 
 import ./src/command { Command }
-import ./src/graph { Definition, Graph, Purpose }
+import ./src/graph { Definition, Graph }
 import ./src/lists { Lists }
 import ./src/mistakes { Mistake }
 import ./src/usage { GrammarError }
-import ./src/walk { Completions, Walk, may_be_named }
+import ./src/walk { Completions, may_be_named }
 import ./src/words { Word }
 
 // A compiled set of commands. Nothing changes it, so several threads can use one at once.
@@ -106,8 +106,8 @@ export fn Grammar.parse_with(self, line: [u8], lists: Lists) -> Command fails Mi
 
   // One walk finds the definition, and a second finds what each word is in it.
   all = words.split(line)
-  definition = @follow(all, :run(lists)).finish()
-  @follow(all, :run(lists), traced: definition).command()
+  definition = walk.follow(@graph, all, :run(lists)).finish()
+  walk.follow(@graph, all, :run(lists), traced: definition).command()
 }
 
 // Adding a comment to a valid line never changes the command, so nothing in it reaches the daemon.
@@ -194,7 +194,7 @@ export fn Grammar.complete_with(self, line: [u8], lists: Lists) -> Completions f
 
   (finished, partial) = words.split_partial(line)
   proof @graph.choices_lead_to_commands(finished, lists)
-  cursor = @follow(finished, :run(lists))
+  cursor = walk.follow(@graph, finished, :run(lists))
   if partial is some(word) { return cursor.complete(word) }
   Completions { start: words.line_end(line), keywords: [], placeholders: [], names: [] }
 }
@@ -210,27 +210,5 @@ export fn Grammar.help(self, line: [u8]) -> List<Definition> fails Mistake {
   claim if succeeds { @graph.is_help_for(typed, result) }
   claim if fails mistake { @graph.is_first_mistake(typed, :help, mistake) }
 
-  @follow(words.split(line), :help).definitions()
-}
-
-fn Grammar.follow(self, typed: [Word], purpose: Purpose, traced: Size? = none) -> Walk {
-  from self, typed, purpose
-  claim succeeds == @graph.is_open(typed, purpose)
-  claim if fails mistake { @graph.is_first_mistake(typed, purpose, mistake) }
-  claim if succeeds { result.typed == typed and identical(result.graph, @graph) }
-  claim if succeeds {
-    identical(result.purpose, purpose) and result.traced == traced
-  }
-
-  var cursor = Walk.new(@graph, typed, purpose, traced)
-  for index in 0..typed.size {
-    invariant cursor.typed == typed[..index] and @graph.is_open(typed[..index], purpose)
-
-    proof @graph.stays_wrong(typed, index + 1, purpose)
-
-    cursor.advance()
-    cursor.check_readings()
-  }
-
-  cursor
+  walk.follow(@graph, words.split(line), :help).definitions()
 }

@@ -4,18 +4,12 @@
 
 part of walk
 
-// Fails once only ruled-out readings are left.
-pub fn Walk.check_readings(self) fails Mistake {
-  proved require not @typed.is_empty()
-  claim succeeds == @graph.is_open(@typed, @purpose)
-  claim if fails mistake {
-    @graph.reports(@graph.paths(@typed), @typed, @purpose, mistake)
-  }
+// Returns false once only ruled-out readings are left.
+fn Walk.is_open(self) -> Bool {
+  claim result == @graph.is_open(@typed, @purpose)
 
   proof @is_allowed_is_right()
-  if @steps.all(step => @ruled_out_at(step) is not none) {
-    fail @ruled_out(@steps, proof_only(@graph.paths(@typed)))
-  }
+  @steps.is_empty() or @steps.any(step => @ruled_out_at(step) is none)
 }
 
 // Returns the index of the word that first ruled out the step's reading, if one has.
@@ -76,26 +70,6 @@ fn Walk.ruled_out(self, steps: [Step], paths: ProofOnly<List<List<Edge>>>) -> Mi
   }
 
   labels = longest.filter_map(step => @graph.nodes[(try step.first_missing_name).node].label)
-  proof @graph.has_paths_up_to(@typed, at)
-  suggestion = walk_through(@graph, @typed[..at]).closest_word(@typed[at], labels, @lists())
+  suggestion = @rewound_to(at).closest_word(@typed[at], labels, @lists())
   mistakes.unknown_name(at, @typed[at], labels, suggestion)
-}
-
-// Reads these words again, to find what could follow them. Remembering that for each missing name
-// would let the grammar multiply a line's memory.
-fn walk_through(graph: Graph, typed: [Word]) -> Walk {
-  from graph, typed
-  proved require not graph.paths(typed).is_empty()
-  claim result.typed == typed and identical(result.graph, graph)
-  claim never panics
-
-  var cursor = Walk.new(graph, typed, :help, none)
-  for index in 0..typed.size {
-    invariant cursor.typed == typed[..index] and identical(cursor.graph, graph)
-
-    proof graph.has_paths_up_to(typed, index + 1)
-    cursor.advance() catch _ { panic("these words were read before") }
-  }
-
-  cursor
 }

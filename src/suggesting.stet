@@ -21,3 +21,18 @@ fn Walk.closest_word(self, word: Word, labels: [Label], lists: Lists) -> Text? {
   if keyword is some(rival) and rival.edits <= name.edits { return rival.text }
   Quoter.new(@keywords(@moves)).word(name.text).spelling()
 }
+
+// Reads the first words again, to find what could follow them. Remembering that for each missing
+// name would let the grammar multiply a line's memory.
+fn Walk.rewound_to(self, count: Size) -> Walk {
+  from self
+  proved require count <= @typed.size
+  claim result.typed == @typed[..count] and identical(result.graph, @graph)
+  claim never panics
+
+  // The moves are the same for any purpose, and help neither looks up a name nor stops early.
+  var earlier = Walk.new(@graph, @typed[..count], :help, none)
+  proof @graph.has_paths_up_to(@typed, count)
+  earlier.advance_while_open() catch _ { panic("these words were read before") }
+  earlier
+}

@@ -80,7 +80,26 @@ pub type Walk {
     every move in short.moves { move.edge.to < @graph.nodes.size }
   }
 
-pub fn Walk.new(graph: Graph, line: [Word], purpose: Purpose, traced: Size?) -> Walk {
+// Follows all of the words, or fails at the first that goes wrong.
+pub fn follow(graph: Graph, line: [Word], purpose: Purpose, traced: Size? = none) -> Walk {
+  from graph, line, purpose
+  claim succeeds == graph.is_open(line, purpose)
+  claim if fails mistake { graph.is_first_mistake(line, purpose, mistake) }
+  claim if succeeds { result.typed == line and identical(result.graph, graph) }
+  claim if succeeds {
+    identical(result.purpose, purpose) and result.traced == traced
+  }
+
+  var cursor = Walk.new(graph, line, purpose, traced)
+  cursor.advance_while_open()
+  if not cursor.is_open() {
+    fail cursor.ruled_out(cursor.steps, proof_only(graph.paths(cursor.typed)))
+  }
+
+  cursor
+}
+
+fn Walk.new(graph: Graph, line: [Word], purpose: Purpose, traced: Size?) -> Walk {
   claim identical(result.graph, graph) and identical(result.purpose, purpose)
   claim result.traced == traced and result.line == line and result.typed.is_empty()
 
@@ -89,8 +108,34 @@ pub fn Walk.new(graph: Graph, line: [Word], purpose: Purpose, traced: Size?) -> 
 
 fn first_move(edge: Edge) -> Move { Move { edge, previous: 0, path: proof_only([edge]) } }
 
-// Reads the next word. It leaves `check_readings` to refuse a short word or a missing name.
-pub fn Walk.advance(edit self) fails Mistake {
+// Reads words until there are no more, or only ruled-out readings are left.
+fn Walk.advance_while_open(edit self) fails Mistake {
+  proved require @typed.is_empty()
+  claim identical(@graph, old @graph) and identical(@purpose, old @purpose)
+  claim @traced == old @traced and @line == old @line
+  claim if succeeds {
+    @graph.is_open(@line, @purpose) == @graph.is_open(@typed, @purpose)
+  }
+
+  claim if succeeds and @graph.is_open(@typed, @purpose) { @typed == @line }
+  claim if succeeds and not @typed.is_empty() { @graph.is_open(@line[..@typed.size - 1], @purpose) }
+  claim if fails mistake {
+    not @graph.is_open(@line, @purpose) and @graph.is_first_mistake(@line, @purpose, mistake)
+  }
+
+  while @typed.size < @line.size and @is_open() {
+    invariant @typed.is_empty() or @graph.is_open(@line[..@typed.size - 1], @purpose)
+    decreases @line.size - @typed.size
+
+    proof @graph.stays_wrong(@line, @typed.size + 1, @purpose)
+    @advance()
+  }
+
+  proof @graph.stays_wrong(@line, @typed.size, @purpose)
+}
+
+// Reads the next word. It fails if no path takes that word, but not if it only rules readings out.
+fn Walk.advance(edit self) fails Mistake {
   proved require @typed.size < @line.size
   spec count = old @typed.size
   claim identical(@graph, old @graph) and identical(@purpose, old @purpose)
