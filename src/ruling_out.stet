@@ -48,22 +48,10 @@ fn Walk.ruled_out(self, steps: [Step], paths: ProofOnly<List<List<Edge>>>) -> Mi
   claim @graph.reports(paths, @typed, @purpose, result)
   claim never panics
 
-  proof @is_allowed_is_right()
   at = steps.filter_map(step => @ruled_out_at(step)).max() else panic("there's a ruled-out step")
   longest = steps.filter(step => @ruled_out_at(step) == at)
-  prove any step in steps { @ruled_out_at(step) == at }
-  prove any path in paths { @graph.ruled_out_at(path, @typed, @purpose) == at }
-  prove at < @typed.size
-  prove every path in paths {
-    @graph.ruled_out_at(path, @typed, @purpose) is some(index) and index <= at
-  }
+  proof @longest_steps_are_reported(steps, paths, at)
 
-  prove longest.any(step => @short_word_against(step.edge.to) == at) == any path in paths {
-    @graph.ruled_out_at(path, @typed, @purpose) == at
-      and @graph.short_word_against(path, @typed, @purpose) == at
-  }
-
-  prove every step in longest { step.knows_its_names(@graph, @typed, @purpose) }
   if @first_short_word is some(short)
       and longest.any(step => @short_word_against(step.edge.to) == at) {
     return mistakes.not_spelled_out(at, @typed[at], @keywords(short.moves), short.is_doubtful)

@@ -111,6 +111,30 @@ proof fn Walk.is_allowed_is_right(self) {
   }
 }
 
+// If the last of these steps was ruled out at this word, so was the last of their paths, and for
+// the same reason.
+proof fn Walk.longest_steps_are_reported(self, steps: [Step], paths: [[Edge]], at: Int) {
+  require are_steps_of(steps, paths), every step in steps { @steps.has(step) }
+  require every step in steps { @ruled_out_at(step) is some(index) and index <= at }
+  require any step in steps { @ruled_out_at(step) == at }
+  claim at < @typed.size and @purpose is :run(_)
+  claim every step in steps { step.knows_its_names(@graph, @typed, @purpose) }
+  claim any path in paths { @graph.ruled_out_at(path, @typed, @purpose) == at }
+  claim every path in paths {
+    @graph.ruled_out_at(path, @typed, @purpose) is some(index) and index <= at
+  }
+
+  claim (any step in steps {
+    @ruled_out_at(step) == at and @short_word_against(step.edge.to) == at
+  })
+    == any path in paths {
+      @graph.ruled_out_at(path, @typed, @purpose) == at
+        and @graph.short_word_against(path, @typed, @purpose) == at
+    }
+
+  @is_allowed_is_right()
+}
+
 proof fn Walk.knows_the_names_before(self, move: Move) {
   require @moves.has(move)
   claim move.path.size == @typed.size + 1
