@@ -1,5 +1,8 @@
 // The admin console of a pretend storage daemon. It reads lines from standard input, and prints what
-// each would do. A line that ends in ? gets its completions instead. It only keeps its volumes' names.
+// each would do. It only keeps its volumes' names.
+//
+// To start from it, keep the sections that are marked "Any daemon", and replace or drop those that are
+// marked "This console".
 #define _POSIX_C_SOURCE 200809L
 #include <ctype.h>
 #include <inttypes.h>
@@ -13,6 +16,48 @@
 #define TEXT(literal) {literal, sizeof literal - 1, 0}
 #define STR(literal) ((acg_Str){literal, sizeof literal - 1})
 #define PRINTED(text) (int)(text).size, (text).data
+
+static acg_Bytes as_bytes(acg_Str text) { return (acg_Bytes){(const uint8_t *)text.data, text.size}; }
+static acg_Bytes read_only(acg_MutableBytes line) { return (acg_Bytes){line.data, line.size}; }
+
+// ---- Any daemon: showing what the library answers ----
+
+// Underlines the word that went wrong, with one column for each UTF-8 character.
+static void show_mistake(acg_Bytes line, const acg_Mistake *mistake) {
+  for (int64_t at = 0; at < mistake->end; at++) {
+    if ((line.data[at] & 0xc0) == 0x80) continue;
+    putchar(at >= mistake->start ? '^' : line.data[at] == '\t' ? '\t' : ' ');
+  }
+  if (mistake->start == mistake->end) printf(" ^");
+  printf("\n%.*s\n", PRINTED(mistake->message));
+}
+
+static void show_completions(const acg_Grammar *grammar, const acg_Lists *lists, acg_Bytes line) {
+  acg_CompletionsOrMistake found = acg_Grammar_complete_with(grammar, line, lists);
+  if (found.kind == acg_CompletionsOrMistake_failed) {
+    show_mistake(line, &found.failed);
+    acg_drop_Mistake(&found.failed);
+    return;
+  }
+
+  printf("next:");
+  for (size_t i = 0; i < found.ok.keywords.size; i++) printf(" %.*s", PRINTED(found.ok.keywords.data[i]));
+  for (size_t i = 0; i < found.ok.placeholders.size; i++) printf(" %.*s", PRINTED(found.ok.placeholders.data[i]));
+  for (size_t i = 0; i < found.ok.names.size; i++) printf(" %.*s", PRINTED(found.ok.names.data[i]));
+  printf("\n");
+  acg_drop_Completions(&found.ok);
+}
+
+// Prints the same usage lines that the parser was compiled from, so the two can't drift apart.
+static void show_help(const acg_DefinitionList *found) {
+  for (size_t i = 0; i < found->size; i++) {
+    const acg_Definition *definition = &found->data[i];
+    printf("%.*s\n    %.*s%s\n", PRINTED(definition->usage), PRINTED(definition->summary),
+           definition->is_destructive ? " It has to be typed in full." : "");
+  }
+}
+
+// ---- This console: its commands ----
 
 enum { VOLUME_CREATE, VOLUME_DESCRIBE, VOLUME_DELETE, DISK_LOCATE, HELP, QUIT };
 
@@ -33,8 +78,6 @@ static const acg_Definition definitions[] = {
   {.id = HELP, .usage = TEXT("help [<word>...]"), .summary = TEXT("Lists the commands that begin with these words.")},
   {.id = QUIT, .usage = TEXT("quit"), .summary = TEXT("Closes the console.")},
 };
-
-static acg_Bytes as_bytes(acg_Str text) { return (acg_Bytes){(const uint8_t *)text.data, text.size}; }
 
 static void create_volume(acg_Lists *lists, const acg_Command *command) {
   acg_Str name = acg_Command_text(command, STR("name")).value;
@@ -59,59 +102,8 @@ static void locate_disks(const acg_Command *command) {
   }
 }
 
-// Returns the line up to the end of its first word.
-static acg_Bytes first_word(acg_Bytes line) {
-  size_t at = 0;
-  while (at < line.size && isblank(line.data[at])) at++;
-  while (at < line.size && !isblank(line.data[at])) at++;
-  return (acg_Bytes){line.data, at};
-}
-
-// The grammar decides, since `help` may be abbreviated.
-static bool begins_with_help(const acg_Grammar *grammar, acg_Bytes line) {
-  acg_CommandOrMistake parsed = acg_Grammar_parse(grammar, first_word(line));
-  if (parsed.kind == acg_CommandOrMistake_failed) {
-    acg_drop_Mistake(&parsed.failed);
-    return false;
-  }
-
-  bool is_help = parsed.ok.id == HELP;
-  acg_drop_Command(&parsed.ok);
-  return is_help;
-}
-
-// Prints the same usage lines that the parser was compiled from, so the two can't drift apart.
-static void help(const acg_Grammar *grammar, acg_Bytes line) {
-  // The topic is what follows the line's first word.
-  size_t start = first_word(line).size;
-  acg_Bytes topic = {line.data + start, line.size - start};
-
-  // If that's `help` again, any readable words may follow it. <word> takes those once their dashes are hidden.
-  uint8_t *undashed = NULL;
-  if (begins_with_help(grammar, topic)) {
-    if (!(undashed = malloc(topic.size))) abort();
-    for (size_t at = 0; at < topic.size; at++) undashed[at] = topic.data[at] == '-' ? '_' : topic.data[at];
-    topic.data = undashed;
-  }
-
-  acg_DefinitionListOrMistake found = acg_Grammar_help(grammar, topic);
-  free(undashed);
-  if (found.kind == acg_DefinitionListOrMistake_failed) {
-    printf("%.*s\n", PRINTED(found.failed.message));
-    acg_drop_Mistake(&found.failed);
-    return;
-  }
-
-  for (size_t i = 0; i < found.ok.size; i++) {
-    const acg_Definition *definition = &found.ok.data[i];
-    printf("%.*s\n    %.*s%s\n", PRINTED(definition->usage), PRINTED(definition->summary),
-           definition->is_destructive ? " It has to be typed in full." : "");
-  }
-  acg_drop_DefinitionList(&found.ok);
-}
-
 // Returns false if the console should close.
-static bool carry_out(const acg_Grammar *grammar, acg_Lists *lists, acg_Bytes line, const acg_Command *command) {
+static bool carry_out(acg_Lists *lists, const acg_Command *command) {
   switch (command->id) {
   case VOLUME_CREATE:
     create_volume(lists, command);
@@ -131,65 +123,109 @@ static bool carry_out(const acg_Grammar *grammar, acg_Lists *lists, acg_Bytes li
   case DISK_LOCATE:
     locate_disks(command);
     break;
-  case HELP:
-    help(grammar, line);
-    break;
   case QUIT:
     return false;
   }
   return true;
 }
 
-// Underlines the word that went wrong, with one column for each UTF-8 character.
-static void show_mistake(acg_Bytes line, const acg_Mistake *mistake) {
-  for (int64_t at = 0; at < mistake->end; at++) {
-    if ((line.data[at] & 0xc0) == 0x80) continue;
-    putchar(at >= mistake->start ? '^' : line.data[at] == '\t' ? '\t' : ' ');
-  }
-  if (mistake->start == mistake->end) printf(" ^");
-  printf("\n%.*s\n", PRINTED(mistake->message));
+// ---- This console: `help`, followed by the words of a command ----
+
+// The words that are asked about may be options, but `help [<word>...]` refuses an unquoted dash, as any text does.
+// Returns true for that mistake. No other command may have the placeholder <word>.
+static bool is_dash_after_help(const acg_Mistake *mistake) {
+  const acg_Text *expected = mistake->expected.data;
+  const acg_Str word = STR("<word>");
+  return mistake->problem == acg_Problem_unknown_word && mistake->expected.size == 1 && expected->size == word.size &&
+         !memcmp(expected->data, word.data, word.size);
 }
 
-static void complete(const acg_Grammar *grammar, const acg_Lists *lists, acg_Bytes line) {
-  acg_CompletionsOrMistake found = acg_Grammar_complete_with(grammar, line, lists);
-  if (found.kind == acg_CompletionsOrMistake_failed) {
-    show_mistake(line, &found.failed);
+static bool asks_for_help(const acg_CommandOrMistake *parsed) {
+  return parsed->kind == acg_CommandOrMistake_ok ? parsed->ok.id == HELP : is_dash_after_help(&parsed->failed);
+}
+
+static acg_MutableBytes after_first_word(acg_MutableBytes line) {
+  size_t at = 0;
+  while (at < line.size && isblank(line.data[at])) at++;
+  while (at < line.size && !isblank(line.data[at])) at++;
+  return (acg_MutableBytes){line.data + at, line.size - at};
+}
+
+static void help(const acg_Grammar *grammar, acg_MutableBytes line) {
+  acg_MutableBytes topic = after_first_word(line);
+  acg_DefinitionListOrMistake found = acg_Grammar_help(grammar, read_only(topic));
+
+  // If the topic is `help` itself, any words may follow it, so long as they can be read. The library stops at
+  // the first dash, so hide those to have it check the rest.
+  if (found.kind == acg_DefinitionListOrMistake_failed && is_dash_after_help(&found.failed)) {
     acg_drop_Mistake(&found.failed);
-    return;
+    for (size_t at = 0; at < topic.size; at++) {
+      if (topic.data[at] == '-') topic.data[at] = '_';
+    }
+    found = acg_Grammar_help(grammar, read_only(topic));
   }
 
-  printf("next:");
-  for (size_t i = 0; i < found.ok.keywords.size; i++) printf(" %.*s", PRINTED(found.ok.keywords.data[i]));
-  for (size_t i = 0; i < found.ok.placeholders.size; i++) printf(" %.*s", PRINTED(found.ok.placeholders.data[i]));
-  for (size_t i = 0; i < found.ok.names.size; i++) printf(" %.*s", PRINTED(found.ok.names.data[i]));
-  printf("\n");
-  acg_drop_Completions(&found.ok);
+  if (found.kind == acg_DefinitionListOrMistake_ok) {
+    show_help(&found.ok);
+    acg_drop_DefinitionList(&found.ok);
+  } else {
+    printf("%.*s\n", PRINTED(found.failed.message));
+    acg_drop_Mistake(&found.failed);
+  }
 }
 
-static bool run(const acg_Grammar *grammar, acg_Lists *lists, acg_Bytes line) {
-  acg_CommandOrMistake parsed = acg_Grammar_parse_with(grammar, line, lists);
-  if (parsed.kind == acg_CommandOrMistake_failed) {
-    bool is_blank = parsed.failed.problem == acg_Problem_incomplete && parsed.failed.word == 0;
-    if (parsed.failed.problem == acg_Problem_unknown_word && begins_with_help(grammar, line)) {
-      // <word> takes no unquoted dash, but the command that's asked about may.
-      help(grammar, line);
-    } else if (!is_blank) {
-      show_mistake(line, &parsed.failed);
-    }
-    acg_drop_Mistake(&parsed.failed);
-    return true;
+// ---- Any daemon: running a line ----
+
+static bool is_blank_line(const acg_Mistake *mistake) {
+  return mistake->problem == acg_Problem_incomplete && mistake->word == 0;
+}
+
+// Returns false if the console should close.
+static bool run(const acg_Grammar *grammar, acg_Lists *lists, acg_MutableBytes line) {
+  acg_CommandOrMistake parsed = acg_Grammar_parse_with(grammar, read_only(line), lists);
+  bool is_command = parsed.kind == acg_CommandOrMistake_ok, goes_on = true;
+  if (asks_for_help(&parsed)) {
+    help(grammar, line);
+  } else if (is_command) {
+    goes_on = carry_out(lists, &parsed.ok);
+  } else if (!is_blank_line(&parsed.failed)) {
+    show_mistake(read_only(line), &parsed.failed);
   }
 
-  bool goes_on = carry_out(grammar, lists, line, &parsed.ok);
-  acg_drop_Command(&parsed.ok);
+  if (is_command) {
+    acg_drop_Command(&parsed.ok);
+  } else {
+    acg_drop_Mistake(&parsed.failed);
+  }
   return goes_on;
 }
 
+// ---- This console: a final ? asks for completions ----
+
 // Returns the line without any of these bytes at its end.
-static acg_Bytes trimmed(acg_Bytes line, const char *bytes) {
+static acg_MutableBytes trimmed(acg_MutableBytes line, const char *bytes) {
   while (line.size > 0 && memchr(bytes, line.data[line.size - 1], strlen(bytes))) line.size--;
   return line;
 }
+
+// A daemon that has a key for completions needs none of this, and passes each line to `run` as it was typed.
+static bool complete_or_run(const acg_Grammar *grammar, acg_Lists *lists, acg_MutableBytes line) {
+  // A comment may have a ? of its own, or follow one.
+  acg_blank_comments(line);
+
+  // The library refuses a CR before the final break, but cutting the line any shorter could hide that CR.
+  line = trimmed(line, "\r\n");
+  if (memchr(line.data, '\r', line.size)) return run(grammar, lists, line);
+
+  // A blank mustn't hide a final ?, or the question would be carried out as a command.
+  line = trimmed(line, " \t");
+  if (line.size == 0 || line.data[line.size - 1] != '?') return run(grammar, lists, line);
+
+  show_completions(grammar, lists, (acg_Bytes){line.data, line.size - 1});
+  return true;
+}
+
+// ---- Any daemon: setting up, and reading lines ----
 
 int main(void) {
   acg_DefinitionSlice all = {definitions, sizeof definitions / sizeof *definitions};
@@ -208,20 +244,7 @@ int main(void) {
   size_t capacity = 0;
   ssize_t size;
   while ((size = getline(&buffer, &capacity, stdin)) > 0) {
-    // A comment may have a ? of its own, or follow one.
-    acg_blank_comments((acg_MutableBytes){(uint8_t *)buffer, (size_t)size});
-
-    // A line with a CR before its final break is parsed whole, and so refused. Cutting it short could hide that.
-    acg_Bytes line = trimmed((acg_Bytes){(const uint8_t *)buffer, (size_t)size}, "\r\n");
-    bool is_one_line = !memchr(line.data, '\r', line.size);
-
-    // A blank mustn't hide a final ?, or the question would be carried out as a command.
-    if (is_one_line) line = trimmed(line, " \t");
-    if (is_one_line && line.size > 0 && line.data[line.size - 1] == '?') {
-      complete(&compiled.ok, &lists, (acg_Bytes){line.data, line.size - 1});
-    } else if (!run(&compiled.ok, &lists, line)) {
-      break;
-    }
+    if (!complete_or_run(&compiled.ok, &lists, (acg_MutableBytes){(uint8_t *)buffer, (size_t)size})) break;
     fflush(stdout);
   }
 
