@@ -40,7 +40,7 @@ pub fn flawed(index: Size, word: Word, flaw: Flaw) -> Mistake {
   match flaw {
     :open_quote => new(:bad_quotes, index, word, [], "the quote isn't closed")
     :stray_quote => new(:bad_quotes, index, word, [], "quotes have to surround a whole word")
-    :bad_character => new(:bad_character, index, word, [], "the word has an unprintable character")
+    :unprintable => new(:bad_character, index, word, [], "the word has an unprintable character")
     :lookalike(char) => {
       number = Int(char).hex(4).upper_ascii()
       message =

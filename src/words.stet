@@ -1,8 +1,8 @@
 // Splits a typed line into words.
 
-part words_proof
+part comments, lookalikes, words_proof
 
-pub type Flaw = open_quote | stray_quote | bad_character | lookalike(Char)
+pub type Flaw = open_quote | stray_quote | unprintable | lookalike(Char)
 
 // A word that can't be read has a flaw, and isn't refused here, since an earlier word may be the
 // first that went wrong. `start` and `end` are byte offsets in the line, and take in any quotes.
@@ -119,37 +119,13 @@ pub fn split_partial(line: [u8]) -> (List<Word>, Word?) {
 // Returns where the line ends, before any final break.
 pub fn line_end(line: [u8]) -> Size { line.trim_end_chars(line_breaks).size }
 
-// Overwrites each comment with spaces, for a caller that looks at a line itself. The line means
-// what it did, with the same offsets. There's no need to call this before parsing.
-export fn blank_comments(edit line: [u8]) {
-  claim never panics
-  claim terminates
-
-  end = line_end(line)
-  var at = 0
-  for word in split(line) {
-    blank_comment(edit line[at..word.start])
-    at = word.end
-  }
-
-  blank_comment(edit line[at..end])
-}
-
-// What's between two words is blanks, and then perhaps a comment.
-fn blank_comment(edit gap: [u8]) {
-  for at in gap.skip(0, blanks)..gap.size { gap[at] = ' ' }
-}
-
-// Skips blanks, and then any comment. That stops at a line break, which so begins a word.
+// Skips blanks, and then any comment.
 fn next_word(line: [u8], start: Size) -> Size {
   proved require start <= line.size
   claim is_gap(line, start, result)
   claim result == line.size or (not is_blank(line[result]) and line[result] != '#')
 
-  at = line.skip(start, blanks)
-  if line.get(at) != '#' { return at }
-  length = line[at..].find_in(line_breaks) else return line.size
-  at + length
+  skip_comment(line, line.skip(start, blanks))
 }
 
 fn bare_word(line: [u8], start: Size) -> Word {
@@ -166,27 +142,6 @@ fn bare_word(line: [u8], start: Size) -> Word {
   var word = new_word(bytes, false, start, end, if bytes.has('"') { :stray_quote } else { none })
   if word.flaw is none and first_lookalike(word.text) is some(char) { word.flaw = :lookalike(char) }
   word
-}
-
-// Returns the first character that a reader would take for a space, or for a dash or a quote that
-// begins the word. Pasted text has these, and they'd turn an option or a comment into names.
-pub fn first_lookalike(text: Str) -> Char? {
-  claim (result is not none) == has_lookalike(text)
-
-  first = try text.chars.first()
-  if first is '\'' | '\u{2010}'..='\u{2015}' | '\u{2018}'..='\u{201f}' | '\u{2212}' { return first }
-
-  // Decoding 100,000 names would nearly double the time that it takes to offer them.
-  proof spaces_have_their_first_bytes(text)
-  if text.bytes.count(may_begin_space) == 0 { return none }
-  text.chars.first_where(looks_like_space)
-}
-
-fn may_begin_space(byte: u8) -> Bool { byte is 0xc2 | 0xe1..=0xe3 | 0xef }
-
-fn looks_like_space(char: Char) -> Bool {
-  char is '\u{a0}' | '\u{1680}' | '\u{2000}'..='\u{200b}' | '\u{2028}' | '\u{2029}' | '\u{202f}'
-    | '\u{205f}' | '\u{3000}' | '\u{feff}'
 }
 
 // Between quotes, \" is a quote and \\ is a backslash. Any other backslash is itself.
@@ -235,5 +190,5 @@ fn new_word(bytes: [u8], is_quoted: Bool, start: Size, end: Size, flaw: Flaw?) -
     return Word { text, is_quoted, start, end, flaw }
   }
 
-  Word { text: "", is_quoted, start, end, flaw: :bad_character }
+  Word { text: "", is_quoted, start, end, flaw: :unprintable }
 }

@@ -30,15 +30,15 @@ test "a # only begins a comment where a word would begin" {
 
 test "control characters and broken UTF-8 are flaws" {
   byte: u8 = each(0, 10, 13, 27, 127, 0xc3, 0xff)
-  expect flaws(concat(["a", [byte], "b"])) == [:bad_character]
-  expect flaws(concat([`"a`, [byte], `b"`])) == [:bad_character]
+  expect flaws(concat(["a", [byte], "b"])) == [:unprintable]
+  expect flaws(concat([`"a`, [byte], `b"`])) == [:unprintable]
 }
 
 test "any text without control characters can be quoted" (text: Text) {
   escaped = text.replace(`\`, `\\`).replace(`"`, `\"`)
   line = "x \"{escaped}\" y"
   if text.has_controls() {
-    expect flaws(line) == [:bad_character]
+    expect flaws(line) == [:unprintable]
   } else {
     expect texts(line) == ["x", text, "y"] and flaws(line).is_empty()
   }
