@@ -5,7 +5,7 @@ part of words
 
 // Returns the first character that looks like a space, or like a dash or a quote that begins the
 // word.
-pub fn first_lookalike(text: Str) -> Char? {
+fn first_lookalike(text: Str) -> Char? {
   claim (result is not none) == has_lookalike(text)
 
   first = try text.chars.first()

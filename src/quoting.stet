@@ -1,7 +1,8 @@
-// Makes a name ready to put in the line.
+// Makes a name ready to put in the line. The modules that would read it decide if it needs quotes.
 
 import ./graph { could_abbreviate }
 import ./reading
+import ./values
 import ./words { Word }
 
 // The keywords at one position. They're sorted, so that 100,000 names needn't each meet them all.
@@ -32,12 +33,8 @@ pub fn Quoter.word(self, name: Str) -> Word {
     if keyword.starts_with(name) { at <= index and @keywords[at].starts_with(name) }
   }
 
-  word.is_quoted = name.is_empty()
-    or name.has(' ')
-    or name.has('"')
-    or name.starts_with("-")
-    or name.starts_with("#")
-    or words.first_lookalike(name) is not none
+  word.is_quoted = values.looks_like_option(word)
+    or not words.can_be_bare(name)
     or reading.read(word, nearest, true) is not :value
   word
 }

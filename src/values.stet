@@ -47,8 +47,7 @@ pub fn ValueType.read(self, word: Word) -> Value? {
   }
 
   match self {
-    // Otherwise a mistyped option, such as --froce, would be taken for a name.
-    :text | :listed(_) if word.text.starts_with("-") and not word.is_quoted => none
+    :text | :listed(_) if looks_like_option(word) => none
     :text | :listed(_) => :text(word.text)
     :int(range) => {
       number = try word.text.to_int()
@@ -57,6 +56,9 @@ pub fn ValueType.read(self, word: Word) -> Value? {
     :size => :number(try parse_size(word.text))
   }
 }
+
+// Such a word is never a text, or a mistyped option, such as --froce, would be taken for a name.
+pub fn looks_like_option(word: Word) -> Bool { word.text.starts_with("-") and not word.is_quoted }
 
 // Returns how many bytes a size stands for, however many that is.
 spec fn bytes_meant(text: [u8]) -> Int? {

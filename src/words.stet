@@ -138,10 +138,29 @@ fn bare_word(line: [u8], start: Size) -> Word {
   claim result.end == line.size or is_blank(line[result.end])
 
   end = next_blank(line, start)
-  bytes = line[start..end]
-  var word = new_word(bytes, false, start, end, if bytes.has('"') { :stray_quote } else { none })
-  if word.flaw is none and first_lookalike(word.text) is some(char) { word.flaw = :lookalike(char) }
+  var word = new_word(line[start..end], false, start, end, none)
+  if word.flaw is none { word.flaw = bare_flaw(word.text) }
   word
+}
+
+// Returns what's wrong with a word of printable text that isn't in quotes.
+fn bare_flaw(text: Str) -> Flaw? {
+  if text.has('"') { return :stray_quote }
+  :lookalike(try first_lookalike(text))
+}
+
+// Returns true if printable text, typed without quotes, is one whole word that has no flaw.
+pub fn can_be_bare(text: Str) -> Bool {
+  claim result
+    == (not text.is_empty()
+      and not text.starts_with("#")
+      and (every byte in text.bytes { not is_blank(byte) and byte != '"' })
+      and not has_lookalike(text))
+
+  not text.is_empty()
+    and next_word(text, 0) == 0
+    and next_blank(text, 0) == text.size
+    and bare_flaw(text) is none
 }
 
 // Between quotes, \" is a quote and \\ is a backslash. Any other backslash is itself.
@@ -177,9 +196,8 @@ fn next_blank(line: [u8], start: Size) -> Size {
   claim start <= result <= line.size and (result == line.size or is_blank(line[result]))
   claim every at in start..result { not is_blank(line[at]) }
 
-  var at = start
-  while at < line.size and not blanks.has(line[at]) { at += 1 }
-  at
+  length = line[start..].find_in(blanks) else return line.size
+  start + length
 }
 
 // Control characters are refused because C would cut a value short at a zero byte, and a terminal

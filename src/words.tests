@@ -34,6 +34,13 @@ test "control characters and broken UTF-8 are flaws" {
   expect flaws(concat([`"a`, [byte], `b"`])) == [:unprintable]
 }
 
+test "a text can be bare just when it's split into itself" (text: Text) {
+  bare = each("", "a", "#", "'", `"`, " ") + text + each("", " b", `"`, "#", "\u{a0}")
+  if bare.has_controls() { return }
+  expect can_be_bare(bare)
+    == (split(bare) == [Word { text: bare, is_quoted: false, start: 0, end: bare.size }])
+}
+
 test "any text without control characters can be quoted" (text: Text) {
   escaped = text.replace(`\`, `\\`).replace(`"`, `\"`)
   line = "x \"{escaped}\" y"
