@@ -33,29 +33,48 @@ export fn Grammar.parse_with(self, line: [u8], lists: Lists) -> Command fails Mi
   claim never panics
   claim terminates
 
-  // A destructive command is only returned if each of its keywords was typed in full.
+  // A line is accepted just when its words are a valid command.
   spec typed = words.split(line)
-  claim if succeeds and result.is_destructive { result.is_spelled_out_in(typed) }
-  claim if succeeds and result.is_destructive {
-    every index, argument in result.arguments {
-      if argument.value is :keyword {
-        line[typed[index].start..typed[index].end] == argument.name.bytes
-      }
+  claim succeeds == @graph.accepts(typed, :run(lists))
+
+  // The words fit one definition, along a path that no list has a say in. The command has that
+  // one's id and mark, and their values, and each value from a list is in it.
+  claim if succeeds {
+    any path in @graph.paths(typed) {
+      @graph.gives(path, typed, result) and @graph.has_listed_names(path, result, lists)
     }
   }
 
-  // Nor is it returned if any word could have been short for a keyword, however that word was read.
-  claim if succeeds and result.is_destructive {
-    every index, word in typed { not @graph.could_be_short(typed[..index], word) }
+  // A mistake points to the first word that went wrong, or just past the last if none did.
+  claim if fails mistake {
+    if @graph.is_open(typed, :run(lists)) {
+      @graph.is_mistake_at_end(typed, :run(lists), mistake)
+    } else {
+      @graph.is_first_mistake(typed, :run(lists), mistake)
+    }
   }
 
-  // A word that ends in a digit is never read as a longer keyword.
+  // An exact keyword wins, and an abbreviation fits only one keyword at its position.
+  claim if succeeds {
+    every index, word in typed {
+      @graph.respects_keywords(typed[..index], word, result.arguments[index])
+    }
+  }
+
+  // The rest are harms that must never happen. A keyword is never taken from a word that's shorter,
+  // if the command is destructive or the word ends in a digit.
   claim if succeeds {
     every index, argument in result.arguments {
-      if argument.value is :keyword and '0' <= line[typed[index].end - 1] <= '9' {
+      if argument.value is :keyword
+          and (result.is_destructive or '0' <= line[typed[index].end - 1] <= '9') {
         line[typed[index].start..typed[index].end] == argument.name.bytes
       }
     }
+  }
+
+  // No word of a destructive command could have been short for a keyword, however it was read.
+  claim if succeeds and result.is_destructive {
+    every index, word in typed { not @graph.could_be_short(typed[..index], word) }
   }
 
   // C would cut a value short at a zero byte, and a terminal would obey an escape.
@@ -74,33 +93,6 @@ export fn Grammar.parse_with(self, line: [u8], lists: Lists) -> Command fails Mi
   claim if succeeds {
     every word in typed {
       word.is_quoted or not words.has_lookalike(line[word.start..word.end])
-    }
-  }
-
-  // A line is accepted just when its words are a valid command.
-  claim succeeds == @graph.accepts(typed, :run(lists))
-
-  // A mistake points to the first word that went wrong, or just past the last if none did.
-  claim if fails mistake {
-    if @graph.is_open(typed, :run(lists)) {
-      @graph.is_mistake_at_end(typed, :run(lists), mistake)
-    } else {
-      @graph.is_first_mistake(typed, :run(lists), mistake)
-    }
-  }
-
-  // The words fit one definition, along a path that no list has a say in. The command has that
-  // one's id and mark, and their values, and each value from a list is in it.
-  claim if succeeds {
-    any path in @graph.paths(typed) {
-      @graph.gives(path, typed, result) and @graph.has_listed_names(path, result, lists)
-    }
-  }
-
-  // An exact keyword wins, and an abbreviation fits only one keyword at its position.
-  claim if succeeds {
-    every index, word in typed {
-      @graph.respects_keywords(typed[..index], word, result.arguments[index])
     }
   }
 
