@@ -1,11 +1,12 @@
 // Admin Console Grammar: compiles a daemon's usage lines into one structure that parses commands.
 
 import ./src/command { Command }
+import ./src/completions { Completions, are_usable_names, has_every_name }
 import ./src/graph { Definition, Graph }
 import ./src/lists { Lists }
 import ./src/mistakes { Mistake }
 import ./src/usage { GrammarError }
-import ./src/walk { Completions, may_be_named }
+import ./src/walk
 import ./src/words { Word }
 
 // A compiled set of commands. Nothing changes it, so several threads can use one at once.
@@ -135,6 +136,7 @@ export fn Grammar.complete_with(self, line: [u8], lists: Lists) -> Completions f
   spec choices = @graph.choices(typed, lists)
   claim succeeds == (@graph.is_open(typed, :run(lists)) and begun?.flaw is none)
   claim if succeeds and begun is some(last) { result.is_right_for(choices, last, lists) }
+  claim if succeeds and begun is some(last) { has_every_name(result.names, last, choices, lists) }
 
   // In a comment, it offers nothing.
   claim if succeeds and begun is none {
@@ -152,14 +154,6 @@ export fn Grammar.complete_with(self, line: [u8], lists: Lists) -> Completions f
     }
   }
 
-  claim if succeeds and begun is some(last) {
-    every name: Text {
-      if may_be_named(last, name, choices, lists) {
-        any word: Word { word.text == name and result.names.has(word.spelling()) }
-      }
-    }
-  }
-
   // Every completion can lead to a command that `parse_with` accepts with the same lists.
   claim if succeeds {
     every keyword in result.keywords { @graph.leads_to_command(typed, :keyword(keyword), lists) }
@@ -173,15 +167,8 @@ export fn Grammar.complete_with(self, line: [u8], lists: Lists) -> Completions f
     }
   }
 
-  // And an offered name is how one of those that can follow is typed, so that it's read as itself.
-  claim if succeeds {
-    every text in result.names {
-      begun is some(last) and any word: Word {
-        word.spelling() == text
-          and may_be_named(last, word.text, choices, lists)
-          and @graph.name_leads_to_command(typed, word, lists)
-      }
-    }
+  claim if succeeds and begun is some(last) {
+    are_usable_names(result.names, @graph, typed, last, lists)
   }
 
   (finished, partial) = words.split_partial(line)

@@ -2,17 +2,6 @@
 
 part of walk
 
-// What can be typed in place of the line's last word, which begins at the byte offset `start`. Each
-// list is sorted. `placeholders` are hints such as `<size:size>`, to be shown and not inserted. One
-// is listed if the word's text is still empty, or is already such a value. Nothing is listed unless
-// the line can then be finished with the present lists.
-pub data Completions {
-  start: Size,
-  keywords: List<Text>,
-  placeholders: List<Text>,
-  names: List<Text>,  // Each has any quotes that it needs, and they're sorted as if they had none.
-}
-
 // Returns what could take the place of a word that's still being typed.
 pub fn Walk.complete(self, partial: Word) -> Completions fails Mistake {
   proved require @purpose is :run(_)
@@ -21,22 +10,9 @@ pub fn Walk.complete(self, partial: Word) -> Completions fails Mistake {
   claim succeeds == (partial.flaw is none)
   claim if fails mistake { mistake.refuses(@typed.size, partial) }
   claim if succeeds { result.is_right_for(choices, partial, lists) }
+  claim if succeeds { has_every_name(result.names, partial, choices, lists) }
   claim if succeeds {
-    every text in result.names {
-      any word: Word {
-        word.spelling() == text
-          and may_be_named(partial, word.text, choices, lists)
-          and @graph.name_leads_to_command(@typed, word, lists)
-      }
-    }
-  }
-
-  claim if succeeds {
-    every name: Text {
-      if may_be_named(partial, name, choices, lists) {
-        any word: Word { word.text == name and result.names.has(word.spelling()) }
-      }
-    }
+    are_usable_names(result.names, @graph, @typed, partial, lists)
   }
 
   if partial.flaw is some(flaw) { fail mistakes.flawed(@typed.size, partial, flaw) }
@@ -63,19 +39,8 @@ fn Walk.offered_names(self, partial: Word, dead_ends: Set<Size>) -> List<Text> {
   spec lists = @lists()
   spec choices = @graph.choices(@typed, lists)
   proved require @offers_just(choices, dead_ends)
-  claim every text in result {
-    any word: Word {
-      word.spelling() == text
-        and may_be_named(partial, word.text, choices, lists)
-        and @graph.name_leads_to_command(@typed, word, lists)
-    }
-  }
-
-  claim every name: Text {
-    if may_be_named(partial, name, choices, lists) {
-      any word: Word { word.text == name and result.has(word.spelling()) }
-    }
-  }
+  claim has_every_name(result, partial, choices, lists)
+  claim are_usable_names(result, @graph, @typed, partial, lists)
 
   if not @graph.has_lists { return [] }
 

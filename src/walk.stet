@@ -4,9 +4,10 @@
 part ruling_out, finishing, completing, helping, suggesting, walk_proof
 
 import ./command { Argument, Command }
+import ./completions { Completions, are_usable_names, has_every_name, may_be_named }
 import ./graph {
-  Definition, Edge, Graph, Label, Pick, Purpose, begins, end_of, ends_in_repeat, given_options,
-  is_exactly, is_missing, is_value_for, takes_name,
+  Definition, Edge, Graph, Label, Pick, Purpose, ends_in_repeat, given_options, is_exactly,
+  is_value_for,
 }
 import ./mistakes { Mistake }
 import ./lists { Lists }

@@ -163,31 +163,3 @@ proof fn Walk.offers_the_choices(self, lists: Lists, dead_ends: Set<Size>) {
     @can_offer(move, dead_ends) == @graph.can_offer(move.path, @typed, lists)
   }
 }
-
-// These are just the choices that could take the place of a word that's still being typed.
-pub spec fn Completions.is_right_for(self, choices: [Label], partial: Word, lists: Lists) -> Bool {
-  @start == partial.start
-    and (every text in @keywords {
-      choices.has(:keyword(text)) and begins(partial, :keyword(text))
-    })
-    and (every text in @placeholders {
-      any label in choices { may_become(partial, label, lists) and label.usage() == text }
-    })
-    and (every label in choices {
-      if begins(partial, label) { @keywords.has(label.usage()) }
-    })
-    and every label in choices {
-      if may_become(partial, label, lists) { @placeholders.has(label.usage()) }
-    }
-}
-
-spec fn may_become(partial: Word, label: Label, lists: Lists) -> Bool {
-  label is :value(_)
-    and (partial.text.is_empty()
-      or (is_value_for(partial, label) and not is_missing(partial.text, label, :run(lists))))
-}
-
-// One of the choices takes this name, and it begins with the word's text.
-pub spec fn may_be_named(partial: Word, name: Str, choices: [Label], lists: Lists) -> Bool {
-  name.starts_with(partial.text) and any label in choices { takes_name(label, name, lists) }
-}

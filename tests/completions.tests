@@ -1,5 +1,5 @@
 import /src/mistakes { Mistake }
-import /src/walk { Completions }
+import /src/completions { Completions }
 import ./helpers { grammar }
 
 const usages: List<Str> = [

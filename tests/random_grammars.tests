@@ -4,7 +4,7 @@ import random
 import /acg { Grammar }
 import /src/lists { Lists }
 import /src/mistakes { Mistake }
-import /src/walk { Completions }
+import /src/completions { Completions }
 import ./helpers { grammar, outcome }
 import ./model { Leaf, Model, Name, Option, Refusal, Rule, Shape }
 import ./model_readings { has_two_readings }
