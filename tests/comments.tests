@@ -3,7 +3,7 @@
 import /acg { Grammar }
 import /src/lists { Lists }
 import /src/mistakes { Mistake }
-import ./helpers { grammar, outcome }
+import ./helpers { grammar, offers_with_offsets, outcome, outcome_with_offsets }
 
 fn commands() -> Grammar {
   grammar(["!snap delete <name>...", "volume create <name> [thin]", "volume stop <vol:@volumes>"])
@@ -38,17 +38,9 @@ test "a comment may hold any byte but a line break" {
     == if byte is '\r' | '\n' { "bad_character at 3" } else { "0: snap delete name=a" }
 }
 
-fn describe(mistake: Mistake) -> Text {
-  "{mistake.problem.name} at {mistake.word}, {mistake.start} to {mistake.end}"
-}
+fn located(line: [u8]) -> Text { outcome_with_offsets(commands(), line, volumes()) }
 
-fn refusal(line: [u8]) -> Text {
-  all = commands()
-  _ = all.parse_with(line, volumes()) catch e { return describe(e) }
-  "accepted"
-}
-
-test refusal {
+test located {
   `volume create "a"#b`      => "bad_quotes at 2, 14 to 19"
   "volume create # later"    => "incomplete at 2, 13 to 13"
   "# note"                   => "incomplete at 0, 0 to 0"
@@ -61,7 +53,7 @@ test refusal {
   "snap delete a # x\n # y"  => "bad_character at 3, 17 to 18"
   "snap delete a # x\n "     => "bad_character at 3, 17 to 18"
   "# x\nsnap delete a"       => "bad_character at 0, 3 to 8"
-  "snap delete a # x\r\r\n"  => "accepted"
+  "snap delete a # x\r\r\n"  => "0: snap delete name=a"
 }
 
 test "a mistake before a comment expects and suggests what it would without it" {
@@ -79,12 +71,7 @@ test "help ignores a comment" {
   expect commands().help("vol # how\ncr") fails Mistake { problem: :bad_character, word: 1, .. }
 }
 
-// Returns where the completions begin, and what they are.
-fn completed(line: [u8]) -> Text {
-  all = commands()
-  found = all.complete_with(line, volumes()) catch e { return describe(e) }
-  "{found.start}: {(found.keywords + found.placeholders + found.names).join(" ")}"
-}
+fn completed(line: [u8]) -> Text { offers_with_offsets(commands(), line, volumes()) }
 
 test completed {
   "volume create a # th"     => "20: "

@@ -1,6 +1,6 @@
 import /src/mistakes { Mistake }
 import /src/completions { Completions }
-import ./helpers { grammar }
+import ./helpers { grammar, offers_with_offsets }
 
 const usages: List<Str> = [
   `volume create <name> {[thin | thick] [copies <n:1..8>]}`,
@@ -11,12 +11,7 @@ const usages: List<Str> = [
   "pool trim <name> dry-run",
 ]
 
-// Returns where the completions begin, and what they are.
-fn completed(line: [u8]) -> Text {
-  all = grammar(usages)
-  found = all.complete(line) catch e { return "{e.problem.name} at {e.word}" }
-  "{found.start}: {(found.keywords + found.placeholders).join(" ")}"
-}
+fn completed(line: [u8]) -> Text { offers_with_offsets(grammar(usages), line) }
 
 test completed {
   ""                          => "0: pool volume"
@@ -45,10 +40,10 @@ test completed {
   "vol de"                    => "4: describe"
   "pool trim a "              => "12: dry-run now"
   "p trim a "                 => "9: dry-run"
-  "vol delete "               => "not_spelled_out at 0"
+  "vol delete "               => "not_spelled_out at 0, 0 to 3"
 
-  "volume x y"                => "unknown_word at 1"
-  `volume show a"`            => "bad_quotes at 2"
+  "volume x y"                => "unknown_word at 1, 7 to 8"
+  `volume show a"`            => "bad_quotes at 2, 12 to 14"
 }
 
 test "a placeholder isn't shown for a word that only begins its value" {

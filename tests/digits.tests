@@ -1,9 +1,9 @@
 // A word that ends in a digit is never an abbreviation.
 
 import /src/mistakes { Mistake }
-import ./helpers { grammar, lookalikes, offers, outcome }
+import ./helpers { grammar, near_keywords, offers, outcome }
 
-fn parsed(line: [u8]) -> Text { outcome(lookalikes(), line) }
+fn parsed(line: [u8]) -> Text { outcome(near_keywords(), line) }
 
 test parsed {
   "pool create p raid1" => "unknown_word at 3"
@@ -27,7 +27,7 @@ test "a digit that isn't the word's last character doesn't stop it from being an
 }
 
 test "it gets the usual mistake and suggestion, in parsing, help and completion" {
-  all = lookalikes()
+  all = near_keywords()
   mistake = Mistake {
     problem: :unknown_word,
     word: 3,
@@ -45,6 +45,6 @@ test "it gets the usual mistake and suggestion, in parsing, help and completion"
 }
 
 test "while it's being typed, the keywords that it begins are offered" {
-  expect offers(lookalikes(), "raid 1") == "10 15"
-  expect offers(lookalikes(), "pool create p raid1") == "raid10"
+  expect offers(near_keywords(), "raid 1") == "10 15"
+  expect offers(near_keywords(), "pool create p raid1") == "raid10"
 }

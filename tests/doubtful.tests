@@ -1,9 +1,9 @@
 // A doubtful word is read as a value, but could abbreviate a keyword at its position.
 
 import /src/mistakes { Mistake }
-import ./helpers { grammar, lookalikes, offers, outcome }
+import ./helpers { grammar, near_keywords, offers, outcome }
 
-fn parsed(line: [u8]) -> Text { outcome(lookalikes(), line) }
+fn parsed(line: [u8]) -> Text { outcome(near_keywords(), line) }
 
 test parsed {
   "snap delete dry a"       => "not_spelled_out at 2"
@@ -27,7 +27,7 @@ test parsed {
   "snap purge a dr d"       => "not_spelled_out at 3"
 }
 
-fn completed(line: [u8]) -> Text { offers(lookalikes(), line) }
+fn completed(line: [u8]) -> Text { offers(near_keywords(), line) }
 
 test completed {
   "volume li "       => "show"
@@ -39,7 +39,7 @@ test completed {
 }
 
 test "the mistake suggests the one keyword that the word begins, or quotes" {
-  expect lookalikes().parse("snap delete dry a") fails Mistake {
+  expect near_keywords().parse("snap delete dry a") fails Mistake {
     problem: :not_spelled_out,
     word: 2,
     start: 12,
@@ -51,7 +51,7 @@ test "the mistake suggests the one keyword that the word begins, or quotes" {
 }
 
 test "if it begins several, the mistake names them all, and suggests none" {
-  all = lookalikes()
+  all = near_keywords()
   mistake = Mistake {
     problem: :not_spelled_out,
     word: 3,
@@ -72,8 +72,8 @@ test "a keyword that several commands have is one keyword" {
 }
 
 test "help reads a doubtful word as a value, and rules nothing out" {
-  expect lookalikes().help("snap delete dry a").map(definition => definition.id) == [0]
-  expect lookalikes().help("volume li").map(definition => definition.id) == [4, 5]
+  expect near_keywords().help("snap delete dry a").map(definition => definition.id) == [0]
+  expect near_keywords().help("volume li").map(definition => definition.id) == [4, 5]
 }
 
 test "an option that was already given still makes a word doubtful" {

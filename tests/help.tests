@@ -1,7 +1,7 @@
 import /acg { Grammar }
 import /src/graph { Definition }
 import /src/mistakes { Mistake }
-import ./helpers { grammar }
+import ./helpers { describe, grammar }
 
 const usages: List<Str> = [
   "volume show [<pool>] <name>",
@@ -12,7 +12,7 @@ const usages: List<Str> = [
 
 fn listed(line: [u8]) -> Text {
   all = grammar(usages)
-  found = all.help(line) catch e { return "{e.problem.name} at {e.word}" }
+  found = all.help(line) catch e { return describe(e) }
   found.map(definition => "{definition.id}").join(" ")
 }
 

@@ -3,19 +3,14 @@
 import /acg { Grammar }
 import /src/lists { Lists }
 import /src/mistakes { Mistake }
-import ./helpers { grammar, outcome }
+import ./helpers { grammar, outcome, outcome_with_offsets }
 import ./model { looks_pasted }
 
 fn commands() -> Grammar {
   grammar(["!snap delete <name>... [--dry-run]", "volume stop <vol:@volumes>"])
 }
 
-// Describes a command as `outcome` does, and a mistake with its offsets.
-fn parsed(line: [u8]) -> Text {
-  all = commands()
-  _ = all.parse(line) catch e { return "{e.problem.name} at {e.word}, {e.start} to {e.end}" }
-  outcome(all, line)
-}
+fn parsed(line: [u8]) -> Text { outcome_with_offsets(commands(), line) }
 
 test parsed {
   "snap delete a –dry-run"        => "bad_character at 3, 14 to 24"

@@ -2,7 +2,7 @@
 
 import /src/lists { Lists }
 import /src/mistakes { Mistake }
-import ./helpers { grammar, offers, outcome, storage, storage_lists }
+import ./helpers { grammar, offers, outcome, storage, storage_lists, suggestion }
 
 fn parsed(line: [u8]) -> Text { outcome(storage(), line, storage_lists()) }
 
@@ -102,9 +102,7 @@ test "a word that's missing for one reading and doubtful for another isn't spell
 }
 
 fn suggested(line: [u8], more: [Str] = []) -> Text {
-  all = storage()
-  _ = all.parse_with(line, storage_lists(more)) catch e { return e.suggestion else "nothing" }
-  "accepted"
+  suggestion(storage(), line, storage_lists(more))
 }
 
 test "a missing name gets the nearest name in its list, or keyword at its position" {

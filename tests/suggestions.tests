@@ -1,5 +1,5 @@
 import /src/mistakes { Mistake }
-import ./helpers { grammar }
+import ./helpers { grammar, suggestion }
 
 const usages: List<Str> = [
   `volume create <name> {[--thin] [--quiet]}`,
@@ -7,11 +7,7 @@ const usages: List<Str> = [
   "pool list",
 ]
 
-fn suggested(line: [u8]) -> Text {
-  all = grammar(usages)
-  _ = all.parse(line) catch e { return e.suggestion else "nothing" }
-  "accepted"
-}
+fn suggested(line: [u8]) -> Text { suggestion(grammar(usages), line) }
 
 test suggested {
   "voluem create a"               => "volume"
