@@ -16,6 +16,19 @@
     }                                                           \
   } while (0)
 
+#define EXPECT_WITHIN(seconds, call)                     \
+  do {                                                   \
+    clock_t start = clock();                             \
+    call;                                                \
+    EXPECT(clock() - start < seconds * CLOCKS_PER_SEC);  \
+  } while (0)
+
+// A daemon's commands should compile within 5 s, even under the sanitizers.
+#define COMPILING_SECONDS 5
+
+// A call with large lists should take a tenth of a second. This allows for the sanitizers and a slow machine.
+#define LISTS_SECONDS 0.5
+
 #define EQUALS(text, literal) ((text).size == sizeof literal - 1 && !memcmp((text).data, literal, (text).size))
 #define BYTES(literal) ((acg_Bytes){(const uint8_t *)literal, sizeof literal - 1})
 #define VOLUMES ((acg_Str){"volumes", 7})
@@ -59,22 +72,35 @@ static char *numbered(const char *start, const char *format, int count, const ch
   return text;
 }
 
-// Returns `count` definitions, whose usage lines are `format` printed with their ids. They last until the next call.
-static acg_DefinitionSlice numbered_definitions(const char *format, int count) {
-  enum { MAX_COUNT = 2000, MAX_SIZE = 100 };
+// Writes the usage line of the definition that has this id.
+typedef void UsageWriter(FILE *usage, int id, const void *context);
+
+// Returns `count` definitions, whose ids are their indexes. They last until the next call.
+static acg_DefinitionSlice written_definitions(UsageWriter *write, const void *context, int count) {
+  enum { MAX_COUNT = 2001, MAX_SIZE = 1000 };
   static char usages[MAX_COUNT][MAX_SIZE];
   static acg_Definition definitions[MAX_COUNT];
   EXPECT(count <= MAX_COUNT);
-  for (int i = 0; i < count; i++) {
-    int size = snprintf(usages[i], MAX_SIZE, format, i);
-    EXPECT(size < MAX_SIZE);
-    definitions[i] = (acg_Definition){.id = i, .usage = {usages[i], (size_t)size, 0}};
+  for (int id = 0; id < count; id++) {
+    FILE *usage = fmemopen(usages[id], MAX_SIZE, "w");
+    EXPECT(usage);
+    write(usage, id, context);
+    long size = ftell(usage);
+    EXPECT(fclose(usage) == 0 && size < MAX_SIZE);
+    definitions[id] = (acg_Definition){.id = id, .usage = {usages[id], (size_t)size, 0}};
   }
   return (acg_DefinitionSlice){definitions, (size_t)count};
 }
 
-static acg_Grammar numbered_grammar(const char *format, int count) {
-  acg_GrammarOrGrammarError compiled = acg_Grammar_compile(numbered_definitions(format, count));
+static void write_formatted(FILE *usage, int id, const void *format) { fprintf(usage, format, id); }
+
+// These usage lines are `format` printed with each id.
+static acg_DefinitionSlice numbered_definitions(const char *format, int count) {
+  return written_definitions(write_formatted, format, count);
+}
+
+static acg_Grammar grammar_from(acg_DefinitionSlice definitions) {
+  acg_GrammarOrGrammarError compiled = acg_Grammar_compile(definitions);
   EXPECT(compiled.kind == acg_GrammarOrGrammarError_ok);
   return compiled.ok;
 }
@@ -128,25 +154,22 @@ static void threads_share_a_grammar(void) {
   acg_drop_Grammar(&grammar);
 }
 
+static void write_in_four_groups(FILE *usage, int id, const void *unused) {
+  (void)unused;
+  fprintf(usage, "group%d <name> verb%d {[--force] [limit <n:size>]}", id % 4, id);
+}
+
 static void two_thousand_commands(void) {
   enum { COUNT = 2000 };
-  static char usages[COUNT][100];
-  static acg_Definition definitions[COUNT];
-  for (int i = 0; i < COUNT; i++) {
-    int size = sprintf(usages[i], "group%d <name> verb%d {[--force] [limit <n:size>]}", i % 4, i);
-    definitions[i] = (acg_Definition){.id = i, .usage = {usages[i], (size_t)size, 0}};
-  }
-
-  acg_GrammarOrGrammarError compiled = acg_Grammar_compile((acg_DefinitionSlice){definitions, COUNT});
-  EXPECT(compiled.kind == acg_GrammarOrGrammarError_ok);
+  acg_Grammar grammar = grammar_from(written_definitions(write_in_four_groups, NULL, COUNT));
   for (int i = 0; i < COUNT; i++) {
     char line[100];
     sprintf(line, "group%d logs verb%d l 1G --f", i % 4, i);
-    acg_Command command = accepted(&compiled.ok, bytes(line));
+    acg_Command command = accepted(&grammar, bytes(line));
     EXPECT(command.id == i);
     acg_drop_Command(&command);
   }
-  acg_drop_Grammar(&compiled.ok);
+  acg_drop_Grammar(&grammar);
 }
 
 static void five_hundred_options(void) {
@@ -205,7 +228,7 @@ static void huge_comments(void) {
 
 // A heap's limit counts only what the library allocates, so it means the same on any machine.
 static void a_long_name_that_many_commands_take(void) {
-  acg_Grammar grammar = numbered_grammar("volume <name> verb%d", 500);
+  acg_Grammar grammar = grammar_from(numbered_definitions("volume <name> verb%d", 500));
   char *line = numbered("volume ", "x", 1000000, " verb7");
   acg_Heap heap = {.limit = 16 << 20};
   static acg_CommandOrMistake parsed;
@@ -224,18 +247,17 @@ static size_t usage_bytes(acg_DefinitionSlice definitions) {
 
 // The limit has a share for the line and a share for the grammar, and none for their product.
 static void expect_cheap_to_read(acg_DefinitionSlice definitions, const char *line) {
-  acg_GrammarOrGrammarError compiled = acg_Grammar_compile(definitions);
-  EXPECT(compiled.kind == acg_GrammarOrGrammarError_ok);
-  acg_Command command = accepted(&compiled.ok, bytes(line));
+  acg_Grammar grammar = grammar_from(definitions);
+  acg_Command command = accepted(&grammar, bytes(line));
   size_t limit = 600 * command.arguments.size + 8 * strlen(line) + 100 * usage_bytes(definitions);
   acg_drop_Command(&command);
 
   acg_Heap heaps[] = {{.limit = limit}, {.limit = limit}, {.limit = limit}};
-  EXPECT(acg_TRY(&heaps[0], acg_Grammar_parse(&compiled.ok, bytes(line))) == acg_RETURNED);
-  EXPECT(acg_TRY(&heaps[1], acg_Grammar_complete(&compiled.ok, bytes(line))) == acg_RETURNED);
-  EXPECT(acg_TRY(&heaps[2], acg_Grammar_help(&compiled.ok, bytes(line))) == acg_RETURNED);
+  EXPECT(acg_TRY(&heaps[0], acg_Grammar_parse(&grammar, bytes(line))) == acg_RETURNED);
+  EXPECT(acg_TRY(&heaps[1], acg_Grammar_complete(&grammar, bytes(line))) == acg_RETURNED);
+  EXPECT(acg_TRY(&heaps[2], acg_Grammar_help(&grammar, bytes(line))) == acg_RETURNED);
   for (int i = 0; i < 3; i++) acg_free_heap(&heaps[i]);
-  acg_drop_Grammar(&compiled.ok);
+  acg_drop_Grammar(&grammar);
 }
 
 static void a_grammar_does_not_multiply_a_lines_memory(void) {
@@ -301,36 +323,31 @@ static void compiling_takes_memory_in_step_with_the_commands(void) {
   }
 }
 
-// A daemon's commands should compile within 5 s, even under the sanitizers.
-static acg_GrammarOrGrammarError compiled_in_time(const acg_Definition *definitions, size_t count) {
-  clock_t start = clock();
-  acg_GrammarOrGrammarError compiled = acg_Grammar_compile((acg_DefinitionSlice){definitions, count});
-  EXPECT(clock() - start < 5 * CLOCKS_PER_SEC);
-  return compiled;
+// The definition that has `rival_id` shares a line with an earlier one.
+static void write_with_global_options(FILE *usage, int id, const void *rival_id) {
+  if (id == *(const int *)rival_id) {
+    fputs("--opt3 <v> g7 v3 <other>", usage);
+    return;
+  }
+
+  fputs("{", usage);
+  for (int option = 1; option <= 20; option++) fprintf(usage, "[--opt%d <v>] ", option);
+  fprintf(usage, "} g%d v%d <name>", id / 20, id % 20);
 }
 
 static void two_thousand_commands_with_global_options(void) {
-  enum { COUNT = 2000 };
-  static char usages[COUNT][400];
-  static acg_Definition definitions[COUNT + 1];
-  for (int i = 0; i < COUNT; i++) {
-    char *end = stpcpy(usages[i], "{");
-    for (int option = 1; option <= 20; option++) end += sprintf(end, "[--opt%d <v>] ", option);
-    end += sprintf(end, "} g%d v%d <name>", i / 20, i % 20);
-    definitions[i] = (acg_Definition){.id = i, .usage = {usages[i], (size_t)(end - usages[i]), 0}};
-  }
-
-  acg_GrammarOrGrammarError compiled = compiled_in_time(definitions, COUNT);
-  EXPECT(compiled.kind == acg_GrammarOrGrammarError_ok);
-  acg_Command command = accepted(&compiled.ok, BYTES("--opt3 x g7 v3 a"));
+  const int count = 2000;
+  acg_DefinitionSlice with_rival = written_definitions(write_with_global_options, &count, count + 1);
+  acg_Grammar grammar;
+  EXPECT_WITHIN(COMPILING_SECONDS, grammar = grammar_from((acg_DefinitionSlice){with_rival.data, (size_t)count}));
+  acg_Command command = accepted(&grammar, BYTES("--opt3 x g7 v3 a"));
   EXPECT(command.id == 143);
   acg_drop_Command(&command);
-  acg_drop_Grammar(&compiled.ok);
+  acg_drop_Grammar(&grammar);
 
-  const char *rival = "--opt3 <v> g7 v3 <other>";
-  definitions[COUNT] = (acg_Definition){.id = COUNT, .usage = {rival, strlen(rival), 0}};
-  compiled = compiled_in_time(definitions, COUNT + 1);
-  EXPECT(compiled.kind == acg_GrammarOrGrammarError_failed && compiled.failed.definition == COUNT);
+  acg_GrammarOrGrammarError compiled;
+  EXPECT_WITHIN(COMPILING_SECONDS, compiled = acg_Grammar_compile(with_rival));
+  EXPECT(compiled.kind == acg_GrammarOrGrammarError_failed && compiled.failed.definition == count);
   acg_drop_GrammarError(&compiled.failed);
 }
 
@@ -367,23 +384,17 @@ static void write_ending(FILE *usage, int kind, int id) {
   }
 }
 
-static void options_first_never_make_compiling_slow(void) {
-  enum { COUNT = 1000 };
-  static char usages[COUNT][1000];
-  static acg_Definition definitions[COUNT];
-  for (int kind = 0; kind < BEGINNINGS * ENDINGS; kind++) {
-    for (int id = 0; id < COUNT; id++) {
-      FILE *usage = fmemopen(usages[id], sizeof usages[id], "w");
-      EXPECT(usage);
-      write_beginning(usage, kind / ENDINGS, id);
-      write_ending(usage, kind % ENDINGS, id);
-      EXPECT(fclose(usage) == 0);
-      definitions[id] = (acg_Definition){.id = id, .usage = {usages[id], strlen(usages[id]), 0}};
-    }
+static void write_options_first(FILE *usage, int id, const void *kind) {
+  write_beginning(usage, *(const int *)kind / ENDINGS, id);
+  write_ending(usage, *(const int *)kind % ENDINGS, id);
+}
 
-    acg_GrammarOrGrammarError compiled = compiled_in_time(definitions, COUNT);
-    EXPECT(compiled.kind == acg_GrammarOrGrammarError_ok);
-    acg_drop_Grammar(&compiled.ok);
+static void options_first_never_make_compiling_slow(void) {
+  for (int kind = 0; kind < BEGINNINGS * ENDINGS; kind++) {
+    acg_DefinitionSlice definitions = written_definitions(write_options_first, &kind, 1000);
+    acg_Grammar grammar;
+    EXPECT_WITHIN(COMPILING_SECONDS, grammar = grammar_from(definitions));
+    acg_drop_Grammar(&grammar);
   }
 }
 
@@ -456,14 +467,6 @@ static void threads_use_their_own_lists_and_a_shared_one(void) {
   acg_drop_Grammar(&grammar);
 }
 
-// Each call should take a tenth of a second. This allows for the sanitizers and a slow machine.
-#define EXPECT_QUICK(call)                          \
-  do {                                              \
-    clock_t start = clock();                        \
-    call;                                           \
-    EXPECT(clock() - start < CLOCKS_PER_SEC / 2);   \
-  } while (0)
-
 static void a_hundred_thousand_names(void) {
   enum { COUNT = 100000, SIZE = 100 };
   static char name[SIZE + 1], line[1000 * (SIZE + 1) + 100];
@@ -477,18 +480,18 @@ static void a_hundred_thousand_names(void) {
   }
 
   acg_Grammar grammar = grammar_of("delete <vol:@volumes>...");
-  EXPECT_QUICK(EXPECT(is_accepted_with(&grammar, &lists, line)));
+  EXPECT_WITHIN(LISTS_SECONDS, EXPECT(is_accepted_with(&grammar, &lists, line)));
 
   // Many commands take the list here, and have keywords that a name might begin.
-  acg_Grammar crowded = numbered_grammar("delete (<vol:@volumes> | all%1$d) verb%1$d", 1000);
+  acg_Grammar crowded = grammar_from(numbered_definitions("delete (<vol:@volumes> | all%1$d) verb%1$d", 1000));
   acg_CompletionsOrMistake found;
-  EXPECT_QUICK(found = acg_Grammar_complete_with(&crowded, BYTES("delete "), &lists));
+  EXPECT_WITHIN(LISTS_SECONDS, found = acg_Grammar_complete_with(&crowded, BYTES("delete "), &lists));
   EXPECT(found.kind == acg_CompletionsOrMistake_ok && found.ok.names.size == COUNT);
   acg_drop_Completions(&found.ok);
 
   acg_CommandOrMistake parsed;
   sprintf(line, "delete x%.*sx", SIZE - 2, name + 1);
-  EXPECT_QUICK(parsed = acg_Grammar_parse_with(&crowded, bytes(line), &lists));
+  EXPECT_WITHIN(LISTS_SECONDS, parsed = acg_Grammar_parse_with(&crowded, bytes(line), &lists));
   EXPECT(parsed.kind == acg_CommandOrMistake_failed && parsed.failed.suggestion.is_some);
   EXPECT(parsed.failed.suggestion.value.size == SIZE && !memcmp(parsed.failed.suggestion.value.data, name, SIZE));
   acg_drop_Mistake(&parsed.failed);
@@ -504,7 +507,7 @@ static void a_huge_word_is_compared_with_a_huge_name(void) {
   acg_Lists lists;
   acg_Lists_new(&lists);
   EXPECT(acg_Lists_add(&lists, VOLUMES, bytes(name)));
-  EXPECT_QUICK(EXPECT(!is_accepted_with(&grammar, &lists, line)));
+  EXPECT_WITHIN(LISTS_SECONDS, EXPECT(!is_accepted_with(&grammar, &lists, line)));
   acg_drop_Lists(&lists);
   acg_drop_Grammar(&grammar);
   free(name);
