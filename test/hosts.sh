@@ -10,97 +10,112 @@ build() {
     -iquote dist/c "hosts/c/$1.c" dist/c/acg_rt.c dist/c/libacg.a -pthread -o "dist/$1"
 }
 
-# In session.txt, > marks what's typed and | what's printed. Nothing invisible at the end of a line
-# changes what it does.
+fail() {
+  printf 'FAILED: %s\n' "$1"
+  exit 1
+}
+
+# Usage: check NAME EXPECTED [FILTER]
+# Types standard input into a new console. What that prints has to be EXPECTED, once it's been through FILTER.
+check() {
+  dist/console > dist/printed.txt || fail "$1: the console exited with $?"
+  printf '%s\n' "$2" > dist/expected.txt
+  "${3:-cat}" < dist/printed.txt | diff dist/expected.txt - || fail "$1"
+}
+
 build console
+
+# ---- A whole session. In session.txt, > marks what's typed and | what's printed. ----
+
+typed=$(sed -n 's/^> \{0,1\}//p' test/session.txt)
+printed=$(sed -n 's/^| \{0,1\}//p' test/session.txt)
+ended_by() { printf '%s\n' "$2" | awk -v ORS="$1" 1; }
+
+# Nothing invisible at the end of a line changes what it does, such as telnet's CR LF.
 for ending in '\n' '\r\n' '\r\r\n' ' \n' '\t\n' ' \t \r\n'; do
-  sed -n 's/^> \{0,1\}//p' test/session.txt | awk -v ORS="$ending" 1 | dist/console > dist/printed.txt
-  sed -n 's/^| \{0,1\}//p' test/session.txt | diff - dist/printed.txt
+  ended_by "$ending" "$typed" | check "the session, with lines that end in '$ending'" "$printed"
 done
 
-# Asking what comes next deletes nothing, though telnet ends the line with CR LF.
-printf 'volume create logs 1G\r\nvolume delete logs?\r\n' | dist/console | sed 1d > dist/printed.txt
-echo 'next: <name:@volumes> logs' | diff - dist/printed.txt
-
-# A ? in quotes asks nothing, even on a last line that has no break.
-printf 'volume create "a?" 1K\nvolume describe "a?"' | dist/console | sed 1d > dist/printed.txt
-echo 'describing a?' | diff - dist/printed.txt
-
-# A comment doesn't change what a line does, unless a quote is still open.
-sed -n 's/^> \{0,1\}//p' test/session.txt | grep -v '^[^"]*"[^"]*$' > dist/typed.txt
-dist/console < dist/typed.txt > dist/expected.txt
+# Nor does a comment, unless a quote is still open.
+closed=$(printf '%s\n' "$typed" | grep -v '^[^"]*"[^"]*$')
+uncommented=$(ended_by '\n' "$closed" | dist/console)
 for ending in ' #\n' '\t# why?\r\n' ' # "a ? \n'; do
-  awk -v ORS="$ending" 1 dist/typed.txt | dist/console | diff dist/expected.txt -
+  ended_by "$ending" "$closed" | check "the session, with the comment '$ending'" "$uncommented"
 done
 
-# A command after a comment and a CR isn't lost without a word, and the one before isn't carried out.
-printf 'volume create a 1G # x\rquit\n' | dist/console | sed 1d > dist/printed.txt
-echo 'the word has an unprintable character' | diff - dist/printed.txt
+printf 'volume create "a?" 1K\nvolume describe "a?"' |
+  check 'a quoted ? on a last line that has no break' 'creating a?: 1024 bytes, thick, replicas: 1
+describing a?'
 
-# An unreadable word isn't overlooked after a dash, or before a final ?, and the console stays open.
-printf 'help help -x "a\nhelp help -x \rquit\nvolume # x\r?\nhelp help -x\nvolume ?\r\n' | dist/console |
-  grep -v '\^' > dist/printed.txt
-diff - dist/printed.txt <<'END'
-the quote isn't closed
-the word has an unprintable character
-the word has an unprintable character
-help [<word>...]
-    Lists the commands that begin with these words.
-next: create
-END
+# ---- Lines that can't be read ----
 
-# Each of the lines on standard input gets this message, and nothing else but its underline.
-expect_refused() {
-  cat > dist/typed.txt
-  { echo 'volume create a 1G'; cat dist/typed.txt; } | dist/console | sed 1d | grep -v '\^' > dist/printed.txt
-  LC_ALL=C sed "s/.*/$1/" dist/typed.txt | diff - dist/printed.txt
+without_underlines() { grep -v '\^'; }
+
+# Usage: check_refused NAME MESSAGE
+# Each line of standard input gets the message, and nothing else but its underline, so the console stays open.
+check_refused() {
+  cat > dist/refused.txt
+  expected=$(echo 'creating a: 1 bytes, thick, replicas: 1'; LC_ALL=C sed "s/.*/$2/" dist/refused.txt)
+  { echo 'volume create a 1'; cat dist/refused.txt; } | check "$1" "$expected" without_underlines
 }
 
-# Whatever a line would have done, it's refused if it has a CR anywhere before its final break.
-valid_lines() {
-  printf '%s\n' quit 'volume delete a --force' 'volume' 'help vol del x --f' 'help help -x --y z' 'h he - -'
-}
-for ending in '' ' ' '?' ' ? ' ' # x ' ' #? #? '; do
-  valid_lines | sed "s/\$/$ending/" |
+# Each of these would do something, or get another message.
+readable_lines="quit
+volume create b 1G
+volume delete a --force
+volume
+help vol del x --f
+help help -x
+help help -x --y z
+h he - -"
+
+# A line is refused if it has a CR anywhere before its final break.
+for ending in '' ' ' '?' ' ? ' ' # x ' ' # x?' ' #? #? '; do
+  ended_by "$ending\n" "$readable_lines" |
     awk '{ for (at = 0; at < length; at++) print substr($0, 1, at) "\r" substr($0, at + 1) }' |
-    expect_refused 'the word has an unprintable character'
+    check_refused "a CR in a line that ends in '$ending'" 'the word has an unprintable character'
 done
 
-# And so it is with any other unreadable word at its end.
+# And so it is with any unreadable word at its end.
 while IFS== read -r word message; do
-  valid_lines | while read -r line; do printf "%s $word\n" "$line"; done | expect_refused "$message"
+  printf '%s\n' "$readable_lines" | while read -r line; do printf "%s $word\n" "$line"; done |
+    check_refused "a line that ends in '$word'" "$message"
 done <<'END'
 "a=the quote isn't closed
 -a"b=quotes have to surround a whole word
 "a"- b=quotes have to surround a whole word
 -\033 b=the word has an unprintable character
 \377=the word has an unprintable character
+\rquit=the word has an unprintable character
+# x\rquit=the word has an unprintable character
 'a -b'=the word has the look-alike character U+0027, so retype it or put it in double quotes
 -a\302\240=the word has the look-alike character U+00A0, so retype it or put it in double quotes
 END
 
-# Each beginning of these words gets this usage line, and nothing but help, however `help` is typed.
-echo help | dist/console > dist/all_help.txt
-expect_help() {
-  usage=$1
+# ---- Help ----
+
+all_help=$(echo help | dist/console)
+without_other_help() { grep -vxF "$other_help"; }
+
+# Usage: check_help PART_OF_USAGE WORD...
+# Each beginning of the words gets that usage line, and nothing but help, however `help` is typed.
+check_help() {
+  wanted=$(printf '%s\n' "$all_help" | grep -F "$1") || fail "help lists no '$1'"
+  other_help=$(printf '%s\n' "$all_help" | grep -vF "$1")
   shift
   topic=
   for word in "$@"; do
     topic="$topic $word"
     for help in help hel he h ' help '; do
-      echo "$help$topic" | dist/console > dist/printed.txt
-      if ! grep -qF "$usage" dist/printed.txt || grep -vxFf dist/all_help.txt dist/printed.txt; then
-        echo "FAILED: no help for '$help$topic'"
-        exit 1
-      fi
+      printf '%s\n' "$help$topic" | check "help for '$help$topic'" "$wanted" without_other_help
     done
   done
 }
 
 # Each command is asked about with each kind of word that it takes, and so is a request for its help.
 while IFS== read -r usage words; do
-  expect_help "$usage" $words
-  expect_help 'help [<word>...]' help $words
+  check_help "$usage" $words
+  check_help 'help [<word>...]' help $words
 done <<'END'
 volume create <name>=volume create logs 1G replicas 3 thin
 volume create <name>=v c "-x" "1K" thick r 8
@@ -112,5 +127,7 @@ help [<word>...]=h he v del x --f
 quit=q
 END
 
+# ---- The library's own tests in C ----
+
 build test_api
-dist/test_api
+dist/test_api || fail hosts/c/test_api.c

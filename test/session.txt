@@ -6,6 +6,8 @@
 | creating logs: 1073741824 bytes, thick, replicas: 1
 > volume delete l?
 | next: logs
+> volume delete logs?
+| next: <name:@volumes> logs
 > volume create logs 1G
 | logs already exists
 > volume delete lgos
@@ -82,6 +84,9 @@
 | expected <word>, not '--force'
 > help -x
 | expected disk, help, quit or volume, not '-x'
+> help help -x
+| help [<word>...]
+|     Lists the commands that begin with these words.
 > help "volume
 |      ^^^^^^^
 | the quote isn't closed
