@@ -47,6 +47,8 @@ printf 'volume create "a?" 1K\nvolume describe "a?"' |
   check 'a quoted ? on a last line that has no break' 'creating a?: 1024 bytes, thick, replicas: 1
 describing a?'
 
+sed -n 's/^    > //p' README.md | check "README.md's session" "$(sed -n 's/^    | //p' README.md)"
+
 # ---- Lines that can't be read ----
 
 without_underlines() { grep -v '\^'; }
