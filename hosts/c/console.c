@@ -131,40 +131,41 @@ static bool carry_out(acg_Lists *lists, const acg_Command *command) {
 
 // ---- This console: `help`, followed by the words of a command ----
 
-// The words that are asked about may be options, but `help [<word>...]` refuses an unquoted dash, as any text does.
-// Returns true for that mistake. No other command may have the placeholder <word>.
-static bool is_dash_after_help(const acg_Mistake *mistake) {
-  const acg_Text *expected = mistake->expected.data;
-  const acg_Str word = STR("<word>");
-  return mistake->problem == acg_Problem_unknown_word && mistake->expected.size == 1 && expected->size == word.size &&
-         !memcmp(expected->data, word.data, word.size);
+static acg_MutableBytes first_word(acg_MutableBytes line) {
+  size_t start = 0;
+  while (start < line.size && isblank(line.data[start])) start++;
+  size_t end = start;
+  while (end < line.size && !isblank(line.data[end])) end++;
+  return (acg_MutableBytes){line.data + start, end - start};
 }
 
-static bool asks_for_help(const acg_CommandOrMistake *parsed) {
-  return parsed->kind == acg_CommandOrMistake_ok ? parsed->ok.id == HELP : is_dash_after_help(&parsed->failed);
+// `help` may be abbreviated. This supposes that no other command's keyword is one of its abbreviations, such as `h`.
+static bool begins_with_help(acg_MutableBytes line) {
+  acg_MutableBytes word = first_word(line);
+  return word.size > 0 && word.size <= strlen("help") && !memcmp(word.data, "help", word.size);
 }
 
-static acg_MutableBytes after_first_word(acg_MutableBytes line) {
-  size_t at = 0;
-  while (at < line.size && isblank(line.data[at])) at++;
-  while (at < line.size && !isblank(line.data[at])) at++;
-  return (acg_MutableBytes){line.data + at, line.size - at};
+// <word> takes no unquoted dash, but the command that's asked about may, so that mistake is a request too.
+static bool asks_for_help(acg_MutableBytes line, const acg_CommandOrMistake *parsed) {
+  if (parsed->kind == acg_CommandOrMistake_ok) return parsed->ok.id == HELP;
+  return parsed->failed.problem == acg_Problem_unknown_word && begins_with_help(line);
+}
+
+static void hide_dashes(acg_MutableBytes words) {
+  for (size_t at = 0; at < words.size; at++) {
+    if (words.data[at] == '-') words.data[at] = '_';
+  }
 }
 
 static void help(const acg_Grammar *grammar, acg_MutableBytes line) {
-  acg_MutableBytes topic = after_first_word(line);
+  acg_MutableBytes command = first_word(line);
+  uint8_t *rest = command.data + command.size;
+  acg_MutableBytes topic = {rest, (size_t)(line.data + line.size - rest)};
+
+  // If the topic is `help` itself, any readable words may follow. The library would stop checking at a dash.
+  if (begins_with_help(topic)) hide_dashes(topic);
+
   acg_DefinitionListOrMistake found = acg_Grammar_help(grammar, read_only(topic));
-
-  // If the topic is `help` itself, any words may follow it, so long as they can be read. The library stops at
-  // the first dash, so hide those to have it check the rest.
-  if (found.kind == acg_DefinitionListOrMistake_failed && is_dash_after_help(&found.failed)) {
-    acg_drop_Mistake(&found.failed);
-    for (size_t at = 0; at < topic.size; at++) {
-      if (topic.data[at] == '-') topic.data[at] = '_';
-    }
-    found = acg_Grammar_help(grammar, read_only(topic));
-  }
-
   if (found.kind == acg_DefinitionListOrMistake_ok) {
     show_help(&found.ok);
     acg_drop_DefinitionList(&found.ok);
@@ -184,7 +185,7 @@ static bool is_blank_line(const acg_Mistake *mistake) {
 static bool run(const acg_Grammar *grammar, acg_Lists *lists, acg_MutableBytes line) {
   acg_CommandOrMistake parsed = acg_Grammar_parse_with(grammar, read_only(line), lists);
   bool is_command = parsed.kind == acg_CommandOrMistake_ok, goes_on = true;
-  if (asks_for_help(&parsed)) {
+  if (asks_for_help(line, &parsed)) {  // Only this console needs this case.
     help(grammar, line);
   } else if (is_command) {
     goes_on = carry_out(lists, &parsed.ok);
