@@ -39,7 +39,8 @@ fn Walk.is_missing(self, word: Word, label: Label) -> Bool {
   label.list() is some(list) and @purpose is :run(lists) and not lists.has(list, word.text)
 }
 
-// Returns the mistake for those of these ruled-out readings that lasted longest.
+// Returns the mistake for those of these ruled-out readings that lasted longest. `paths` are
+// theirs, and only let the claim say which readings it's about.
 fn Walk.ruled_out(self, steps: [Step], paths: ProofOnly<List<List<Edge>>>) -> Mistake {
   proved require not steps.is_empty()
   proved require every step in steps { @steps.has(step) and step.edge.to < @graph.nodes.size }

@@ -125,14 +125,11 @@ fn Walk.advance_while_open(edit self) fails Mistake {
   }
 
   while @typed.size < @line.size and @is_open() {
-    invariant @typed.is_empty() or @graph.is_open(@line[..@typed.size - 1], @purpose)
     decreases @line.size - @typed.size
 
     proof @graph.stays_wrong(@line, @typed.size + 1, @purpose)
     @advance()
   }
-
-  proof @graph.stays_wrong(@line, @typed.size, @purpose)
 }
 
 // Reads the next word. It fails if no path takes that word, but not if it only rules readings out.

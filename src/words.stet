@@ -62,6 +62,7 @@ pub fn split(line: [u8]) -> List<Word> {
   body = line.trim_end_chars(line_breaks)
   var words = List<Word>(), at = next_word(body, 0)
   while at < body.size {
+    // Each of the claims above holds for the words so far.
     invariant every word in words { word.is_in(line) and (word.end < at or at == body.size) }
     invariant every word in words {
       if word.is_quoted { word.is_quoted_in(body) }
@@ -175,6 +176,7 @@ fn quoted_word(line: [u8], start: Size) -> Word {
 
   var bytes = List<u8>(), at = start + 1
   while at < line.size and line[at] != '"' {
+    // The bytes so far, and those still to come, make the whole text.
     invariant closing_quote(line, at) == closing_quote(line, start + 1)
     invariant bytes + unescaped(line, at) == unescaped(line, start + 1)
     invariant every before in start..at {
