@@ -106,12 +106,13 @@ answers as if they were all empty.
 
 **Nothing is hidden in a line.** Only blanks, comments and the final line break are left out of its words, and
 adding a blank and a comment to a valid line gives the very same command. A line is never accepted if it has
-a line break before its final one, or an unquoted word with a [look-alike](#pasted-text). A word is refused as
-unreadable just when it has one of those, a control character, broken UTF-8, or a misplaced or unclosed quote.
+a line break before its final one. A word counts as unreadable, and is never accepted, just when it has a control
+character, broken UTF-8, a misplaced or unclosed quote, or a [look-alike](#pasted-text) outside quotes.
 
 **Every completion can lead to a valid command** with the same lists, though a placeholder's value may need
-quotes. The completions are just those that [the rules](#completions-and-help) call for, and there are none in a
-comment. Help lists just the commands that the words can begin.
+quotes. Writing it into the line is only tested. What's offered is just what can come next, fits the last word
+and isn't blocked by an empty list, and nothing is offered in a comment. Help lists just the commands that the
+words can begin.
 
 **A mistake points to the first word that went wrong,** or just past the last if the line is incomplete. If an
 abbreviation or a missing name ruled out several commands, it points to the word that ruled out the last of them.
@@ -187,7 +188,8 @@ these that applies:
 2. It's a value, if it fits the type. So a keyword can't be abbreviated where text could come too, unless it
    begins with a dash.
 3. It's an abbreviation, if it begins just one keyword there, isn't only dashes and doesn't end in an ASCII
-   digit. If it begins several, the mistake is `ambiguous` and expects them all, even any that were ruled out.
+   digit. If it begins several, the mistake is `ambiguous` and expects them all, even those of commands
+   that an earlier word has ruled out.
 
 An unquoted value is *doubtful* if it could also abbreviate one or more keywords at its position. A harmless
 command takes it like any other value. A destructive command is refused if any word is abbreviated or doubtful,
